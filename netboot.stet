@@ -1,0 +1,3 @@
+// The client side of a small network boot handshake.
+
+pub module
