@@ -1,3 +1,13 @@
 // The client side of a small network boot handshake.
 
 pub module
+
+import ./messages
+
+pub type TransactionId = messages.TransactionId
+pub type Image = messages.Image
+pub type Offer = messages.Offer
+pub type Query = messages.Query
+pub type QueryKind = messages.QueryKind
+pub type Reply = messages.Reply
+pub type ReplyKind = messages.ReplyKind

@@ -1,0 +1,35 @@
+// The messages of the handshake.
+//
+//     client                    server
+//       discover          ->
+//                         <-    offer, one for each image that it has
+//       request(offer)    ->
+//                         <-    confirm or decline
+//
+// All of them carry the id of their transaction, which the client chooses.
+
+import addr
+import json { Json }
+
+// `attempt` is random, to tell this boot attempt from earlier ones and from other machines'.
+// `number` counts the attempt's transactions.
+pub data TransactionId { attempt: Text, number: Int }
+
+pub data Image { path: Text, version: Text }
+
+// The server with this name proposes that the client take this address and boot this image.
+pub data Offer { server: Text, address: addr.Addr, image: Image }
+
+pub type QueryKind = discover | request(Offer)
+
+// A message from the client. `client` names the machine, as its hardware address does.
+pub data Query { transaction: TransactionId, client: Text, kind: QueryKind }
+
+pub type ReplyKind = offer | confirm | decline
+
+// A message from a server. One that confirms or declines repeats the offer that was requested.
+pub data Reply { transaction: TransactionId, kind: ReplyKind, offer: Offer }
+
+// A transport that carries bytes can use these as its wire format.
+Query is Json
+Reply is Json

@@ -1,0 +1,43 @@
+// Decides which replies count. It's given the time, and does no input or output.
+
+import ./messages { Offer, Reply, TransactionId }
+
+// One pass through the handshake, from a discover to a confirmation.
+pub data Transaction { id: TransactionId, expires: MonotonicTime }
+
+pub type Verdict = confirmed | declined
+
+pub fn Transaction.has_expired(self, now: MonotonicTime) -> Bool { now >= @expires }
+
+fn Transaction.admits(self, reply: Reply, now: MonotonicTime) -> Bool {
+  reply.transaction == @id and not @has_expired(now)
+}
+
+// Returns the offer that a reply makes, or none if the reply is to be ignored.
+pub fn Transaction.offer_in(self, reply: Reply, now: MonotonicTime) -> Offer? {
+  claim (result is not none)
+    == (reply.kind == :offer and reply.transaction == @id and now < @expires)
+  claim if result is some(offer) { offer == reply.offer }
+
+  if @admits(reply, now) and reply.kind == :offer { reply.offer } else { none }
+}
+
+// Returns what a reply says about the requested offer, or none if the reply is to be ignored.
+pub fn Transaction.verdict_in(
+  self,
+  reply: Reply,
+  requested: Offer,
+  now: MonotonicTime,
+) -> Verdict? {
+  spec is_relevant = reply.transaction == @id and reply.offer == requested and now < @expires
+
+  claim (result == :confirmed) == (is_relevant and reply.kind == :confirm)
+  claim (result == :declined) == (is_relevant and reply.kind == :decline)
+
+  if not @admits(reply, now) or reply.offer != requested { return none }
+  match reply.kind {
+    :confirm => :confirmed
+    :decline => :declined
+    :offer => none
+  }
+}
