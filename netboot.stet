@@ -3,6 +3,7 @@
 pub module
 
 import ./messages
+import ./ranking
 
 pub type TransactionId = messages.TransactionId
 pub type Image = messages.Image
@@ -11,3 +12,4 @@ pub type Query = messages.Query
 pub type QueryKind = messages.QueryKind
 pub type Reply = messages.Reply
 pub type ReplyKind = messages.ReplyKind
+pub type Preferences = ranking.Preferences
