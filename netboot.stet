@@ -1,10 +1,19 @@
-// The client side of a small network boot handshake.
+// The client side of a small network boot handshake. Start with `boot`.
 
 pub module
 
+import clock
+import tasks
+import ./config as configuration
 import ./messages
 import ./ranking
+import ./transaction { Transaction, Verdict }
 
+pub type PositiveDuration = configuration.PositiveDuration
+
+pub type Address = configuration.Address
+pub type Config = configuration.Config
+pub type Timing = configuration.Timing
 pub type TransactionId = messages.TransactionId
 pub type Image = messages.Image
 pub type Offer = messages.Offer
@@ -13,3 +22,152 @@ pub type QueryKind = messages.QueryKind
 pub type Reply = messages.Reply
 pub type ReplyKind = messages.ReplyKind
 pub type Preferences = ranking.Preferences
+
+// The program supplies this. It may lose, delay, repeat and reorder messages. The client interrupts
+// each wait when its time is up, and the provider then returns `:canceled`.
+pub port Transport {
+  // This doesn't say `dials to`, since programs could then only add the package as `trusted`.
+  send(to: Address, query: Query) within forever -> sent | failed
+
+  // Waits for the next message. `:unreadable` is for one that isn't a Reply.
+  receive() within forever -> received(Reply) | unreadable | closed
+}
+
+// Why a transaction came to nothing.
+pub table Setback | description: Str {
+  send_failed     | "the transport couldn't send"
+  no_offers       | "no offer came"
+  offers_rejected | "the policy rejected every offer"
+  declined        | "the request was declined"
+  unconfirmed     | "no confirmation came"
+  expired         | "the transaction expired"
+}
+
+pub data FailedTry { to: Address, setback: Setback }
+
+pub type BootError =
+  | gave_up(List<FailedTry>)  // It lists every transaction, in order.
+  | canceled                  // The calling task was canceled, or ran past its deadline.
+  | transport_broke
+
+BootError is Shown {
+  fn text(self) -> Text {
+    match self {
+      :gave_up(tries) =>
+        "gave up: " + tries.map(each => "{each.to}: {each.setback.description}").join("; ")
+      :canceled => "the boot was canceled"
+      :transport_broke => "the transport closed or broke"
+    }
+  }
+}
+
+// Makes one boot attempt, and returns the offer that a server confirmed.
+//
+// The policy gives each offer a rank, and the lowest is best. It rejects an offer by returning
+// none.
+pub fn boot(config: Config, policy: readonly fn(Offer) -> Int?) -> Offer fails BootError
+    uses Clock, Random, Transport, tasks {
+  attempt = clock.random_id(Int.max_value()).hex(16)
+  transaction = Transaction {
+    id: TransactionId { attempt, number: 1 },
+    expires: now() + config.timing.lifetime,
+  }
+
+  exchange = Exchange {
+    transaction,
+    client: config.client,
+    to: config.broadcast,
+    timing: config.timing,
+  }
+
+  exchange.negotiate(policy) catch Setback(setback) {
+    fail BootError.gave_up([FailedTry { to: config.broadcast, setback }])
+  }
+}
+
+// One transaction's traffic. A request goes where the discover went, and names its server in the
+// offer. So a forged reply can't make the client send anywhere new.
+type Exchange { transaction: Transaction, client: Text, to: Address, timing: Timing }
+
+fn Exchange.negotiate(self, policy: readonly fn(Offer) -> Int?) -> Offer {
+  @send(:discover)
+  offers = @collect_offers()
+  if offers.is_empty() { fail Setback.no_offers }
+
+  ranked = ranking.best_first(offers, policy)
+  best = ranked.first() else fail Setback.offers_rejected
+  @send(:request(best))
+  match @await_verdict(best) {
+    some(:confirmed) => best
+    some(:declined) => fail Setback.declined
+    none => fail Setback.unconfirmed
+  }
+}
+
+fn Exchange.send(self, take kind: QueryKind) {
+  stop_if_canceled()
+  time = now()
+  if @transaction.has_expired(time) { fail Setback.expired }
+
+  query = Query { transaction: @transaction.id, client: @client, kind }
+  match tasks.limit_waits(@transaction.expires - time, () => Transport.send(@to, query)) {
+    :sent => {}
+    :failed => fail Setback.send_failed
+    :malformed => fail BootError.transport_broke
+    // The query may have gone out, and the wait that follows notices a cancel or the expiry.
+    :timed_out | :canceled => {}
+  }
+}
+
+// Returns each offer once, in the order that they arrived.
+fn Exchange.collect_offers(self) -> List<Offer> {
+  deadline = @deadline_in(@timing.offer_window)
+  var offers = Set<Offer>()
+  while next_reply(deadline) is some(reply) {
+    if @transaction.offer_in(reply, now()) is some(offer) { offers.add(offer) }
+  }
+
+  @stop_if_expired()
+  offers.keys()
+}
+
+// Returns none if the server says nothing in time.
+fn Exchange.await_verdict(self, requested: Offer) -> Verdict? {
+  deadline = @deadline_in(@timing.confirmation_wait)
+  while next_reply(deadline) is some(reply) {
+    if @transaction.verdict_in(reply, requested, now()) is some(verdict) { return verdict }
+  }
+
+  @stop_if_expired()
+  none
+}
+
+fn Exchange.deadline_in(self, wait: Duration) -> MonotonicTime {
+  min(now() + wait, @transaction.expires)
+}
+
+fn Exchange.stop_if_expired(self) {
+  if @transaction.has_expired(now()) { fail Setback.expired }
+}
+
+// Returns none once the deadline has passed, however many messages are still waiting.
+fn next_reply(deadline: MonotonicTime) -> Reply? {
+  loop {
+    stop_if_canceled()
+    time_left = deadline - now()
+    if time_left <= 0s { return none }
+
+    match tasks.limit_waits(time_left, () => Transport.receive()) {
+      :received(reply) => return reply
+      :unreadable | :timed_out | :canceled => {}
+      :closed | :malformed => fail BootError.transport_broke
+    }
+  }
+}
+
+fn stop_if_canceled() {
+  if tasks.is_canceled() { fail BootError.canceled }
+}
+
+// Claims name this in place of the clock, which a policy or a transport may read too.
+fn now() -> MonotonicTime { Clock.monotonic() }

@@ -1,0 +1,47 @@
+// The lab that these tests boot in. They see only what a user of the package would.
+
+import netboot {
+  Address, Config, FakeNetwork, Image, Offer, Preferences, ScriptedServer, Setback, Timing,
+}
+
+pub fn address(name: Str) -> Address { Address { host: "{name}.lab.example", port: 6700 } }
+
+pub fn offer_from(server: Str, version: Str = "1.0") -> Offer {
+  Offer { server, address: :v4(0x0a00_0032), image: Image { path: "os.img", version } }
+}
+
+pub fn server(name: Str) -> ScriptedServer {
+  ScriptedServer { at: address(name), offers: [offer_from(name)] }
+}
+
+pub fn network(take servers: List<ScriptedServer>) -> FakeNetwork {
+  FakeNetwork(address("all"), servers)
+}
+
+pub fn config(timing: Timing = Timing {}) -> Config {
+  Config { client: "node-7", broadcast: address("all"), timing }
+}
+
+const preferences = Preferences { servers: ["alpha", "beta"], versions: ["2.0"] }
+
+pub fn boot(given: Config = config()) -> Offer {
+  netboot.boot(given, offer => preferences.rank(offer))
+}
+
+// The servers whose offers were requested, in order.
+pub fn requested(sent: [netboot.SentQuery]) -> List<Text> {
+  sent.filter_map(each => if each.query.kind is :request(offer) {
+    some(offer.server)
+  } else {
+    none
+  })
+}
+
+// Why each transaction failed, in an attempt that has to give up.
+pub fn setbacks(given: Config, policy: readonly fn(Offer) -> Int?) -> List<Setback> {
+  offer = netboot.boot(given, policy) catch :gave_up(tries) {
+    return tries.map(each => each.setback)
+  }
+
+  panic("it booted from {offer.server}")
+}
