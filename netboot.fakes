@@ -2,7 +2,26 @@
 
 import tasks
 
-pub data ScriptedServer { at: Address, offers: List<Offer> }
+// What a server does with one query.
+pub type Action =
+  | answer            // It makes its offers, or confirms the request, at once.
+  | drop              // Its reply is lost.
+  | delay(Duration)   // Its reply comes this much later.
+  | repeat(Duration)  // It answers at once, and a copy comes this much later.
+  | decline           // It declines the request, or makes no offers.
+  | vanish            // It answers neither this query nor any later one.
+
+// An action for each query in turn. The last one goes on for good, so `[:drop]` loses every reply
+// and `[:drop, :answer]` loses just the first.
+pub type Script = List<Action> where not it.is_empty()
+
+// A server only looks at the requests for its own offers.
+pub data ScriptedServer {
+  at: Address,
+  offers: List<Offer>,
+  on_discover: Script = [:answer],
+  on_request: Script = [:answer],
+}
 
 pub data SentQuery { time: MonotonicTime, to: Address, query: Query }
 
@@ -31,8 +50,13 @@ pub fn FakeNetwork.inject(edit self, take reply: Reply, delay: Duration = 0s) {
 pub FakeNetwork is Transport {
   fn send(edit self, to: Address, query: Query) -> Transport.send {
     @sent.push(SentQuery { time: Clock.monotonic(), to, query })
-    reached = @servers.filter(server => to == @broadcast or to == server.at)
-    for reply in reached.flat_map(server => server.replies_to(query)) { @inject(reply) }
+
+    var replies = List<(Reply, Duration)>()
+    for edit server in @servers {
+      if to == @broadcast or to == server.at { replies.append(server.respond(query)) }
+    }
+
+    for (reply, delay) in take replies { @inject(reply, delay) }
     :sent
   }
 
@@ -43,12 +67,36 @@ pub FakeNetwork is Transport {
   }
 }
 
-fn ScriptedServer.replies_to(self, query: Query) -> List<Reply> {
+// Takes the next action in the server's script, and returns each reply with its delay.
+fn ScriptedServer.respond(edit self, query: Query) -> List<(Reply, Duration)> {
+  transaction = query.transaction
   match query.kind {
-    :discover => @offers.map(offer => Reply { transaction: query.transaction, kind: :offer, offer })
-    :request(offer) if @offers.has(offer) => [
-      Reply { transaction: query.transaction, kind: :confirm, offer },
-    ]
-    :request(_) => []
+    :discover => {
+      action = advance(edit @on_discover)
+      if action == :decline { return [] }
+      @perform(action, @offers.map(offer => Reply { transaction, kind: :offer, offer }))
+    }
+    :request(offer) => {
+      if not @offers.has(offer) { return [] }
+      action = advance(edit @on_request)
+      kind: ReplyKind = if action == :decline { :decline } else { :confirm }
+      @perform(action, [Reply { transaction, kind, offer }])
+    }
   }
+}
+
+fn ScriptedServer.perform(edit self, action: Action, replies: [Reply]) -> List<(Reply, Duration)> {
+  if action == :vanish { @offers.clear() }
+  delays: List<Duration> = match action {
+    :answer | :decline => [0s]
+    :drop | :vanish => []
+    :delay(delay) => [delay]
+    :repeat(gap) => [0s, gap]
+  }
+
+  delays.flat_map(delay => replies.map(reply => (reply, delay)))
+}
+
+fn advance(edit script: Script) -> Action {
+  if script.size > 1 { script.remove(0) } else { script[0] }
 }

@@ -1,7 +1,7 @@
 // The lab that these tests boot in. They see only what a user of the package would.
 
 import netboot {
-  Address, Config, FakeNetwork, Image, Offer, Preferences, ScriptedServer, Setback, Timing,
+  Action, Address, Config, FakeNetwork, Image, Offer, Preferences, ScriptedServer, Setback, Timing,
 }
 
 pub fn address(name: Str) -> Address { Address { host: "{name}.lab.example", port: 6700 } }
@@ -10,8 +10,12 @@ pub fn offer_from(server: Str, version: Str = "1.0") -> Offer {
   Offer { server, address: :v4(0x0a00_0032), image: Image { path: "os.img", version } }
 }
 
-pub fn server(name: Str) -> ScriptedServer {
-  ScriptedServer { at: address(name), offers: [offer_from(name)] }
+pub fn server(
+  name: Str,
+  on_discover: [Action] = [:answer],
+  on_request: [Action] = [:answer],
+) -> ScriptedServer {
+  ScriptedServer { at: address(name), offers: [offer_from(name)], on_discover, on_request }
 }
 
 pub fn network(take servers: List<ScriptedServer>) -> FakeNetwork {

@@ -1,0 +1,55 @@
+import netboot { QueryKind, ReplyKind, Transport }
+import sim
+import tasks
+import ./lab { address, network, offer_from, server }
+
+// Sends one query, and returns the kind and the delay of each reply.
+fn ask(kind: QueryKind, to: Str = "all") -> List<(ReplyKind, Duration)> {
+  sim.set_max_delay(0ms)
+  start = Clock.monotonic()
+  transaction = netboot.TransactionId { attempt: "test", number: 1 }
+  expect Transport.send(address(to), netboot.Query { transaction, client: "node-7", kind }) == :sent
+
+  var replies = List<(ReplyKind, Duration)>()
+  while tasks.limit_waits(1m, () => Transport.receive()) is :received(reply) {
+    replies.push((reply.kind, Clock.monotonic() - start))
+  }
+
+  replies
+}
+
+test "a server follows its script, and keeps to the last action" {
+  with Transport = network([server("alpha", [:drop, :answer, :decline, :repeat(2s), :delay(3s)])]) {
+    expect ask(:discover) == []
+    expect ask(:discover) == [(:offer, 0s)]
+    expect ask(:discover) == []
+    expect ask(:discover) == [(:offer, 0s), (:offer, 2s)]
+    expect ask(:discover) == [(:offer, 3s)]
+    expect ask(:discover) == [(:offer, 3s)]
+  }
+}
+
+test "only a request for its own offer moves a server's script on" {
+  with Transport = network([server("alpha", on_request: [:decline, :answer])]) {
+    expect ask(:request(offer_from("beta"))) == []
+    expect ask(:request(offer_from("alpha"))) == [(:decline, 0s)]
+    expect ask(:request(offer_from("alpha"))) == [(:confirm, 0s)]
+  }
+}
+
+test "a server that vanishes never comes back" {
+  with Transport = network([server("alpha", on_request: [:vanish, :answer])]) {
+    expect ask(:discover) == [(:offer, 0s)]
+    expect ask(:request(offer_from("alpha"))) == []
+    expect ask(:request(offer_from("alpha"))) == []
+    expect ask(:discover) == []
+  }
+}
+
+test "a broadcast reaches every server, and replies come in order of arrival" {
+  with Transport = network([server("alpha", [:delay(5s)]), server("beta", [:delay(1s)])]) {
+    expect ask(:discover) == [(:offer, 1s), (:offer, 5s)]
+    expect ask(:discover, to: "alpha") == [(:offer, 5s)]
+    expect ask(:discover, to: "nobody") == []
+  }
+}
