@@ -12,14 +12,34 @@ Address is Shown {
 pub data Config {
   client: Text,  // the machine's name for servers, such as its hardware address
   broadcast: Address,
+  fallback_servers: List<Address> = [],  // tried in order, if broadcasting gets nowhere
   timing: Timing = Timing {},
 }
 
 pub type PositiveDuration = Duration where it > 0s
+pub type Tries = Int where it >= 1
 
 // A transaction has to outlast its window, or no offer could ever be requested.
 pub data Timing {
   offer_window: PositiveDuration = 1s,       // how long to collect offers
   confirmation_wait: PositiveDuration = 2s,  // how long to wait after each request
   lifetime: PositiveDuration = 10s,          // from opening a transaction to its expiry
+  tries: Tries = 3,                          // transactions for each address
+  first_delay: PositiveDuration = 1s,        // before the first retry
+  max_delay: PositiveDuration = 30s,         // the cap on every delay, even the first
 } where offer_window < lifetime
+
+// Returns how long to wait before the next retry, given the delay before the last one, if any.
+pub fn Timing.delay_after(self, previous: Duration?) -> Duration {
+  claim result
+    == min(if previous is some(delay) { delay + delay } else { @first_delay }, @max_delay)
+
+  // Delays grow until they reach the cap, and then stay there.
+  claim result <= @max_delay
+  claim if previous is some(delay) and 0s < delay <= @max_delay {
+    result > delay or result == @max_delay
+  }
+
+  uncapped = if previous is some(delay) { delay * 2 } else { @first_delay }
+  min(uncapped, @max_delay)
+}

@@ -13,6 +13,7 @@ pub type PositiveDuration = configuration.PositiveDuration
 
 pub type Address = configuration.Address
 pub type Config = configuration.Config
+pub type Tries = configuration.Tries
 pub type Timing = configuration.Timing
 pub type TransactionId = messages.TransactionId
 pub type Image = messages.Image
@@ -61,27 +62,46 @@ BootError is Shown {
   }
 }
 
-// Makes one boot attempt, and returns the offer that a server confirmed.
+// Makes one boot attempt, and returns the offer that a server confirmed. It tries the broadcast
+// address and then each fallback server, `timing.tries` times each. Each try is a new transaction.
 //
 // The policy gives each offer a rank, and the lowest is best. It rejects an offer by returning
 // none.
 pub fn boot(config: Config, policy: readonly fn(Offer) -> Int?) -> Offer fails BootError
     uses Clock, Random, Transport, tasks {
   attempt = clock.random_id(Int.max_value()).hex(16)
-  transaction = Transaction {
-    id: TransactionId { attempt, number: 1 },
-    expires: now() + config.timing.lifetime,
+  timing = config.timing
+  var failed_tries = List<FailedTry>(), last_delay: Duration? = none
+  for to in [config.broadcast] + config.fallback_servers {
+    for _ in 0..timing.tries {
+      if not failed_tries.is_empty() {
+        delay = timing.delay_after(last_delay)
+        pause(delay)
+        last_delay = delay
+      }
+
+      transaction =
+        open_transaction(TransactionId { attempt, number: failed_tries.size + 1 }, timing.lifetime)
+      exchange = Exchange { transaction, client: config.client, to, timing }
+      return exchange.negotiate(policy) catch Setback(setback) {
+        failed_tries.push(FailedTry { to, setback })
+        continue
+      }
+    }
   }
 
-  exchange = Exchange {
-    transaction,
-    client: config.client,
-    to: config.broadcast,
-    timing: config.timing,
-  }
+  fail BootError.gave_up(failed_tries)
+}
 
-  exchange.negotiate(policy) catch Setback(setback) {
-    fail BootError.gave_up([FailedTry { to: config.broadcast, setback }])
+fn open_transaction(take id: TransactionId, lifetime: Duration) -> Transaction {
+  Transaction { id, expires: now() + lifetime }
+}
+
+fn pause(delay: Duration) {
+  match tasks.sleep(delay) {
+    :woke => {}
+    :timed_out | :canceled => fail BootError.canceled
+    :malformed => panic("the host's timer gave an invalid answer")
   }
 }
 

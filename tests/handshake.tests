@@ -24,7 +24,7 @@ test "a server may offer several images" {
 
 test "an offer that the policy rejects is never requested"
     with Transport = network([server("alpha")]) {
-  expect setbacks(config(), _ => none) == [:offers_rejected]
+  expect setbacks(config(), _ => none) == [:offers_rejected, :offers_rejected, :offers_rejected]
   expect requested(Transport.sent).is_empty()
 }
 
@@ -35,7 +35,7 @@ test "a policy that outlasts the transaction gets nothing requested"
     0
   })
 
-  expect found == [:expired]
+  expect found == [:expired, :expired, :expired]
   expect requested(Transport.sent).is_empty()
 }
 

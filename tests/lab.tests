@@ -22,8 +22,13 @@ pub fn network(take servers: List<ScriptedServer>) -> FakeNetwork {
   FakeNetwork(address("all"), servers)
 }
 
-pub fn config(timing: Timing = Timing {}) -> Config {
-  Config { client: "node-7", broadcast: address("all"), timing }
+pub fn config(timing: Timing = Timing {}, fallbacks: [Str] = []) -> Config {
+  Config {
+    client: "node-7",
+    broadcast: address("all"),
+    fallback_servers: fallbacks.map(address),
+    timing,
+  }
 }
 
 const preferences = Preferences { servers: ["alpha", "beta"], versions: ["2.0"] }
@@ -48,4 +53,8 @@ pub fn setbacks(given: Config, policy: readonly fn(Offer) -> Int?) -> List<Setba
   }
 
   panic("it booted from {offer.server}")
+}
+
+pub fn discovers(sent: [netboot.SentQuery]) -> List<netboot.SentQuery> {
+  sent.filter(each => each.query.kind == :discover)
 }

@@ -23,13 +23,13 @@ test "a confirmation just before the expiry is accepted" {
 test "a confirmation at or after the expiry isn't" {
   sim.set_max_delay(0ms)
   with Transport = network([server("alpha", on_request: [:delay(each(2s, 2001ms))])]) {
-    expect setbacks(config(short_lived), _ => 0) == [:expired]
+    expect setbacks(config(short_lived), _ => 0) == [:expired, :expired, :expired]
   }
 }
 
 test "a repeated offer is requested once" {
   with Transport = network([server("alpha", [:repeat(each(0s, 500ms, 1500ms))], [:drop])]) {
-    expect setbacks(config(), _ => 0) == [:unconfirmed]
+    expect setbacks(config(Timing { tries: 1 }), _ => 0) == [:unconfirmed]
     expect requested(Transport.sent) == ["alpha"]
   }
 }

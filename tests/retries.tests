@@ -1,0 +1,102 @@
+import netboot { Reply, SentQuery, Timing, Transport }
+import sim
+import tasks
+import ./lab { address, boot, config, discovers, network, offer_from, requested, server, setbacks }
+
+// The delays between discovers that got no offer within the default window.
+fn delays(sent: [SentQuery]) -> List<Duration> {
+  List.filled_by(sent.size - 1, at => sent[at + 1].time - sent[at].time - 1s)
+}
+
+test "delays double up to the cap, and don't start again at a fallback server"
+    with Transport = network([]) {
+  sim.set_max_delay(0ms)
+  expect boot(config(Timing { tries: 2, max_delay: 5s }, ["alpha", "beta"])) fails :gave_up(_)
+  expect Transport.sent.map(each => each.to)
+    == ["all", "all", "alpha", "alpha", "beta", "beta"].map(address)
+  expect Transport.sent.map(each => each.query.transaction.number) == [1, 2, 3, 4, 5, 6]
+  expect delays(Transport.sent) == [1s, 2s, 4s, 5s, 5s]
+
+  // There's no delay after the last try.
+  expect Clock.monotonic() - Transport.sent[5].time == 1s
+}
+
+test "the cap applies to the first delay too" with Transport = network([]) {
+  sim.set_max_delay(0ms)
+  expect boot(config(Timing { first_delay: 1h, max_delay: 200ms })) fails :gave_up(_)
+  expect delays(Transport.sent) == [200ms, 200ms]
+}
+
+test "a long attempt stays at the cap" with Transport = network([]) {
+  sim.set_max_delay(0ms)
+  expect boot(config(Timing { tries: 200 })) fails :gave_up(_)
+  expect delays(Transport.sent) == [1s, 2s, 4s, 8s, 16s] + List.filled(194, 30s)
+}
+
+test "a lost offer or confirmation costs one retry, and not the preferred server" {
+  alpha = each(server("alpha", [:drop, :answer]), server("alpha", on_request: [:drop, :answer]))
+  with Transport = network([alpha, server("beta", [:drop, :answer])]) {
+    expect boot() == offer_from("alpha")
+    expect discovers(Transport.sent).size == 2
+  }
+}
+
+test "a server that vanishes after its offer gives way to another" {
+  with Transport = network([server("alpha", on_request: [:vanish]), server("beta")]) {
+    expect boot() == offer_from("beta")
+    expect requested(Transport.sent) == ["alpha", "beta"]
+  }
+}
+
+test "a server that broadcasts don't reach is found by falling back"
+    with Transport = network([server("gamma")]) {
+  given = netboot.Config {
+    ..config(fallbacks: ["gone", "gamma", "unused"]),
+    broadcast: address("elsewhere"),
+  }
+
+  expect boot(given) == offer_from("gamma")
+  expect Transport.sent.map(each => each.to)
+    == ["elsewhere", "elsewhere", "elsewhere", "gone", "gone", "gone", "gamma", "gamma"].map(
+      address
+    )
+}
+
+test "a confirmation for the last transaction doesn't confirm the same offer in this one" {
+  // The first request goes out at 1s and the second at 5s, so this arrives during the second wait.
+  with Transport = network([server("alpha", on_request: [:delay(5s), :drop])]) {
+    expect setbacks(config(Timing { tries: 2 }), _ => 0) == [:unconfirmed, :unconfirmed]
+    expect Transport.receive.calls.any(
+      call => call.result is :received(Reply { kind: :confirm, .. })
+    )
+  }
+}
+
+test "an offer for the last transaction isn't ranked in this one" {
+  // The second window is from 2s to 3s.
+  with Transport =
+      network([server("alpha", [:delay(2500ms), :drop]), server("beta", [:drop, :answer])]) {
+    expect boot() == offer_from("beta")
+    expect requested(Transport.sent) == ["beta"]
+  }
+}
+
+test "a send that fails is tried again" with Transport = network([server("alpha")]) {
+  Transport.send.answer_next(:failed)
+  expect boot() == offer_from("alpha")
+}
+
+test "giving up says what went wrong at each address"
+    with Transport = network([server("alpha", on_request: [:decline])]) {
+  Transport.send.answer_next(:failed)
+  message = boot(config(Timing { tries: 1 }, ["alpha", "beta"])).server catch e { "{e}" }
+  expect message
+    == "gave up: all.lab.example port 6700: the transport couldn't send; "
+      + "alpha.lab.example port 6700: the request was declined; "
+      + "beta.lab.example port 6700: no offer came"
+}
+
+test "the caller's deadline cuts a delay short" with Transport = network([]) {
+  expect tasks.limit_waits(1500ms, () => boot()) fails :canceled
+  expect Transport.sent.size == 1
+}
