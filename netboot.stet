@@ -73,7 +73,7 @@ pub fn boot(config: Config, policy: readonly fn(Offer) -> Int?) -> Offer fails B
   timing = config.timing
   var failed_tries = List<FailedTry>(), last_delay: Duration? = none
   for to in [config.broadcast] + config.fallback_servers {
-    for _ in 0..timing.tries {
+    for try_index in 0..timing.tries {
       if not failed_tries.is_empty() {
         delay = timing.delay_after(last_delay)
         pause(delay)
@@ -83,7 +83,8 @@ pub fn boot(config: Config, policy: readonly fn(Offer) -> Int?) -> Offer fails B
       transaction =
         open_transaction(TransactionId { attempt, number: failed_tries.size + 1 }, timing.lifetime)
       exchange = Exchange { transaction, client: config.client, to, timing }
-      return exchange.negotiate(policy) catch Setback(setback) {
+      is_last_try = try_index == timing.tries - 1
+      return exchange.negotiate(is_last_try, policy) catch Setback(setback) {
         failed_tries.push(FailedTry { to, setback })
         continue
       }
@@ -109,19 +110,26 @@ fn pause(delay: Duration) {
 // offer. So a forged reply can't make the client send anywhere new.
 type Exchange { transaction: Transaction, client: Text, to: Address, timing: Timing }
 
-fn Exchange.negotiate(self, policy: readonly fn(Offer) -> Int?) -> Offer {
+fn Exchange.negotiate(self, is_last_try: Bool, policy: readonly fn(Offer) -> Int?) -> Offer {
   @send(:discover)
   offers = @collect_offers()
   if offers.is_empty() { fail Setback.no_offers }
 
-  ranked = ranking.best_first(offers, policy)
-  best = ranked.first() else fail Setback.offers_rejected
-  @send(:request(best))
-  match @await_verdict(best) {
-    some(:confirmed) => best
-    some(:declined) => fail Setback.declined
-    none => fail Setback.unconfirmed
+  var setback = Setback.offers_rejected
+  for offer in ranking.best_first(offers, policy) {
+    @send(:request(offer))
+    setback = match @await_verdict(offer) {
+      some(:confirmed) => return offer
+      some(:declined) => :declined
+      none => :unconfirmed
+    }
+
+    // Silence may be one lost message, so the better offer gets its retries first. The last try
+    // goes on, or a server that offers and never confirms would shut out all those ranked below it.
+    if setback == :unconfirmed and not is_last_try { break }
   }
+
+  fail setback
 }
 
 fn Exchange.send(self, take kind: QueryKind) {

@@ -1,0 +1,42 @@
+import netboot { Timing, Transport }
+import ./lab { boot, config, discovers, network, offer_from, requested, server, setbacks }
+
+test "a decline moves on to the next best offer in the same transaction" {
+  with Transport =
+      network([server("gamma"), server("beta"), server("alpha", on_request: [:decline])]) {
+    expect boot() == offer_from("beta")
+    expect requested(Transport.sent) == ["alpha", "beta"]
+    expect discovers(Transport.sent).size == 1
+  }
+}
+
+test "a server that never confirms gets its tries, and then gives way" {
+  with Transport = network([server("alpha", on_request: [:drop]), server("beta")]) {
+    expect boot() == offer_from("beta")
+    expect requested(Transport.sent) == ["alpha", "alpha", "alpha", "beta"]
+  }
+}
+
+test "a late confirmation of one offer doesn't confirm the next" {
+  with Transport =
+      network([server("alpha", on_request: [:delay(3s)]), server("beta", on_request: [:drop])]) {
+    expect setbacks(config(Timing { tries: 1 }), _ => 0) == [:unconfirmed]
+    expect requested(Transport.sent) == ["alpha", "beta"]
+  }
+}
+
+test "the next best offer isn't requested once the transaction has expired" {
+  with Transport = network([server("alpha", on_request: [:drop]), server("beta")]) {
+    expect setbacks(config(Timing { tries: 1, lifetime: 2500ms }), _ => 0) == [:expired]
+    expect requested(Transport.sent) == ["alpha"]
+  }
+}
+
+test "a rejected offer isn't a last resort" {
+  with Transport = network([server("alpha", on_request: [:decline]), server("beta")]) {
+    found =
+      setbacks(config(Timing { tries: 1 }), offer => if offer.server == "beta" { none } else { 0 })
+    expect found == [:declined]
+    expect requested(Transport.sent) == ["alpha"]
+  }
+}
