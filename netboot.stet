@@ -69,11 +69,75 @@ BootError is Shown {
 // none.
 pub fn boot(config: Config, policy: readonly fn(Offer) -> Int?) -> Offer fails BootError
     uses Clock, Random, Transport, tasks {
+  // The offer was confirmed for the latest transaction, which hadn't expired at the last look at
+  // the clock.
+  claim if succeeds {
+    last open_transaction returned current
+      and last Transport.receive returned :received(reply)
+      and reply == Reply { transaction: current.id, kind: :confirm, offer: result }
+      and last now returned time
+      and time < current.expires
+  }
+
+  // It's the offer that was last requested.
+  claim if succeeds {
+    last Transport.send(_, query) returned _ and query.kind == :request(result)
+  }
+
+  // Every query is for the latest transaction, and none is sent once that has expired.
+  claim before Transport.send(_, query) {
+    last open_transaction returned current
+      and query.transaction == current.id
+      and last now returned time
+      and time < current.expires
+  }
+
+  // A transaction lasts for the configured lifetime.
+  claim before open_transaction(_, lifetime) { lifetime == config.timing.lifetime }
+
+  // No transaction id is reused, and each transaction has one discover.
+  claim before Transport.send(_, query) {
+    query.kind != :discover
+      or every Transport.send(_, earlier) returned _ { earlier.transaction != query.transaction }
+  }
+
+  claim before open_transaction(id, _) {
+    every open_transaction(earlier, _) returned _ { earlier != id }
+  }
+
+  // Every retry has a delay before it. Delays never shrink, or exceed the cap.
+  claim before open_transaction(_, _) { pause.calls.size == open_transaction.calls.size }
+  claim before pause(delay) {
+    0s < delay <= config.timing.max_delay and every pause(earlier) returned _ { earlier <= delay }
+  }
+
+  // Only configured addresses are sent to.
+  claim before Transport.send(to, _) { to == config.broadcast or config.fallback_servers.has(to) }
+
+  // The addresses get their tries in order, and it gives up only after all of them.
+  claim before Transport.send(to, _) {
+    to
+      == ([config.broadcast] + config.fallback_servers)[
+        (open_transaction.calls.size - 1) / config.timing.tries
+      ]
+  }
+
+  claim if fails :gave_up(_) {
+    open_transaction.calls.size == (1 + config.fallback_servers.size) * config.timing.tries
+  }
+
   attempt = clock.random_id(Int.max_value()).hex(16)
   timing = config.timing
   var failed_tries = List<FailedTry>(), last_delay: Duration? = none
-  for to in [config.broadcast] + config.fallback_servers {
+  addresses = [config.broadcast] + config.fallback_servers
+  for address_index, to in addresses {
+    invariant failed_tries.size == address_index * timing.tries
+    invariant has_made_tries(failed_tries.size)
+
     for try_index in 0..timing.tries {
+      invariant failed_tries.size == address_index * timing.tries + try_index
+      invariant has_made_tries(failed_tries.size)
+
       if not failed_tries.is_empty() {
         delay = timing.delay_after(last_delay)
         pause(delay)
@@ -94,7 +158,17 @@ pub fn boot(config: Config, policy: readonly fn(Offer) -> Int?) -> Offer fails B
   fail BootError.gave_up(failed_tries)
 }
 
+// What the calls so far look like, between one try and the next.
+spec fn has_made_tries(count: Int) -> Bool {
+  open_transaction.calls.size == count
+    and pause.calls.size == max(count - 1, 0)
+    and every open_transaction(id, _) returned _ { id.number <= count }
+    and every Transport.send(_, query) returned _ { query.transaction.number <= count }
+}
+
 fn open_transaction(take id: TransactionId, lifetime: Duration) -> Transaction {
+  claim result.id == old id and last now returned time and result.expires == time + lifetime
+
   Transaction { id, expires: now() + lifetime }
 }
 
@@ -111,6 +185,8 @@ fn pause(delay: Duration) {
 type Exchange { transaction: Transaction, client: Text, to: Address, timing: Timing }
 
 fn Exchange.negotiate(self, is_last_try: Bool, policy: readonly fn(Offer) -> Int?) -> Offer {
+  claim never fails BootError.gave_up(_)
+
   @send(:discover)
   offers = @collect_offers()
   if offers.is_empty() { fail Setback.no_offers }
