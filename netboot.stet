@@ -92,6 +92,15 @@ pub fn boot(config: Config, policy: readonly fn(Offer) -> Int?) -> Offer fails B
       and time < current.expires
   }
 
+  // Those looks at the clock came after the confirmation, and after the policy had run.
+  claim if succeeds {
+    after Transport.receive returned _ { now called }
+  }
+
+  claim before Transport.send(_, _) {
+    after ranking.best_first returned _ { now called }
+  }
+
   // A transaction lasts for the configured lifetime.
   claim before open_transaction(_, lifetime) { lifetime == config.timing.lifetime }
 
@@ -116,10 +125,8 @@ pub fn boot(config: Config, policy: readonly fn(Offer) -> Int?) -> Offer fails B
 
   // The addresses get their tries in order, and it gives up only after all of them.
   claim before Transport.send(to, _) {
-    to
-      == ([config.broadcast] + config.fallback_servers)[
-        (open_transaction.calls.size - 1) / config.timing.tries
-      ]
+    turn = (open_transaction.calls.size - 1) / config.timing.tries
+    to == if turn == 0 { config.broadcast } else { config.fallback_servers[turn - 1] }
   }
 
   claim if fails :gave_up(_) {
@@ -185,6 +192,7 @@ fn pause(delay: Duration) {
 type Exchange { transaction: Transaction, client: Text, to: Address, timing: Timing }
 
 fn Exchange.negotiate(self, is_last_try: Bool, policy: readonly fn(Offer) -> Int?) -> Offer {
+  // The claim in `boot` about giving up relies on this.
   claim never fails BootError.gave_up(_)
 
   @send(:discover)
