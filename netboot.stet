@@ -35,13 +35,13 @@ pub port Transport {
 }
 
 // Why a transaction came to nothing.
-pub table Setback | description: Str {
-  send_failed     | "the transport couldn't send"
-  no_offers       | "no offer came"
-  offers_rejected | "the policy rejected every offer"
-  declined        | "the request was declined"
-  unconfirmed     | "no confirmation came"
-  expired         | "the transaction expired"
+pub table Setback  | description: Str {
+  transport_failed | "a call to the transport failed"
+  no_offers        | "no offer came"
+  offers_rejected  | "the policy rejected every offer"
+  declined         | "the request was declined"
+  unconfirmed      | "no confirmation came"
+  expired          | "the transaction expired"
 }
 
 pub data FailedTry { to: Address, setback: Setback }
@@ -49,7 +49,7 @@ pub data FailedTry { to: Address, setback: Setback }
 pub type BootError =
   | gave_up(List<FailedTry>)  // It lists every transaction, in order.
   | canceled                  // The calling task was canceled, or ran past its deadline.
-  | transport_broke
+  | transport_closed
 
 BootError is Shown {
   fn text(self) -> Text {
@@ -57,7 +57,7 @@ BootError is Shown {
       :gave_up(tries) =>
         "gave up: " + tries.map(each => "{each.to}: {each.setback.description}").join("; ")
       :canceled => "the boot was canceled"
-      :transport_broke => "the transport closed or broke"
+      :transport_closed => "the transport was closed"
     }
   }
 }
@@ -224,8 +224,7 @@ fn Exchange.send(self, take kind: QueryKind) {
   query = Query { transaction: @transaction.id, client: @client, kind }
   match tasks.limit_waits(@transaction.expires - time, () => Transport.send(@to, query)) {
     :sent => {}
-    :failed => fail Setback.send_failed
-    :malformed => fail BootError.transport_broke
+    :failed | :malformed => fail Setback.transport_failed
     // The query may have gone out, and the wait that follows notices a cancel or the expiry.
     :timed_out | :canceled => {}
   }
@@ -272,7 +271,8 @@ fn next_reply(deadline: MonotonicTime) -> Reply? {
     match tasks.limit_waits(time_left, () => Transport.receive()) {
       :received(reply) => return reply
       :unreadable | :timed_out | :canceled => {}
-      :closed | :malformed => fail BootError.transport_broke
+      :malformed => fail Setback.transport_failed
+      :closed => fail BootError.transport_closed
     }
   }
 }

@@ -49,9 +49,9 @@ test "an unreadable message is skipped" with Transport = network([server("alpha"
   expect boot() == offer_from("alpha")
 }
 
-test "a broken transport ends the attempt" with Transport = network([server("alpha")]) {
-  Transport.receive.answer_next(each(:closed, :malformed))
-  expect boot() fails :transport_broke
+test "a closed transport ends the attempt" with Transport = network([server("alpha")]) {
+  Transport.receive.answer_next(:closed)
+  expect boot() fails :transport_closed
 }
 
 test "the caller's deadline ends the attempt" with Transport = network([server("alpha")]) {

@@ -82,8 +82,14 @@ test "an offer for the last transaction isn't ranked in this one" {
 }
 
 test "a send that fails is tried again" with Transport = network([server("alpha")]) {
-  Transport.send.answer_next(:failed)
+  Transport.send.answer_next(each(:failed, :malformed))
   expect boot() == offer_from("alpha")
+}
+
+test "a receive that breaks costs one try" with Transport = network([server("alpha")]) {
+  Transport.receive.answer_next(:malformed)
+  expect boot() == offer_from("alpha")
+  expect discovers(Transport.sent).size == 2
 }
 
 test "giving up says what went wrong at each address"
@@ -91,7 +97,7 @@ test "giving up says what went wrong at each address"
   Transport.send.answer_next(:failed)
   message = boot(config(Timing { tries: 1 }, ["alpha", "beta"])).server catch e { "{e}" }
   expect message
-    == "gave up: all.lab.example port 6700: the transport couldn't send; "
+    == "gave up: all.lab.example port 6700: a call to the transport failed; "
       + "alpha.lab.example port 6700: the request was declined; "
       + "beta.lab.example port 6700: no offer came"
 }
