@@ -1,0 +1,194 @@
+// Boots against generated servers, and judges the client only by what crossed the transport.
+
+import netboot { Action, Config, Offer, Reply, SentQuery, Timing, Transport }
+import sim
+import ./lab { address, config, discovers, network, offer_from, server }
+
+// Times are whole multiples of half a second, so that arrivals often tie with deadlines.
+type Ticks = Int where 1 <= it <= 12
+type Step = answer | drop | delay(Ticks) | repeat(Ticks) | decline | vanish
+type Steps = List<Step> where 1 <= it.size <= 4
+type Rank = Int where 0 <= it <= 2
+type FewTries = Int where 1 <= it <= 3
+
+data ServerPlan { on_discover: Steps, on_request: Steps, rank: Rank?, is_fallback: Bool }
+type ServerPlans = List<ServerPlan> where it.size <= 4
+
+data TimingPlan {
+  window: Ticks,
+  wait: Ticks,
+  life_after_window: Ticks,
+  tries: FewTries,
+  first_delay: Ticks,
+  cap: Ticks,
+}
+
+fn Step.action(self) -> Action {
+  match self {
+    :answer => :answer
+    :drop => :drop
+    :delay(ticks) => :delay(500ms * ticks)
+    :repeat(ticks) => :repeat(500ms * ticks)
+    :decline => :decline
+    :vanish => :vanish
+  }
+}
+
+fn TimingPlan.timing(self) -> Timing {
+  Timing {
+    offer_window: 500ms * @window,
+    confirmation_wait: 500ms * @wait,
+    lifetime: 500ms * (@window + @life_after_window),
+    tries: @tries,
+    first_delay: 500ms * @first_delay,
+    max_delay: 500ms * @cap,
+  }
+}
+
+// Each server is named for its position.
+fn servers(plans: [ServerPlan]) -> List<netboot.ScriptedServer> {
+  List.filled_by(plans.size, at => {
+    server(
+      "{at}",
+      plans[at].on_discover.map(step => step.action()),
+      plans[at].on_request.map(step => step.action()),
+    )
+  })
+}
+
+fn config_for(plans: [ServerPlan], timing: Timing) -> Config {
+  var given = config(timing)
+  for at, plan in plans {
+    if plan.is_fallback { given.fallback_servers.push(address("{at}")) }
+  }
+
+  given
+}
+
+fn rank_of(plans: [ServerPlan], offer: Offer) -> Int? { try plans[try offer.server.to_int()].rank }
+
+fn try_to_boot(given: Config, policy: readonly fn(Offer) -> Int?) -> Offer? {
+  netboot.boot(given, policy) catch :gave_up(_) { return none }
+}
+
+fn requests(sent: [SentQuery], discover: SentQuery) -> List<Offer> {
+  sent.filter_map(each => {
+    :request(offer) = each.query.kind else return none
+    if each.query.transaction == discover.query.transaction { offer } else { none }
+  })
+}
+
+test "the rules hold whatever the servers do" (plans: ServerPlans, timing_plan: TimingPlan) {
+  sim.set_max_delay(0ms)
+  given = config_for(plans, timing_plan.timing())
+  with Transport = network(servers(plans)) {
+    booted = try_to_boot(given, offer => rank_of(plans, offer))
+    sent = Transport.sent
+    opened = discovers(sent)
+    received = Transport.receive.calls.filter_map(call => {
+      :received(reply) = call.result else return none
+      reply
+    })
+
+    expect Set.of(opened.map(each => each.query.transaction)).size == opened.size
+    for discover in opened {
+      // Only this transaction's offers are requested, once each, best first, and none rejected.
+      transaction = discover.query.transaction
+      asked = requests(sent, discover)
+      expect asked.all(offer => received.has(Reply { transaction, kind: :offer, offer }))
+      expect Set.of(asked).size == asked.size
+      ranks = asked.filter_map(offer => rank_of(plans, offer))
+      expect ranks.size == asked.size and ranks.is_sorted()
+    }
+
+    if booted is some(offer) {
+      latest = opened[opened.size - 1]
+      expect Clock.monotonic() - latest.time < given.timing.lifetime
+      expect received.last()
+        == Reply { transaction: latest.query.transaction, kind: :confirm, offer }
+      expect requests(sent, latest).last() == offer
+    } else {
+      addresses = [given.broadcast] + given.fallback_servers
+      expect opened.map(each => each.to)
+        == addresses.flat_map(to => List.filled(given.timing.tries, to))
+    }
+  }
+}
+
+test "no other servers can keep the client from a healthy fallback" (
+  others: ServerPlans,
+  timing: TimingPlan,
+) {
+  plans = others
+    + [ServerPlan { on_discover: [:answer], on_request: [:answer], rank: 2, is_fallback: true }]
+  with Transport = network(servers(plans)) {
+    expect try_to_boot(config_for(plans, timing.timing()), offer => rank_of(plans, offer))
+      is not none
+  }
+}
+
+test "among healthy servers, the first of those ranked best wins" (ranks: List<Rank?>) {
+  plans = ranks.map(rank => ServerPlan {
+    on_discover: [:answer],
+    on_request: [:answer],
+    rank,
+    is_fallback: false,
+  })
+
+  winner = ranks.find(0) else ranks.find(1) else ranks.find(2)
+  sim.set_max_delay(0ms)
+  with Transport = network(servers(plans)) {
+    expect try_to_boot(config(), offer => rank_of(plans, offer))
+      == winner.map(at => offer_from("{at}"))
+  }
+}
+
+test "the rules hold when the transport itself loses and holds up calls"
+    with Transport = network([server("alpha", [:repeat(3s)], [:repeat(3s)]), server("beta")]) {
+  given = config(fallbacks: ["beta"])
+  simulate(() => {
+    booted = try_to_boot(given, _ => 0)
+    queries = Transport.send.calls.map(call => call.args.query)
+    ids = queries.filter(query => query.kind == :discover).map(query => query.transaction)
+    expect Set.of(ids).size == ids.size
+
+    if booted is some(offer) {
+      transaction = ids[ids.size - 1]
+      expect Transport.receive.calls.last()?.result
+        == :received(Reply { transaction, kind: :confirm, offer })
+      expect discovers(Transport.sent).any(each => {
+        each.query.transaction == transaction
+          and Clock.monotonic() - each.time < given.timing.lifetime
+      })
+    } else {
+      expect Sim.has_faults() and ids.size == 6
+    }
+  })
+}
+
+// Has something to deliver every millisecond, for ever.
+type Flood { noise: Transport.receive }
+
+Flood is Transport {
+  fn send(self, _to: netboot.Address, _query: netboot.Query) -> Transport.send { :sent }
+
+  fn receive(self) -> Transport.receive {
+    Sim.delay(1)
+    @noise
+  }
+}
+
+test "a flood of other traffic doesn't hold the window open" {
+  stray = Reply {
+    transaction: netboot.TransactionId { attempt: "other", number: 1 },
+    kind: :offer,
+    offer: offer_from("alpha"),
+  }
+
+  start = Clock.monotonic()
+  with Transport = Flood { noise: each(:received(stray), :unreadable) } {
+    expect lab.setbacks(config(Timing { tries: 1 }), _ => 0) == [:no_offers]
+  }
+
+  expect Clock.monotonic() - start < 1010ms
+}
