@@ -1,0 +1,107 @@
+// Boots over real UDP, from a server that it runs itself on the loopback address. The server can't
+// hear broadcasts, so the client retries and then falls back to it.
+
+import json
+import net
+import netboot { Address, Image, Offer, Query, Reply, Transport }
+import sockets { Datagrams }
+import tasks
+
+const loopback: Host = "127.0.0.1"
+const max_datagram_size = 65_507
+
+// Sends each message as one datagram of JSON.
+type UdpTransport { socket: read net.Socket }
+
+UdpTransport is Transport {
+  fn send(self, to: Address, query: Query) -> Transport.send {
+    action = if query.kind is :request(offer) { "request {offer.image.path}" } else { "discover" }
+    Console.print("transaction {query.transaction.number}, to {to.host}: {action}")
+
+    match Udp.send(@socket, to.host, to.port, json.encode(query)) {
+      :sent => :sent
+      :timed_out | :canceled => :canceled
+      :refused | :closed | :malformed => :failed
+    }
+  }
+
+  fn receive(self) -> Transport.receive {
+    var bytes = List<u8>()
+    match Udp.receive(@socket, edit bytes, max_datagram_size) {
+      :ok(_, _) => :received(json.decode<Reply>(bytes) catch _ { return :unreadable })
+      :refused | :malformed => :unreadable
+      :timed_out | :canceled => :canceled
+      :closed => :closed
+    }
+  }
+}
+
+fn boot(socket: net.Socket, port: net.Port) -> Offer {
+  config = netboot.Config {
+    client: "02:00:00:00:00:07",
+    broadcast: Address { host: "127.255.255.255", port },
+    fallback_servers: [Address { host: loopback, port }],
+    timing: netboot.Timing { tries: 2, first_delay: 100ms },
+  }
+
+  preferences = netboot.Preferences { versions: ["2.1", "2.0"] }
+  with Transport = UdpTransport { socket } {
+    netboot.boot(config, offer => preferences.rank(offer))
+  }
+}
+
+// Answers queries until its task is canceled. It has one address to give, and two images.
+fn serve(socket: net.Socket) {
+  offers = ["2.0", "2.1"].map(version => Offer {
+    server: "rack-1",
+    address: :v4(0x0a00_0032),
+    image: Image { path: "lab-{version}.img", version },
+  })
+
+  loop {
+    var bytes = List<u8>()
+    :ok(_, sender) = Udp.receive(socket, edit bytes, max_datagram_size) else return
+    query = json.decode<Query>(bytes) catch _ { continue }
+    for offer in offers {
+      kind: netboot.ReplyKind = match query.kind {
+        :discover => :offer
+        :request(requested) if requested == offer => :confirm
+        :request(_) => continue
+      }
+
+      // If this is lost, the client tries again.
+      _ = Udp.reply(socket, sender, json.encode(Reply {
+        transaction: query.transaction,
+        kind,
+        offer,
+      }))
+    }
+  }
+}
+
+fn port_of(socket: net.Socket) -> net.Port? { net.Port.of(try net.LocalPort.of_socket(socket)) }
+
+fn main() -> u8 {
+  server_socket = net.listen_udp(loopback, 0)
+  port = port_of(server_socket) else panic("a socket that was just opened has a port")
+  client_socket = net.listen_udp(loopback, 0)
+  if Datagrams.set_option(client_socket, :broadcast, :on) is :failed(_) {
+    Log.line("this machine doesn't allow broadcasts")
+    return 1
+  }
+
+  (code, _) = tasks.race(
+    () => {
+      offer = boot(client_socket, port) catch e {
+        Log.line("{e}")
+        return u8(1)
+      }
+
+      Console.print("booting {offer.image.path} from {offer.server}, as {offer.address}")
+      0
+    },
+    () => serve(server_socket),
+  )
+
+  code
+}
