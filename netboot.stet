@@ -282,4 +282,8 @@ fn stop_if_canceled() {
 }
 
 // Claims name this in place of the clock, which a policy or a transport may read too.
-fn now() -> MonotonicTime { Clock.monotonic() }
+fn now() -> MonotonicTime {
+  claim last Clock.monotonic returned time and result == time
+
+  Clock.monotonic()
+}
