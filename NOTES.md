@@ -12,3 +12,14 @@
 5. Ranking offers never changes my lists of preferred servers and image versions.
 6. My policy decides: the best offer is requested first, and one that it rejects is never requested.
 7. The client sends only to the addresses that I configured, and doesn't give up until it has tried them all.
+
+## Other rules
+- Every retry is a new transaction, with a new discover. Late replies to the earlier ones are ignored.
+- A transaction has expired at the very instant that its lifetime ends.
+- The window always runs to its end, even for a fallback server. An offer that comes later is ignored, and one that's repeated counts once.
+- A request goes to the address that its discover went to, and names its server in the offer. So a server that isn't configured can be booted from, if it answers the broadcast and the policy allows it.
+- After a decline, the next best offer is requested at once, in the same transaction.
+- After silence, the client retries, so that one lost message doesn't cost it the preferred server. On an address's last try it goes on to the next best offers instead, until the transaction expires.
+- A try that ends in declines, in rejected offers or in a failed call to the transport is retried like one that got no reply. Only a closed transport or a cancel ends the attempt early.
+- There's no delay after the last try, and no random jitter in the delays.
+- There's no limit on the offers in a window, so memory grows with what the transport can deliver in that time.

@@ -1,2 +1,76 @@
 # netboot
-The client side of a small network boot handshake, as a Stet package. SPEC.md describes it, and NOTES.md lists its rules.
+The client side of a small network boot handshake, as a Stet package. It broadcasts a discover, collects offers for a window, ranks them by your policy, requests the best and waits for the confirmation. If that gets nowhere, it retries with growing delays, and then falls back to each of your servers in turn. It returns the confirmed address and image, and leaves fetching the image to you.
+
+Add it with `stet add PATH/TO/netboot lab/netboot`, and write `may use Clock, Random, tasks` under its entry in package.stet. It needs no network access of its own, since you supply the transport. If your program has limits, list the addresses on its own `may connect to` line.
+
+```stet
+import lab/netboot { Address, Config, Offer, Preferences }
+
+pub fn find_image() -> Offer {
+  config = Config {
+    client: "02:00:00:00:00:07",
+    broadcast: Address { host: "10.0.0.255", port: 6700 },
+    fallback_servers: [Address { host: "10.0.1.2", port: 6700 }],
+  }
+
+  preferences = Preferences { servers: ["rack-1", "rack-2"], versions: ["2.1", "2.0"] }
+  netboot.boot(config, offer => {
+    if offer.image.version == "1.9" { return none }  // Never boot this one.
+    preferences.rank(offer)
+  })
+}
+```
+
+Call it inside `with netboot.Transport = YourTransport { … } { … }`. A transport has two operations, `send` and `receive`. demo/main.stet has one for UDP to start from, and a small server. To see it boot, run `stet build demo/main.stet -o tmp/demo && tmp/demo`.
+
+- **The policy** gives each offer a rank, or none to reject it. The lowest rank wins, and a tie goes to the offer that came first. `Preferences.rank` goes by server and then by version, and puts what isn't listed last.
+- **`boot` fails** with `:gave_up`, which says what went wrong in each try, with `:canceled` if its task is canceled or passes its deadline, or with `:transport_closed`.
+- **The messages** are in messages.stet, and can be sent as JSON. Nothing authenticates them: anyone who hears a discover can make an offer under any server's name. On a network that you don't trust, authenticate in your transport.
+
+Set any of these in the config, as in `timing: netboot.Timing { tries: 5 }`. Each has to be above zero, and the lifetime has to be longer than the window, or the Timing is refused, by the compiler or by a panic.
+
+| Timing | Default | What it is |
+|-|-|-|
+| `offer_window` | 1s | How long to collect offers |
+| `confirmation_wait` | 2s | How long to wait after each request |
+| `lifetime` | 10s | From the start of a transaction to its expiry |
+| `tries` | 3 | Transactions for the broadcast address, and for each fallback server |
+| `first_delay` | 1s | The delay before the first retry. Each later one is doubled |
+| `max_delay` | 30s | The cap on every delay |
+
+## Testing your program
+Your tests can use `FakeNetwork`, a transport with scripted servers, in simulated time. A server has one script for discovers and one for requests. Each query takes the next action, and the last action goes on for good. The actions are `:answer`, `:drop`, `:delay(time)`, `:repeat(gap)`, `:decline` and `:vanish`.
+
+```stet
+import lab/netboot { FakeNetwork, Image, ScriptedServer, Transport }
+
+test "it boots although one offer is lost and the confirmation is slow" {
+  image = Image { path: "lab.img", version: "2.1" }
+  offer = Offer { server: "rack-1", address: :v4(0x0a00_0032), image }
+  server = ScriptedServer {
+    at: Address { host: "10.0.0.2", port: 6700 },
+    offers: [offer],
+    on_discover: [:drop, :answer],
+    on_request: [:delay(1500ms)],
+  }
+
+  with Transport = FakeNetwork(Address { host: "10.0.0.255", port: 6700 }, [server]) {
+    expect find_image() == offer
+    expect Transport.sent.size == 3  // two discovers and a request
+  }
+}
+```
+
+`Transport.sent` lists the client's queries with their times, and `Transport.inject(reply, delay)` delivers any reply that you make up.
+
+## What's proved
+These hold whatever the transport delivers, provided that your policy and your transport don't call `Transport` or `boot` themselves.
+- An offer is accepted only on a confirmation of that very offer, which was the last one requested, and only if the confirmation carries the current transaction's id. The clock is read after the confirmation, and shows that the transaction hasn't expired. No request is started after the expiry either.
+- No transaction id is reused within a boot attempt.
+- Every retry has a delay before it. Each delay that the client chooses is at least as long as the one before, and never exceeds the cap. Sleeping for that long is only tested, and a timer may wake a little late.
+- The client sends only to the addresses in your config, in their order. It gives up only after opening `tries` transactions for each.
+- Ranking keeps exactly the offers that the policy doesn't reject, lowest rank first, if the policy always ranks an offer the same. `Preferences.rank` puts the server before the version.
+
+The compiler refuses a policy that changes your preference lists, or any other variable of yours.
+
+These are only tested, against scripted and generated servers and a faulty transport: that a healthy server leads to a boot, that requests follow the ranking, ties, the lengths of the window and the confirmation wait, cancellation, the JSON format and the fakes.
