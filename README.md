@@ -64,7 +64,7 @@ test "it boots although one offer is lost and the confirmation is slow" {
 `Transport.sent` lists the client's queries with their times, and `Transport.inject(reply, delay)` delivers any reply that you make up.
 
 ## What's proved
-These hold whatever the transport delivers, provided that your policy and your transport don't call `Transport` or `boot` themselves.
+These hold whatever the transport delivers, provided that your policy and your transport don't call `Transport` or `boot` themselves. The proofs here cover the package alone and with the demo's policy and transport. They cover yours once your own program's proofs rely on them.
 - An offer is accepted only on a confirmation of that very offer, which was the last one requested, and only if the confirmation carries the current transaction's id. The clock is read after the confirmation, and shows that the transaction hasn't expired. No request is started after the expiry either.
 - No transaction id is reused within a boot attempt.
 - Every retry has a delay before it. Each delay that the client chooses is at least as long as the one before, and never exceeds the cap. Sleeping for that long is only tested, and a timer may wake a little late.
