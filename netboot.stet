@@ -120,6 +120,14 @@ pub fn boot(config: Config, policy: readonly fn(Offer) -> Int?) -> Offer fails B
     0s < delay <= config.timing.max_delay and every pause(earlier) returned _ { earlier <= delay }
   }
 
+  // They start at the first delay, and double.
+  claim before pause(delay) {
+    delay == config.timing.delay_after(if last pause(earlier) returned _ { earlier } else { none })
+  }
+
+  // Nothing else adds to them.
+  claim never uses tasks.Tasks.sleep except [pause, policy, Transport]
+
   // Only configured addresses are sent to.
   claim before Transport.send(to, _) { to == config.broadcast or config.fallback_servers.has(to) }
 
@@ -179,7 +187,16 @@ fn open_transaction(take id: TransactionId, lifetime: Duration) -> Transaction {
   Transaction { id, expires: now() + lifetime }
 }
 
-fn pause(delay: Duration) {
+fn pause(delay: PositiveDuration) {
+  // It asks the runtime for one sleep, of the whole delay, and returns only if that ran to its end.
+  // These claims aren't on `boot`, since a policy or a transport may sleep too.
+  claim before tasks.Tasks.sleep(unit, amount) {
+    unit == :microseconds and amount == delay.micros()
+  }
+
+  claim tasks.Tasks.sleep.calls.size == 1
+  claim succeeds == (tasks.Tasks.sleep returned :woke)
+
   match tasks.sleep(delay) {
     :woke => {}
     :timed_out | :canceled => fail BootError.canceled

@@ -33,6 +33,26 @@ test "a long attempt stays at the cap" with Transport = network([]) {
   expect delays(Transport.sent) == [1s, 2s, 4s, 8s, 16s] + List.filled(194, 30s)
 }
 
+test "delays keep growing under a cap of a minute" with Transport = network([]) {
+  sim.set_max_delay(0ms)
+  expect boot(config(Timing { tries: 9, max_delay: 1m })) fails :gave_up(_)
+  expect delays(Transport.sent) == [1s, 2s, 4s, 8s, 16s, 32s, 1m, 1m]
+}
+
+test "the delays that a server sees never shrink or pass the cap, at any scale"
+    with Transport = network([]) {
+  sim.set_max_delay(0ms)
+  cap = each(1ms, 45s, 1h, 1000h)
+  expect boot(config(Timing {
+    tries: 40,
+    first_delay: each(1ms, 7s, 1h),
+    max_delay: cap,
+  })) fails :gave_up(_)
+
+  seen = delays(Transport.sent)
+  expect seen.is_sorted() and seen.last() == cap
+}
+
 test "a lost offer or confirmation costs one retry, and not the preferred server" {
   alpha = each(server("alpha", [:drop, :answer]), server("alpha", on_request: [:drop, :answer]))
   with Transport = network([alpha, server("beta", [:drop, :answer])]) {
