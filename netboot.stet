@@ -104,6 +104,16 @@ pub fn boot(config: Config, policy: readonly fn(Offer) -> Int?) -> Offer fails B
   // A transaction lasts for the configured lifetime.
   claim before open_transaction(_, lifetime) { lifetime == config.timing.lifetime }
 
+  // No wait on the transport outlasts its transaction. These two functions set the time limits.
+  claim never uses Transport except [Exchange.send, next_reply]
+  claim before Exchange.send(exchange, _) {
+    last open_transaction returned current and exchange.transaction == current
+  }
+
+  claim before next_reply(deadline) {
+    last open_transaction returned current and deadline <= current.expires
+  }
+
   // No transaction id is reused, and each transaction has one discover.
   claim before Transport.send(_, query) {
     query.kind != :discover
@@ -234,6 +244,8 @@ fn Exchange.negotiate(self, is_last_try: Bool, policy: readonly fn(Offer) -> Int
 }
 
 fn Exchange.send(self, take kind: QueryKind) {
+  claim before Transport.send(_, _) { is_limited_to(@transaction.expires) } except [Transport]
+
   stop_if_canceled()
   time = now()
   if @transaction.has_expired(time) { fail Setback.expired }
@@ -280,6 +292,8 @@ fn Exchange.stop_if_expired(self) {
 
 // Returns none once the deadline has passed, however many messages are still waiting.
 fn next_reply(deadline: MonotonicTime) -> Reply? {
+  claim before Transport.receive() { is_limited_to(deadline) } except [Transport]
+
   loop {
     stop_if_canceled()
     time_left = deadline - now()
@@ -292,6 +306,16 @@ fn next_reply(deadline: MonotonicTime) -> Reply? {
       :closed => fail BootError.transport_closed
     }
   }
+}
+
+// Whether a `tasks.limit_waits` is in force, for no more than the time that was left until the
+// deadline at the last look at the clock. The runtime rounds that up to a whole millisecond.
+spec fn is_limited_to(deadline: MonotonicTime) -> Bool {
+  tasks.Tasks.enter_scope.calls.size == tasks.Tasks.leave_scope.calls.size + 1
+    and last tasks.Tasks.enter_scope(kind, ms) returned _
+    and kind == :limit
+    and last now returned time
+    and ms <= (deadline - time).micros().ceil_div(1000)
 }
 
 fn stop_if_canceled() {

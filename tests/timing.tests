@@ -1,6 +1,7 @@
-import netboot { Timing, Transport }
+import netboot { Address, Query, QueryKind, Timing, Transport }
 import sim
-import ./lab { boot, config, network, offer_from, requested, server, setbacks }
+import tasks
+import ./lab { boot, config, discovers, network, offer_from, requested, server, setbacks }
 
 test "an offer counts only if it comes within the window" {
   sim.set_max_delay(0ms)
@@ -32,4 +33,94 @@ test "a repeated offer is requested once" {
     expect setbacks(config(Timing { tries: 1 }), _ => 0) == [:unconfirmed]
     expect requested(Transport.sent) == ["alpha"]
   }
+}
+
+test "a transaction that has expired doesn't hold up the retry"
+    with Transport = network([server("alpha", on_request: [:drop, :answer])]) {
+  sim.set_max_delay(0ms)
+  expect boot(config(short_lived)) == offer_from("alpha")
+
+  [first, second] = discovers(Transport.sent)[..] else panic("expected two discovers")
+  expect second.time - first.time == short_lived.lifetime + short_lived.first_delay
+}
+
+// Passes each query on to the enclosing transport. Sending one of this kind then takes this long.
+type SlowSender { kind: QueryKind, time: Duration }
+
+SlowSender is Transport {
+  fn send(self, to: Address, query: Query) -> Transport.send {
+    outcome = Transport.send(to, query)
+    if query.kind == @kind and tasks.sleep(@time) != :woke { :canceled } else { outcome }
+  }
+
+  forward receive
+}
+
+test "a send that never returns is interrupted at the expiry"
+    with Transport = network([server("alpha")]) {
+  sim.set_max_delay(0ms)
+  start = Clock.monotonic()
+  kind = each(QueryKind.discover, :request(offer_from("alpha")))
+  with Transport = SlowSender { kind, time: forever } {
+    expect setbacks(config(Timing { tries: 2 }), _ => 0) == [:expired, :expired]
+  }
+
+  // That's two lifetimes, and the delay between them.
+  expect Clock.monotonic() - start == 21s
+}
+
+test "a send may take any time short of the expiry" with Transport = network([server("alpha")]) {
+  sim.set_max_delay(0ms)
+  kind = each(QueryKind.discover, :request(offer_from("alpha")))
+  with Transport = SlowSender { kind, time: 8999ms } { expect boot() == offer_from("alpha") }
+  expect Transport.sent.size == 2
+}
+
+test "a slow discover doesn't keep the window open past the expiry"
+    with Transport = network([server("alpha")]) {
+  sim.set_max_delay(0ms)
+  start = Clock.monotonic()
+  with Transport = SlowSender { kind: :discover, time: 9500ms } {
+    expect setbacks(config(Timing { tries: 1 }), _ => 0) == [:expired]
+  }
+
+  expect Clock.monotonic() - start == 10s
+}
+
+test "a confirmation is ignored if the transport holds on to it until the expiry"
+    with Transport = network([server("alpha", on_request: [:delay(1s)])]) {
+  with Transport = Stalling {} {
+    expect setbacks(config(Timing { tries: 1, lifetime: 3s }), _ => 0) == [:expired]
+    expect Transport.receive.calls.last()?.result
+      is some(:received(netboot.Reply { kind: :confirm, .. }))
+  }
+}
+
+// Blocks for a second before it hands over a confirmation, and can't be interrupted meanwhile.
+type Stalling {}
+
+Stalling is Transport {
+  fn receive(self) -> Transport.receive {
+    outcome = Transport.receive()
+    if outcome is :received(reply) and reply.kind == :confirm { sim.block_core(1s) }
+    outcome
+  }
+
+  forward send
+}
+
+test "it boots with the shortest and the longest timings"
+    with Transport = network([server("alpha", [:drop, :answer])]) {
+  sim.set_max_delay(0ms)
+  timing = each(
+    Timing { offer_window: 1us, confirmation_wait: 1us, first_delay: 1us, max_delay: 1us },
+    Timing {
+      confirmation_wait: forever,
+      lifetime: forever,
+      max_delay: forever,
+      tries: Int.max_value(),
+    },
+  )
+
+  expect boot(config(timing)) == offer_from("alpha")
 }
