@@ -92,6 +92,9 @@ pub fn boot(config: Config, policy: readonly fn(Offer) -> Int?) -> Offer fails B
       and time < current.expires
   }
 
+  // Every query names the machine.
+  claim before Transport.send(_, query) { query.client == config.client }
+
   // Those looks at the clock came after the confirmation, and after the policy had run.
   claim if succeeds {
     after Transport.receive returned _ { now called }

@@ -90,6 +90,7 @@ test "the rules hold whatever the servers do" (plans: ServerPlans, timing_plan: 
       reply
     })
 
+    expect sent.all(each => each.query.client == given.client)
     expect Set.of(opened.map(each => each.query.transaction)).size == opened.size
     for discover in opened {
       // Only this transaction's offers are requested, once each, best first, and none rejected.

@@ -82,6 +82,12 @@ test "a server that broadcasts don't reach is found by falling back"
     )
 }
 
+test "every query names the machine, in retries and at fallback servers too"
+    with Transport = network([server("alpha", on_request: [:drop, :drop, :answer])]) {
+  expect boot(config(Timing { tries: 2 }, ["alpha"])) == offer_from("alpha")
+  expect Transport.sent.map(each => each.query.client) == ["node-7"; 6]
+}
+
 test "a confirmation for the last transaction doesn't confirm the same offer in this one" {
   // The first request goes out at 1s and the second at 5s, so this arrives during the second wait.
   with Transport = network([server("alpha", on_request: [:delay(5s), :drop])]) {
