@@ -92,6 +92,15 @@ pub fn boot(config: Config, policy: readonly fn(Offer) -> Int?) -> Offer fails B
       and time < current.expires
   }
 
+  // Only an offer that was made in this transaction is requested, and never a rejected one.
+  claim before Transport.send(_, query) {
+    if query.kind is :request(offer) { was_offered(query.transaction, offer) }
+  }
+
+  claim before Transport.send(_, query) {
+    if query.kind is :request(offer) { policy(offer) is not none }
+  }
+
   // Every query names the machine.
   claim before Transport.send(_, query) { query.client == config.client }
 
@@ -194,6 +203,12 @@ spec fn has_made_tries(count: Int) -> Bool {
     and every Transport.send(_, query) returned _ { query.transaction.number <= count }
 }
 
+spec fn was_offered(id: TransactionId, offer: Offer) -> Bool {
+  any Transport.receive() returned :received(reply) {
+    reply.transaction == id and reply.kind == :offer and reply.offer == offer
+  }
+}
+
 fn open_transaction(take id: TransactionId, lifetime: Duration) -> Transaction {
   claim result.id == old id and last now returned time and result.expires == time + lifetime
 
@@ -264,6 +279,10 @@ fn Exchange.send(self, take kind: QueryKind) {
 
 // Returns each offer once, in the order that they arrived.
 fn Exchange.collect_offers(self) -> List<Offer> {
+  claim if succeeds {
+    every offer in result { was_offered(@transaction.id, offer) }
+  }
+
   deadline = @deadline_in(@timing.offer_window)
   var offers = Set<Offer>()
   while next_reply(deadline) is some(reply) {
