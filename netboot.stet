@@ -92,13 +92,24 @@ pub fn boot(config: Config, policy: readonly fn(Offer) -> Int?) -> Offer fails B
       and time < current.expires
   }
 
-  // Only an offer that was made in this transaction is requested, and never a rejected one.
+  // Only an offer that was made in this transaction is requested.
   claim before Transport.send(_, query) {
     if query.kind is :request(offer) { was_offered(query.transaction, offer) }
   }
 
+  // The policy doesn't reject it, and every better offer from the window was requested first.
   claim before Transport.send(_, query) {
-    if query.kind is :request(offer) { policy(offer) is not none }
+    if query.kind is :request(offer) {
+      policy(offer) is some(rank)
+        and last Exchange.collect_offers(exchange) returned offers
+        and exchange.transaction.id == query.transaction
+        and offers.has(offer)
+        and every other in offers {
+          if policy(other) is some(other_rank) and other_rank < rank {
+            was_requested(query.transaction, other)
+          }
+        }
+    }
   }
 
   // Every query names the machine.
@@ -209,6 +220,12 @@ spec fn was_offered(id: TransactionId, offer: Offer) -> Bool {
   }
 }
 
+spec fn was_requested(id: TransactionId, offer: Offer) -> Bool {
+  any Transport.send(_, query) returned _ {
+    query.transaction == id and query.kind == :request(offer)
+  }
+}
+
 fn open_transaction(take id: TransactionId, lifetime: Duration) -> Transaction {
   claim result.id == old id and last now returned time and result.expires == time + lifetime
 
@@ -245,7 +262,10 @@ fn Exchange.negotiate(self, is_last_try: Bool, policy: readonly fn(Offer) -> Int
   if offers.is_empty() { fail Setback.no_offers }
 
   var setback = Setback.offers_rejected
-  for offer in ranking.best_first(offers, policy) {
+  ranked = ranking.best_first(offers, policy)
+  for at, offer in ranked {
+    invariant every earlier in 0..at { was_requested(@transaction.id, ranked[earlier]) }
+
     @send(:request(offer))
     setback = match @await_verdict(offer) {
       some(:confirmed) => return offer
@@ -279,18 +299,35 @@ fn Exchange.send(self, take kind: QueryKind) {
 
 // Returns each offer once, in the order that they arrived.
 fn Exchange.collect_offers(self) -> List<Offer> {
+  // They're exactly the offers that came for this transaction.
   claim if succeeds {
     every offer in result { was_offered(@transaction.id, offer) }
   }
 
+  claim if succeeds { @has_every_offer(result) }
+
   deadline = @deadline_in(@timing.offer_window)
   var offers = Set<Offer>()
   while next_reply(deadline) is some(reply) {
+    invariant @has_every_offer(offers.keys())
+
     if @transaction.offer_in(reply, now()) is some(offer) { offers.add(offer) }
   }
 
   @stop_if_expired()
   offers.keys()
+}
+
+// Whether these include each offer that came for this transaction, unless it has expired.
+spec fn Exchange.has_every_offer(self, offers: [Offer]) -> Bool {
+  any now() returned time { time >= @transaction.expires }
+    or every Transport.receive() returned outcome {
+      if outcome is :received(reply)
+          and reply.transaction == @transaction.id
+          and reply.kind == :offer {
+        offers.has(reply.offer)
+      }
+    }
 }
 
 // Returns none if the server says nothing in time.
@@ -315,6 +352,13 @@ fn Exchange.stop_if_expired(self) {
 // Returns none once the deadline has passed, however many messages are still waiting.
 fn next_reply(deadline: MonotonicTime) -> Reply? {
   claim before Transport.receive() { is_limited_to(deadline) } except [Transport]
+
+  // It loses no reply.
+  claim if succeeds {
+    every Transport.receive() returned outcome {
+      if outcome is :received(reply) { result == reply }
+    }
+  }
 
   loop {
     stop_if_canceled()

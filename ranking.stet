@@ -33,10 +33,12 @@ spec fn is_preferred(preferred: [Text], name: Text, other: Text) -> Bool {
 pub fn best_first(offers: [Offer], policy: readonly fn(Offer) -> Int?) -> List<Offer> {
   claim every offer in result { offers.has(offer) and policy(offer) is not none }
   claim every offer in offers { policy(offer) is none or result.has(offer) }
-  claim every at in 1..result.size {
-    policy(result[at - 1]) is some(earlier)
-      and policy(result[at]) is some(later)
-      and earlier <= later
+  claim every at in 0..result.size {
+    every before in 0..at {
+      policy(result[before]) is some(earlier)
+        and policy(result[at]) is some(later)
+        and earlier <= later
+    }
   }
 
   var ranked = offers.filter_map(offer => some(RankedOffer { rank: try policy(offer), offer }))
