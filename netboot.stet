@@ -79,9 +79,13 @@ pub fn boot(config: Config, policy: readonly fn(Offer) -> Int?) -> Offer fails B
       and time < current.expires
   }
 
-  // It's the offer that was last requested.
+  // It's the offer that was last requested, and the confirmation was read after that request.
   claim if succeeds {
     last Transport.send(_, query) returned _ and query.kind == :request(result)
+  }
+
+  claim if succeeds {
+    after Transport.send returned _ { Transport.receive called }
   }
 
   // Every query is for the latest transaction, and none is sent once that has expired.
@@ -174,6 +178,14 @@ pub fn boot(config: Config, policy: readonly fn(Offer) -> Int?) -> Offer fails B
     open_transaction.calls.size == (1 + config.fallback_servers.size) * config.timing.tries
   }
 
+  // A try only counts if its discover was sent.
+  claim before pause(_) { has_sent_discover() }
+  claim if fails :gave_up(_) { has_sent_discover() }
+
+  // It only ends early if the task is canceled or the transport is closed.
+  claim if fails :canceled { stop_if_canceled failed _ or pause failed _ }
+  claim if fails :transport_closed { Transport.receive returned :closed }
+
   attempt = clock.random_id(Int.max_value()).hex(16)
   timing = config.timing
   var failed_tries = List<FailedTry>(), last_delay: Duration? = none
@@ -181,10 +193,12 @@ pub fn boot(config: Config, policy: readonly fn(Offer) -> Int?) -> Offer fails B
   for address_index, to in addresses {
     invariant failed_tries.size == address_index * timing.tries
     invariant has_made_tries(failed_tries.size)
+    invariant failed_tries.is_empty() or has_sent_discover()
 
     for try_index in 0..timing.tries {
       invariant failed_tries.size == address_index * timing.tries + try_index
       invariant has_made_tries(failed_tries.size)
+      invariant failed_tries.is_empty() or has_sent_discover()
 
       if not failed_tries.is_empty() {
         delay = timing.delay_after(last_delay)
@@ -212,6 +226,15 @@ spec fn has_made_tries(count: Int) -> Bool {
     and pause.calls.size == max(count - 1, 0)
     and every open_transaction(id, _) returned _ { id.number <= count }
     and every Transport.send(_, query) returned _ { query.transaction.number <= count }
+}
+
+// Whether the latest transaction's discover went to the transport, unless it expired before it
+// could.
+spec fn has_sent_discover() -> Bool {
+  last open_transaction returned current
+    and (any Transport.send(_, query) returned _ {
+      query.transaction == current.id and query.kind == :discover
+    } or (last now returned time and time >= current.expires))
 }
 
 spec fn was_offered(id: TransactionId, offer: Offer) -> Bool {
@@ -254,8 +277,9 @@ fn pause(delay: PositiveDuration) {
 type Exchange { transaction: Transaction, client: Text, to: Address, timing: Timing }
 
 fn Exchange.negotiate(self, is_last_try: Bool, policy: readonly fn(Offer) -> Int?) -> Offer {
-  // The claim in `boot` about giving up relies on this.
+  // The claims in `boot` about how it fails rely on these.
   claim never fails BootError.gave_up(_)
+  claim if fails BootError.transport_closed { Transport.receive returned :closed }
 
   @send(:discover)
   offers = @collect_offers()
@@ -385,6 +409,8 @@ spec fn is_limited_to(deadline: MonotonicTime) -> Bool {
 }
 
 fn stop_if_canceled() {
+  claim fails == (tasks.Tasks.canceled returned true)
+
   if tasks.is_canceled() { fail BootError.canceled }
 }
 
