@@ -217,6 +217,8 @@ pub fn boot(config: Config, policy: readonly fn(Offer) -> Int?) -> Offer fails B
     }
   }
 
+  // A cancel may be why the last try failed, and no delay follows that one to notice it.
+  stop_if_canceled()
   fail BootError.gave_up(failed_tries)
 }
 

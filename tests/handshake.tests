@@ -1,4 +1,4 @@
-import netboot { ScriptedServer, Transport }
+import netboot { ScriptedServer, Timing, Transport }
 import sim
 import tasks
 import ./lab { address, boot, config, network, offer_from, requested, server, setbacks }
@@ -59,4 +59,26 @@ test "the caller's deadline ends the attempt" with Transport = network([server("
   expect tasks.limit_waits(500ms, () => boot()) fails :canceled
   expect Clock.monotonic() - start == 500ms
   expect requested(Transport.sent).is_empty()
+}
+
+test "a cancel ends the attempt at once, whatever it's waiting for"
+    with Transport = network([server("alpha", on_request: [:drop])]) {
+  sim.set_max_delay(0ms)
+  start = Clock.monotonic()
+
+  // Each try is a window of 1s and a wait of 2s, and there's a delay of 1s between the two.
+  cancel_time = 250ms + 500ms * each(0..14)
+  expect tasks.cancel_when(
+    () => boot(config(Timing { tries: 2 })),
+    () => { _ = tasks.sleep(cancel_time) },
+  ) fails :canceled
+  expect Clock.monotonic() - start == cancel_time
+  expect Transport.sent.all(each => each.time - start < cancel_time)
+}
+
+test "a cancel that interrupts the policy on the last try isn't reported as giving up"
+    with Transport = network([server("alpha")]) {
+  expect tasks.limit_waits(1500ms, () => netboot.boot(config(Timing { tries: 1 }), _ => {
+    if tasks.sleep(1s) == :woke { 0 } else { none }
+  })) fails :canceled
 }
