@@ -1,6 +1,6 @@
 // Boots against generated servers, and judges the client only by what crossed the transport.
 
-import netboot { Action, Config, Offer, Reply, SentQuery, Timing, Transport }
+import netboot { Action, Config, Offer, Reply, ScriptedServer, SentQuery, Timing, Transport }
 import sim
 import ./lab { address, config, discovers, network, offer_from, server }
 
@@ -11,7 +11,10 @@ type Steps = List<Step> where 1 <= it.size <= 4
 type Rank = Int where 0 <= it <= 2
 type FewTries = Int where 1 <= it <= 3
 
-data ServerPlan { on_discover: Steps, on_request: Steps, rank: Rank?, is_fallback: Bool }
+// The policy's rank for each image that a server offers, or none if it rejects that one.
+type ImageRanks = List<Rank?> where it.size <= 4
+
+data ServerPlan { on_discover: Steps, on_request: Steps, ranks: ImageRanks, is_fallback: Bool }
 type ServerPlans = List<ServerPlan> where it.size <= 4
 
 data TimingPlan {
@@ -45,14 +48,13 @@ fn TimingPlan.timing(self) -> Timing {
   }
 }
 
-// Each server is named for its position.
-fn servers(plans: [ServerPlan]) -> List<netboot.ScriptedServer> {
-  List.filled_by(plans.size, at => {
-    server(
-      "{at}",
-      plans[at].on_discover.map(step => step.action()),
-      plans[at].on_request.map(step => step.action()),
-    )
+// Each server is named for its position, and so is the version of each of its images.
+fn servers(plans: [ServerPlan]) -> List<ScriptedServer> {
+  List.filled_by(plans.size, at => ScriptedServer {
+    at: address("{at}"),
+    offers: List.filled_by(plans[at].ranks.size, image => offer_from("{at}", "{image}")),
+    on_discover: plans[at].on_discover.map(step => step.action()),
+    on_request: plans[at].on_request.map(step => step.action()),
   })
 }
 
@@ -65,7 +67,9 @@ fn config_for(plans: [ServerPlan], timing: Timing) -> Config {
   given
 }
 
-fn rank_of(plans: [ServerPlan], offer: Offer) -> Int? { try plans[try offer.server.to_int()].rank }
+fn rank_of(plans: [ServerPlan], offer: Offer) -> Int? {
+  try plans[try offer.server.to_int()].ranks[try offer.image.version.to_int()]
+}
 
 fn try_to_boot(given: Config, policy: readonly fn(Offer) -> Int?) -> Offer? {
   netboot.boot(given, policy) catch :gave_up(_) { return none }
@@ -119,28 +123,50 @@ test "the rules hold whatever the servers do" (plans: ServerPlans, timing_plan: 
 test "no other servers can keep the client from a healthy fallback" (
   others: ServerPlans,
   timing: TimingPlan,
+  images: (Rank?, Rank?),
 ) {
+  ranks: List<Rank?> = [images.0, 2, images.1]
   plans = others
-    + [ServerPlan { on_discover: [:answer], on_request: [:answer], rank: 2, is_fallback: true }]
+    + [ServerPlan { on_discover: [:answer], on_request: [:answer], ranks, is_fallback: true }]
   with Transport = network(servers(plans)) {
     expect try_to_boot(config_for(plans, timing.timing()), offer => rank_of(plans, offer))
       is not none
   }
 }
 
-test "among healthy servers, the first of those ranked best wins" (ranks: List<Rank?>) {
-  plans = ranks.map(rank => ServerPlan {
+test "among healthy servers, the first of the images ranked best wins" (images: List<ImageRanks>) {
+  plans = images.map(ranks => ServerPlan {
     on_discover: [:answer],
     on_request: [:answer],
-    rank,
+    ranks,
     is_fallback: false,
   })
 
+  offers = servers(plans).flat_map(each => each.offers)
+  ranks = images.flat_map(each => each)
   winner = ranks.find(0) else ranks.find(1) else ranks.find(2)
   sim.set_max_delay(0ms)
   with Transport = network(servers(plans)) {
-    expect try_to_boot(config(), offer => rank_of(plans, offer))
-      == winner.map(at => offer_from("{at}"))
+    expect try_to_boot(config(), offer => rank_of(plans, offer)) == winner.map(at => offers[at])
+  }
+}
+
+test "if every request is declined, each allowed image is requested, best first" (
+  images: List<ImageRanks>,
+) {
+  plans = images.map(ranks => ServerPlan {
+    on_discover: [:repeat(1)],
+    on_request: [:decline],
+    ranks,
+    is_fallback: false,
+  })
+
+  offers = servers(plans).flat_map(each => each.offers)
+  in_order = [0, 1, 2].flat_map(rank => offers.filter(offer => rank_of(plans, offer) == rank))
+  sim.set_max_delay(0ms)
+  with Transport = network(servers(plans)) {
+    expect try_to_boot(config(Timing { tries: 1 }), offer => rank_of(plans, offer)) is none
+    expect requests(Transport.sent, Transport.sent[0]) == in_order
   }
 }
 

@@ -40,3 +40,12 @@ test "a rejected offer isn't a last resort" {
     expect requested(Transport.sent) == ["alpha"]
   }
 }
+
+test "a late confirmation of one image doesn't confirm another from the same server" {
+  offers = [offer_from("alpha", "2.0"), offer_from("alpha", "1.0")]
+  alpha = netboot.ScriptedServer { ..server("alpha", on_request: [:delay(3s), :drop]), offers }
+  with Transport = network([alpha]) {
+    expect setbacks(config(Timing { tries: 1 }), _ => 0) == [:unconfirmed]
+    expect requested(Transport.sent) == ["alpha", "alpha"]
+  }
+}
