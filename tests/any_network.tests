@@ -1,74 +1,10 @@
 // Boots against generated servers, and judges the client only by what crossed the transport.
 
-import netboot { Action, Config, Offer, Reply, ScriptedServer, SentQuery, Timing, Transport }
+import netboot { Config, Offer, Reply, SentQuery, Timing, Transport }
 import sim
-import ./lab { address, config, discovers, network, offer_from, server }
-
-// Times are whole multiples of half a second, so that arrivals often tie with deadlines.
-type Ticks = Int where 1 <= it <= 12
-type Step = answer | drop | delay(Ticks) | repeat(Ticks) | decline | vanish
-type Steps = List<Step> where 1 <= it.size <= 4
-type Rank = Int where 0 <= it <= 2
-type FewTries = Int where 1 <= it <= 3
-
-// The policy's rank for each image that a server offers, or none if it rejects that one.
-type ImageRanks = List<Rank?> where it.size <= 4
-
-data ServerPlan { on_discover: Steps, on_request: Steps, ranks: ImageRanks, is_fallback: Bool }
-type ServerPlans = List<ServerPlan> where it.size <= 4
-
-data TimingPlan {
-  window: Ticks,
-  wait: Ticks,
-  life_after_window: Ticks,
-  tries: FewTries,
-  first_delay: Ticks,
-  cap: Ticks,
-}
-
-fn Step.action(self) -> Action {
-  match self {
-    :answer => :answer
-    :drop => :drop
-    :delay(ticks) => :delay(500ms * ticks)
-    :repeat(ticks) => :repeat(500ms * ticks)
-    :decline => :decline
-    :vanish => :vanish
-  }
-}
-
-fn TimingPlan.timing(self) -> Timing {
-  Timing {
-    offer_window: 500ms * @window,
-    confirmation_wait: 500ms * @wait,
-    lifetime: 500ms * (@window + @life_after_window),
-    tries: @tries,
-    first_delay: 500ms * @first_delay,
-    max_delay: 500ms * @cap,
-  }
-}
-
-// Each server is named for its position, and so is the version of each of its images.
-fn servers(plans: [ServerPlan]) -> List<ScriptedServer> {
-  List.filled_by(plans.size, at => ScriptedServer {
-    at: address("{at}"),
-    offers: List.filled_by(plans[at].ranks.size, image => offer_from("{at}", "{image}")),
-    on_discover: plans[at].on_discover.map(step => step.action()),
-    on_request: plans[at].on_request.map(step => step.action()),
-  })
-}
-
-fn config_for(plans: [ServerPlan], timing: Timing) -> Config {
-  var given = config(timing)
-  for at, plan in plans {
-    if plan.is_fallback { given.fallback_servers.push(address("{at}")) }
-  }
-
-  given
-}
-
-fn rank_of(plans: [ServerPlan], offer: Offer) -> Int? {
-  try plans[try offer.server.to_int()].ranks[try offer.image.version.to_int()]
+import ./lab { config, discovers, network, offer_from, server }
+import ./plans {
+  ImageRanks, Rank, ServerPlan, ServerPlans, TimingPlan, config_for, rank_of, servers,
 }
 
 fn try_to_boot(given: Config, policy: readonly fn(Offer) -> Int?) -> Offer? {
