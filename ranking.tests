@@ -22,6 +22,17 @@ test "a name that's listed twice counts where it's first listed" {
 
 test "there's nothing to rank when there are no offers" { expect best_first([], _ => 0).is_empty() }
 
+test "a policy that never ranks an offer the same is asked once about each" {
+  for rank in [3, 2, 1] { Ranks.next.answer_next(rank) }
+  offers = ["alpha", "beta", "gamma"].map(server => offer_from(server))
+  expect best_first(offers, offer => Ranks.next(offer)) == offers.reversed()
+  expect Ranks.next.calls.map(call => call.args.offer) == offers
+}
+
+port Ranks {
+  next(offer: Offer) readonly -> Int
+}
+
 // The ends of Int's range would catch a comparison that subtracts.
 const ranks = [Int.min_value(), -1, 0, 1, Int.max_value()]
 

@@ -1,7 +1,7 @@
 import netboot { ScriptedServer, Timing, Transport }
 import sim
 import tasks
-import ./lab { address, boot, config, network, offer_from, requested, server, setbacks }
+import ./lab { address, boot, config, discovers, network, offer_from, requested, server, setbacks }
 
 test "the best offer is requested once the window closes"
     with Transport = network([server("beta"), server("alpha")]) {
@@ -40,13 +40,15 @@ test "a policy that outlasts the transaction gets nothing requested"
 }
 
 test "each attempt has its own ids" with Transport = network([server("alpha")]) {
-  expect boot() == boot()
-  expect Transport.sent[0].query.transaction != Transport.sent[2].query.transaction
+  // An id with only a byte or two of randomness would repeat within this many.
+  for _ in 0..1000 { expect boot() == offer_from("alpha") }
+  expect Set.of(Transport.sent.map(each => each.query.transaction)).size == 1000
 }
 
 test "an unreadable message is skipped" with Transport = network([server("alpha")]) {
   Transport.receive.answer_next(:unreadable)
   expect boot() == offer_from("alpha")
+  expect discovers(Transport.sent).size == 1
 }
 
 test "a closed transport ends the attempt" with Transport = network([server("alpha")]) {

@@ -11,6 +11,17 @@ test "an offer counts only if it comes within the window" {
   }
 }
 
+test "the window and the confirmation wait last as long as they're set to, at any scale"
+    with Transport = network([server("alpha", on_request: [:drop])]) {
+  sim.set_max_delay(0ms)
+  offer_window = each(1ms, 45s, 100h)
+  confirmation_wait = each(2ms, 50s, 200h)
+  timing = Timing { offer_window, confirmation_wait, lifetime: 1000h, tries: 1 }
+  expect setbacks(config(timing), _ => 0) == [:unconfirmed]
+  expect Transport.sent[1].time - Transport.sent[0].time == offer_window
+  expect Clock.monotonic() - Transport.sent[1].time == confirmation_wait
+}
+
 // The request goes out after 1s, and the wait for its confirmation would outlast the transaction.
 const short_lived = Timing { confirmation_wait: 1m, lifetime: 3s }
 
@@ -73,6 +84,25 @@ test "a send may take any time short of the expiry" with Transport = network([se
   sim.set_max_delay(0ms)
   kind = each(QueryKind.discover, :request(offer_from("alpha")))
   with Transport = SlowSender { kind, time: 8999ms } { expect boot() == offer_from("alpha") }
+  expect Transport.sent.size == 2
+}
+
+// Passes each query on to the enclosing transport, but says that it timed out.
+type UnsureSender {}
+
+UnsureSender is Transport {
+  fn send(self, to: Address, query: Query) -> Transport.send {
+    _ = Transport.send(to, query)
+    _ = tasks.sleep(100ms)
+    :timed_out
+  }
+
+  forward receive
+}
+
+test "a send that times out by itself may have gone out, so its reply is awaited"
+    with Transport = network([server("alpha")]) {
+  with Transport = UnsureSender {} { expect boot() == offer_from("alpha") }
   expect Transport.sent.size == 2
 }
 
