@@ -129,6 +129,44 @@ test "the rules hold when the transport itself loses and holds up calls"
   })
 }
 
+// Passes calls on to the enclosing transport, unless the simulation fails them. It keeps its own
+// counts, since `calls` only lists those that it passes on.
+type Breakable { tries: Int = 0, failed_sends: Int = 0, closes: Int = 0 }
+
+Breakable is Transport {
+  fn send(edit self, to: netboot.Address, query: netboot.Query) -> Transport.send {
+    if query.kind == :discover { @tries += 1 }
+    if not sim.should_fail("send") { return Transport.send(to, query) }
+    @failed_sends += 1
+    :failed
+  }
+
+  fn receive(edit self) -> Transport.receive {
+    if not sim.should_fail("receive") { return Transport.receive() }
+    @closes += 1
+    :closed
+  }
+}
+
+test "any call that fails costs one try, and a closed transport ends the attempt"
+    with Transport = network([server("alpha", on_request: [:decline]), server("beta")]) {
+  with Transport = Breakable {} {
+    outcome = simulate(only: [:error], () => {
+      netboot.boot(config(fallbacks: ["beta"]), _ => 0).server catch e { "{e}" }
+    })
+
+    failures = Transport.failed_sends
+      + Transport.send.calls.count(call => call.result == :malformed)
+      + Transport.receive.calls.count(call => call.result == :malformed)
+    expect Transport.tries == min(failures + 1, 6)
+    if Transport.closes > 0 {
+      expect Transport.closes == 1 and outcome == "the transport was closed"
+    } else {
+      expect if failures == 6 { outcome.starts_with("gave up") } else { outcome == "beta" }
+    }
+  }
+}
+
 // Has something to deliver every millisecond, for ever.
 type Flood { noise: Transport.receive }
 
