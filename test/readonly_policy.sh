@@ -17,11 +17,25 @@ Unplugged is Transport {
   fn receive(self) -> Transport.receive { :closed }
 }
 
+// A program may keep its lists behind a port.
+port Lists {
+  has(server: Str) readonly -> Bool
+  add(server: Str)
+}
+
+shared type SharedLists { servers: List<Text> = [] }
+
+SharedLists is Lists {
+  fn has(self, server: Str) -> Bool { @servers.has(server) }
+  fn add(edit self, server: Str) { @servers.push(server) }
+}
+
 fn main() {
   var preferences = Preferences {}
   preferences.servers.push("alpha")
   config = Config { client: "node-7", broadcast: Address { host: "127.0.0.1", port: 6700 } }
-  with Transport = Unplugged {} {
+  with Transport = Unplugged {}, Lists = SharedLists {} {
+    Lists.add("alpha")
     _ = netboot.boot(config, offer => {
       $1
       preferences.rank(offer)
@@ -32,12 +46,18 @@ END
   stet build tmp/policy.stet --dev -o tmp/policy > tmp/policy.out 2>&1
 }
 
-build_with 'if preferences.servers.is_empty() { return none }' || { cat tmp/policy.out; exit 1; }
+build_with 'if preferences.servers.is_empty() or not Lists.has(offer.server) { return none }' \
+  || { cat tmp/policy.out; exit 1; }
 
-for change in 'preferences.servers.push(offer.server)' 'preferences.versions.clear()'; do
-  if build_with "$change"; then
-    echo "a policy was allowed to run $change"
+# Expects the compiler to refuse this statement, with this error.
+expect_refused() {
+  if build_with "$1"; then
+    echo "a policy was allowed to run $1"
     exit 1
   fi
-  grep -q 'capture-edited' tmp/policy.out
-done
+  grep -q "$2" tmp/policy.out
+}
+
+expect_refused 'preferences.servers.push(offer.server)' capture-edited
+expect_refused 'preferences.versions.clear()' capture-edited
+expect_refused 'Lists.add(offer.server)' effect-not-allowed
