@@ -96,6 +96,15 @@ pub fn boot(config: Config, policy: readonly fn(Offer) -> Int?) -> Offer fails B
       and time < current.expires
   }
 
+  // Those looks at the clock came after the confirmation, and after the policy had run.
+  claim if succeeds {
+    after Transport.receive returned _ { now called }
+  }
+
+  claim before Transport.send(_, _) {
+    after ranking.best_first returned _ { now called }
+  }
+
   // Only an offer that was made in this transaction is requested.
   claim before Transport.send(_, query) {
     if query.kind is :request(offer) { was_offered(query.transaction, offer) }
@@ -118,15 +127,6 @@ pub fn boot(config: Config, policy: readonly fn(Offer) -> Int?) -> Offer fails B
 
   // Every query names the machine.
   claim before Transport.send(_, query) { query.client == config.client }
-
-  // Those looks at the clock came after the confirmation, and after the policy had run.
-  claim if succeeds {
-    after Transport.receive returned _ { now called }
-  }
-
-  claim before Transport.send(_, _) {
-    after ranking.best_first returned _ { now called }
-  }
 
   // A transaction lasts for the configured lifetime.
   claim before open_transaction(_, lifetime) { lifetime == config.timing.lifetime }
@@ -266,6 +266,7 @@ fn pause(delay: PositiveDuration) {
 
   claim tasks.Tasks.sleep.calls.size == 1
   claim succeeds == (tasks.Tasks.sleep returned :woke)
+  claim if fails { fails BootError.canceled }
 
   match tasks.sleep(delay) {
     :woke => {}
@@ -378,6 +379,9 @@ fn Exchange.stop_if_expired(self) {
 // Returns none once the deadline has passed, however many messages are still waiting.
 fn next_reply(deadline: MonotonicTime) -> Reply? {
   claim before Transport.receive() { is_limited_to(deadline) } except [Transport]
+  claim before Transport.receive() {
+    after Transport.receive returned _ { now called }
+  }
 
   // It loses no reply.
   claim if succeeds {
@@ -412,6 +416,7 @@ spec fn is_limited_to(deadline: MonotonicTime) -> Bool {
 
 fn stop_if_canceled() {
   claim fails == (tasks.Tasks.canceled returned true)
+  claim if fails { fails BootError.canceled }
 
   if tasks.is_canceled() { fail BootError.canceled }
 }
