@@ -12,6 +12,8 @@
 5. Ranking offers never changes my lists of preferred servers and image versions.
 6. My policy decides: the best offer is requested first, and one that it rejects is never requested.
 7. The client sends only to the addresses that I configured, and doesn't give up until it has tried them all.
+8. The client never waits on the transport past a transaction's expiry, so a stuck send or a dead transaction can't hold up the retry.
+9. Every query names my machine.
 
 ## Other rules
 - Every retry is a new transaction, with a new discover. Late replies to the earlier ones are ignored.
@@ -21,5 +23,6 @@
 - After a decline, the next best offer is requested at once, in the same transaction.
 - After silence, the client retries, so that one lost message doesn't cost it the preferred server. On an address's last try it goes on to the next best offers instead, until the transaction expires.
 - A try that ends in declines, in rejected offers or in a failed call to the transport is retried like one that got no reply. Only a closed transport or a cancel ends the attempt early.
+- A send may take until the expiry. If it times out sooner, the query may have gone out, so the client still waits for replies.
 - There's no delay after the last try, and no random jitter in the delays.
 - There's no limit on the offers in a window, so memory grows with what the transport can deliver in that time.

@@ -65,12 +65,14 @@ test "it boots although one offer is lost and the confirmation is slow" {
 
 ## What's proved
 These hold whatever the transport delivers, provided that your policy and your transport don't call `Transport` or `boot` themselves. The proofs here cover the package alone and with the demo's policy and transport. They cover yours once your own program's proofs rely on them.
-- An offer is accepted only on a confirmation of that very offer, which was the last one requested, and only if the confirmation carries the current transaction's id. The clock is read after the confirmation, and shows that the transaction hasn't expired. No request is started after the expiry either.
-- No transaction id is reused within a boot attempt.
-- Every retry has a delay before it. Each delay that the client chooses is at least as long as the one before, and never exceeds the cap. Sleeping for that long is only tested, and a timer may wake a little late.
-- The client sends only to the addresses in your config, in their order. It gives up only after opening `tries` transactions for each.
-- Ranking keeps exactly the offers that the policy doesn't reject, lowest rank first, if the policy always ranks an offer the same. `Preferences.rank` puts the server before the version.
+- **Expiry.** An offer is accepted only on a confirmation of that very offer, which was the last one requested, and only if the confirmation was read after that request and carries the current transaction's id. The clock is read after the confirmation, and shows that the transaction hasn't expired. No request is started after the expiry either.
+- **Waits.** Every send and receive has a time limit that's no longer than what the transaction had left, rounded up to a millisecond. A limit only interrupts a wait, so a transport that blocks or ignores it can still hold up the boot, and so can a slow policy. That `boot` comes to an end is only tested.
+- **Queries.** Every query has your machine's name and the current transaction's id. No id is reused within a boot attempt. That ids differ from one attempt to the next is left to chance, and only tested.
+- **Delays.** Every retry has a delay before it. Delays start at `first_delay` and double up to the cap, so they never shrink or exceed it. The client asks for one sleep of exactly that length, and sleeps nowhere else. A timer may wake a little late.
+- **Addresses.** The client sends only to the addresses in your config, in their order. It gives up only after `tries` transactions for each, and each of those handed its discover to the transport or expired. It ends early only if its task is canceled or the transport is closed.
+- **Your policy.** The client requests only an offer that came in the current transaction's window, and never one that the policy rejects. By then it has requested every offer with a better rank that it read in that window. What's said here of ranks is proved for a policy that just computes one from the offer and your own data. One that also logs, waits or calls a port is only tested.
+- **`Preferences.rank`** puts the server before the version.
 
-The compiler refuses a policy that changes your preference lists, or any other variable of yours.
+The compiler refuses a policy that changes your preference lists, whether they're in a variable of yours or behind a port.
 
-These are only tested, against scripted and generated servers and a faulty transport: that a healthy server leads to a boot, that requests follow the ranking, ties, the lengths of the window and the confirmation wait, cancellation, the JSON format and the fakes.
+The proofs rely on Stet's runtime for its clock, sleeps and time limits. They mostly say what the client never does, so these are only tested: that a healthy server leads to a boot, when it moves on to the next best offer, ties, the lengths of the window and the confirmation wait, the reasons in `:gave_up`, that a cancel is noticed at once, the JSON format and the fakes. The tests use scripted servers, a faulty transport, and generated servers with several images each. Against those, the client has to send the same queries at the same times as the plain one in tests/model.tests.
