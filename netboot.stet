@@ -194,11 +194,13 @@ pub fn boot(config: Config, policy: readonly fn(Offer) -> Int?) -> Offer fails B
     invariant failed_tries.size == address_index * timing.tries
     invariant has_made_tries(failed_tries.size)
     invariant failed_tries.is_empty() or has_sent_discover()
+    invariant is_longest_delay(last_delay)  // This keeps the proof about delays short.
 
     for try_index in 0..timing.tries {
       invariant failed_tries.size == address_index * timing.tries + try_index
       invariant has_made_tries(failed_tries.size)
       invariant failed_tries.is_empty() or has_sent_discover()
+      invariant is_longest_delay(last_delay)  // This keeps the proof about delays short.
 
       if not failed_tries.is_empty() {
         delay = timing.delay_after(last_delay)
@@ -228,6 +230,10 @@ spec fn has_made_tries(count: Int) -> Bool {
     and pause.calls.size == max(count - 1, 0)
     and every open_transaction(id, _) returned _ { id.number <= count }
     and every Transport.send(_, query) returned _ { query.transaction.number <= count }
+}
+
+spec fn is_longest_delay(delay: Duration?) -> Bool {
+  every pause(earlier) returned _ { delay is some(longest) and earlier <= longest }
 }
 
 // Whether the latest transaction's discover went to the transport, unless it expired before it
