@@ -56,6 +56,30 @@ test "a closed transport ends the attempt" with Transport = network([server("alp
   expect boot() fails :transport_closed
 }
 
+// Passes calls on to the enclosing transport until this time, and is closed from then on.
+type Closing { at: MonotonicTime }
+
+Closing is Transport {
+  fn send(self, to: netboot.Address, query: netboot.Query) -> Transport.send {
+    if Clock.monotonic() < @at { Transport.send(to, query) } else { :failed }
+  }
+
+  fn receive(self) -> Transport.receive {
+    if Clock.monotonic() < @at { Transport.receive() } else { :closed }
+  }
+}
+
+test "a transport that closes during a retry's delay ends the attempt at the next try"
+    with Transport = network([]) {
+  sim.set_max_delay(0ms)
+  start = Clock.monotonic()
+  with Transport = Closing { at: start + 1500ms } {
+    expect boot(config(fallbacks: ["alpha", "beta"])) fails :transport_closed
+  }
+
+  expect Clock.monotonic() - start == 2s
+}
+
 test "the caller's deadline ends the attempt" with Transport = network([server("alpha")]) {
   start = Clock.monotonic()
   expect tasks.limit_waits(500ms, () => boot()) fails :canceled
