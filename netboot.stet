@@ -25,10 +25,11 @@ pub type ReplyKind = messages.ReplyKind
 pub type Preferences = ranking.Preferences
 
 // The program supplies this. It may lose, delay, repeat and reorder messages. The client interrupts
-// each wait when its time is up, and the provider then returns `:canceled`.
+// each wait when its time is up, and the provider then returns `:canceled`. Either operation
+// returns `:closed` if the transport will never work again, and that ends the boot attempt.
 pub port Transport {
   // This doesn't say `dials to`, since programs could then only add the package as `trusted`.
-  send(to: Address, query: Query) within forever -> sent | failed
+  send(to: Address, query: Query) within forever -> sent | failed | closed
 
   // Waits for the next message. `:unreadable` is for one that isn't a Reply.
   receive() within forever -> received(Reply) | unreadable | closed
@@ -184,7 +185,13 @@ pub fn boot(config: Config, policy: readonly fn(Offer) -> Int?) -> Offer fails B
 
   // It only ends early if the task is canceled or the transport is closed.
   claim if fails :canceled { stop_if_canceled failed _ or pause failed _ }
-  claim if fails :transport_closed { Transport.receive returned :closed }
+  claim if fails :transport_closed { was_closed() }
+
+  // A closed transport is always reported, and is never called or waited for again.
+  claim if was_closed() { fails :transport_closed }
+  claim before Transport.send(_, _) { not was_closed() }
+  claim before Transport.receive() { not was_closed() }
+  claim before pause(_) { not was_closed() }
 
   attempt = clock.random_id(Int.max_value()).hex(16)
   timing = config.timing
@@ -245,6 +252,10 @@ spec fn has_sent_discover() -> Bool {
     } or (last now returned time and time >= current.expires))
 }
 
+spec fn was_closed() -> Bool {
+  Transport.send returned :closed or Transport.receive returned :closed
+}
+
 spec fn was_offered(id: TransactionId, offer: Offer) -> Bool {
   any Transport.receive() returned :received(reply) {
     reply.transaction == id and reply.kind == :offer and reply.offer == offer
@@ -288,7 +299,7 @@ type Exchange { transaction: Transaction, client: Text, to: Address, timing: Tim
 fn Exchange.negotiate(self, is_last_try: Bool, policy: readonly fn(Offer) -> Int?) -> Offer {
   // The claims in `boot` about how it fails rely on these.
   claim never fails BootError.gave_up(_)
-  claim if fails BootError.transport_closed { Transport.receive returned :closed }
+  claim if fails BootError.transport_closed { was_closed() }
 
   @send(:discover)
   offers = @collect_offers()
@@ -324,7 +335,7 @@ fn Exchange.send(self, take kind: QueryKind) {
   query = Query { transaction: @transaction.id, client: @client, kind }
   match tasks.limit_waits(@transaction.expires - time, () => Transport.send(@to, query)) {
     :sent => {}
-    :failed | :malformed => fail Setback.transport_failed
+    :failed | :malformed | :closed => fail Setback.transport_failed
     // The query may have gone out, and the wait that follows notices a cancel or the expiry.
     :timed_out | :canceled => {}
   }

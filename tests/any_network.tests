@@ -136,6 +136,11 @@ type Breakable { tries: Int = 0, failed_sends: Int = 0, closes: Int = 0 }
 Breakable is Transport {
   fn send(edit self, to: netboot.Address, query: netboot.Query) -> Transport.send {
     if query.kind == :discover { @tries += 1 }
+    if sim.should_fail("send is closed") {
+      @closes += 1
+      return :closed
+    }
+
     if not sim.should_fail("send") { return Transport.send(to, query) }
     @failed_sends += 1
     :failed

@@ -61,7 +61,7 @@ type Closing { at: MonotonicTime }
 
 Closing is Transport {
   fn send(self, to: netboot.Address, query: netboot.Query) -> Transport.send {
-    if Clock.monotonic() < @at { Transport.send(to, query) } else { :failed }
+    if Clock.monotonic() < @at { Transport.send(to, query) } else { :closed }
   }
 
   fn receive(self) -> Transport.receive {
