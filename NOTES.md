@@ -14,6 +14,7 @@
 7. The client sends only to the addresses that I configured, and doesn't give up until it has tried them all.
 8. The client never waits on the transport past a transaction's expiry, so a stuck send or a dead transaction can't hold up the retry.
 9. Every query names my machine.
+10. If my transport says that it's closed, on a send or a receive, the attempt ends there and tells me so.
 
 ## Other rules
 - Every retry is a new transaction, with a new discover. Late replies to the earlier ones are ignored.

@@ -21,7 +21,7 @@ pub fn find_image() -> Offer {
 }
 ```
 
-Call it inside `with netboot.Transport = YourTransport { … } { … }`. A transport has two operations, `send` and `receive`. demo/main.stet has one for UDP to start from, and a small server. To see it boot, run `stet build demo/main.stet -o tmp/demo && tmp/demo`.
+Call it inside `with netboot.Transport = YourTransport { … } { … }`. A transport has two operations, `send` and `receive`. Have both return `:closed` once it can never work again, since a send that only `:failed` is retried. demo/main.stet has one for UDP to start from, and a small server. To see it boot, run `stet build demo/main.stet -o tmp/demo && tmp/demo`.
 
 - **The policy** gives each offer a rank, or none to reject it. The lowest rank wins, and a tie goes to the offer that came first. `Preferences.rank` goes by server and then by version, and puts what isn't listed last.
 - **`boot` fails** with `:gave_up`, which says what went wrong in each try, with `:canceled` if its task is canceled or passes its deadline, or with `:transport_closed`.
@@ -69,7 +69,7 @@ These hold whatever the transport delivers, provided that your policy and your t
 - **Waits.** Every send and receive has a time limit that's no longer than what the transaction had left, rounded up to a millisecond. A limit only interrupts a wait, so a transport that blocks or ignores it can still hold up the boot, and so can a slow policy. That `boot` comes to an end is only tested.
 - **Queries.** Every query has your machine's name and the current transaction's id. No id is reused within a boot attempt. That ids differ from one attempt to the next is left to chance, and only tested.
 - **Delays.** Every retry has a delay before it. Delays start at `first_delay` and double up to the cap, so they never shrink or exceed it. The client asks for one sleep of exactly that length, and sleeps nowhere else. A timer may wake a little late.
-- **Addresses.** The client sends only to the addresses in your config, in their order. It gives up only after `tries` transactions for each, and each of those handed its discover to the transport or expired. It ends early only if its task is canceled or the transport is closed.
+- **Addresses.** The client sends only to the addresses in your config, in their order. It gives up only after `tries` transactions for each, and each of those handed its discover to the transport or expired. It ends early only if its task is canceled or the transport is closed. Once a send or a receive returns `:closed`, it fails with `:transport_closed`, with no further call or delay.
 - **Your policy.** The client requests only an offer that came in the current transaction's window, and never one that the policy rejects. By then it has requested every offer with a better rank that it read in that window. What's said here of ranks is proved for a policy that just computes one from the offer and your own data. One that also logs, waits or calls a port is only tested.
 - **`Preferences.rank`** puts the server before the version.
 

@@ -199,13 +199,13 @@ pub fn boot(config: Config, policy: readonly fn(Offer) -> Int?) -> Offer fails B
   addresses = [config.broadcast] + config.fallback_servers
   for address_index, to in addresses {
     invariant failed_tries.size == address_index * timing.tries
-    invariant has_made_tries(failed_tries.size)
+    invariant has_made_tries(failed_tries.size) and not was_closed()
     invariant failed_tries.is_empty() or has_sent_discover()
     invariant is_longest_delay(last_delay)  // This keeps the proof about delays short.
 
     for try_index in 0..timing.tries {
       invariant failed_tries.size == address_index * timing.tries + try_index
-      invariant has_made_tries(failed_tries.size)
+      invariant has_made_tries(failed_tries.size) and not was_closed()
       invariant failed_tries.is_empty() or has_sent_discover()
       invariant is_longest_delay(last_delay)  // This keeps the proof about delays short.
 
@@ -299,7 +299,7 @@ type Exchange { transaction: Transaction, client: Text, to: Address, timing: Tim
 fn Exchange.negotiate(self, is_last_try: Bool, policy: readonly fn(Offer) -> Int?) -> Offer {
   // The claims in `boot` about how it fails rely on these.
   claim never fails BootError.gave_up(_)
-  claim if fails BootError.transport_closed { was_closed() }
+  claim was_closed() == (fails BootError.transport_closed)
 
   @send(:discover)
   offers = @collect_offers()
@@ -309,6 +309,7 @@ fn Exchange.negotiate(self, is_last_try: Bool, policy: readonly fn(Offer) -> Int
   ranked = ranking.best_first(offers, policy)
   for at, offer in ranked {
     invariant every earlier in 0..at { was_requested(@transaction.id, ranked[earlier]) }
+    invariant not was_closed()
 
     @send(:request(offer))
     setback = match @await_verdict(offer) {
@@ -335,7 +336,8 @@ fn Exchange.send(self, take kind: QueryKind) {
   query = Query { transaction: @transaction.id, client: @client, kind }
   match tasks.limit_waits(@transaction.expires - time, () => Transport.send(@to, query)) {
     :sent => {}
-    :failed | :malformed | :closed => fail Setback.transport_failed
+    :failed | :malformed => fail Setback.transport_failed
+    :closed => fail BootError.transport_closed
     // The query may have gone out, and the wait that follows notices a cancel or the expiry.
     :timed_out | :canceled => {}
   }
@@ -349,6 +351,9 @@ fn Exchange.collect_offers(self) -> List<Offer> {
   }
 
   claim if succeeds { @has_every_offer(result) }
+
+  claim was_closed() == (fails BootError.transport_closed)
+  claim before Transport.receive() { not was_closed() }
 
   deadline = @deadline_in(@timing.offer_window)
   var offers = Set<Offer>()
@@ -376,6 +381,9 @@ spec fn Exchange.has_every_offer(self, offers: [Offer]) -> Bool {
 
 // Returns none if the server says nothing in time.
 fn Exchange.await_verdict(self, requested: Offer) -> Verdict? {
+  claim was_closed() == (fails BootError.transport_closed)
+  claim before Transport.receive() { not was_closed() }
+
   deadline = @deadline_in(@timing.confirmation_wait)
   while next_reply(deadline) is some(reply) {
     if @transaction.verdict_in(reply, requested, now()) is some(verdict) { return verdict }
@@ -406,6 +414,9 @@ fn next_reply(deadline: MonotonicTime) -> Reply? {
       if outcome is :received(reply) { result == reply }
     }
   }
+
+  claim was_closed() == (fails BootError.transport_closed)
+  claim before Transport.receive() { not was_closed() }
 
   loop {
     stop_if_canceled()

@@ -21,7 +21,8 @@ UdpTransport is Transport {
     match Udp.send(@socket, to.host, to.port, json.encode(query)) {
       :sent => :sent
       :timed_out | :canceled => :canceled
-      :refused | :closed | :malformed => :failed
+      :refused | :malformed => :failed
+      :closed => :closed
     }
   }
 
