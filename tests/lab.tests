@@ -2,7 +2,9 @@
 
 import netboot {
   Action, Address, Config, FakeNetwork, Image, Offer, Preferences, ScriptedServer, Setback, Timing,
+  Transport,
 }
+import tasks
 
 pub fn address(name: Str) -> Address { Address { host: "{name}.lab.example", port: 6700 } }
 
@@ -57,4 +59,14 @@ pub fn setbacks(given: Config, policy: readonly fn(Offer) -> Int?) -> List<Setba
 
 pub fn discovers(sent: [netboot.SentQuery]) -> List<netboot.SentQuery> {
   sent.filter(each => each.query.kind == :discover)
+}
+
+// Passes calls on to the enclosing transport. A receive waits up to this long for a reply, whatever
+// its time limit.
+pub data Overrunning { time: Duration }
+
+pub Overrunning is Transport {
+  fn receive(self) -> Transport.receive { tasks.uncanceled(@time, () => Transport.receive()) }
+
+  forward send
 }

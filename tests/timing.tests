@@ -1,7 +1,9 @@
 import netboot { Address, Query, QueryKind, Timing, Transport }
 import sim
 import tasks
-import ./lab { boot, config, discovers, network, offer_from, requested, server, setbacks }
+import ./lab {
+  Overrunning, boot, config, discovers, network, offer_from, requested, server, setbacks,
+}
 
 test "an offer counts only if it comes within the window" {
   sim.set_max_delay(0ms)
@@ -9,6 +11,11 @@ test "an offer counts only if it comes within the window" {
   with Transport = network([server("alpha", [:delay(delay)]), server("beta")]) {
     expect boot() == offer_from(winner)
   }
+}
+
+test "a late offer is ignored even if the transport waits for it past the window"
+    with Transport = network([server("alpha", [:delay(5s)]), server("beta")]) {
+  with Transport = Overrunning { time: 1m } { expect boot() == offer_from("beta") }
 }
 
 test "the window and the confirmation wait last as long as they're set to, at any scale"
