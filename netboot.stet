@@ -352,6 +352,25 @@ fn Exchange.collect_offers(self) -> List<Offer> {
 
   claim if succeeds { @has_every_offer(result) }
 
+  // There's one window, and each offer was judged by a look at the clock that came after it was
+  // read and before the window closed.
+  claim Exchange.deadline_in.calls.size == 1
+  claim before Exchange.deadline_in(exchange, wait) {
+    exchange.transaction == @transaction and wait == @timing.offer_window
+  }
+
+  claim before next_reply(until) {
+    last Exchange.deadline_in returned closes and until == closes
+  }
+
+  claim before Transaction.offer_in(_, _, time) {
+    last now returned seen and time == seen and after Transport.receive returned _ { now called }
+  }
+
+  claim if succeeds {
+    every offer in result { came_in_window(offer) }
+  }
+
   claim was_closed() == (fails BootError.transport_closed)
   claim before Transport.receive() { not was_closed() }
 
@@ -365,6 +384,13 @@ fn Exchange.collect_offers(self) -> List<Offer> {
 
   @stop_if_expired()
   offers.keys()
+}
+
+spec fn came_in_window(offer: Offer) -> Bool {
+  last Exchange.deadline_in returned closes
+    and any Transaction.offer_in(_, reply, time) returned some(_) {
+      reply.offer == offer and time < closes
+    }
 }
 
 // Whether these include each offer that came for this transaction, unless it has expired.
@@ -394,6 +420,8 @@ fn Exchange.await_verdict(self, requested: Offer) -> Verdict? {
 }
 
 fn Exchange.deadline_in(self, wait: Duration) -> MonotonicTime {
+  claim last now returned time and result == min(time + wait, @transaction.expires)
+
   min(now() + wait, @transaction.expires)
 }
 

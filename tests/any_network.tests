@@ -2,9 +2,9 @@
 
 import netboot { Config, Offer, Reply, SentQuery, Timing, Transport }
 import sim
-import ./lab { config, discovers, network, offer_from, server }
+import ./lab { Overrunning, config, discovers, network, offer_from, server }
 import ./plans {
-  ImageRanks, Rank, ServerPlan, ServerPlans, TimingPlan, config_for, rank_of, servers,
+  ImageRanks, Rank, ServerPlan, ServerPlans, Ticks, TimingPlan, config_for, rank_of, servers,
 }
 
 fn try_to_boot(given: Config, policy: readonly fn(Offer) -> Int?) -> Offer? {
@@ -84,6 +84,30 @@ test "among healthy servers, the first of the images ranked best wins" (images: 
   sim.set_max_delay(0ms)
   with Transport = network(servers(plans)) {
     expect try_to_boot(config(), offer => rank_of(plans, offer)) == winner.map(at => offers[at])
+  }
+}
+
+test "the best offer from within the window wins, however late the transport returns" (
+  arrivals: List<(Ticks, Rank)>,
+  window: Ticks,
+  overrun: Ticks,
+) {
+  plans = arrivals.map(((delay, rank)) => ServerPlan {
+    on_discover: [:delay(delay)],
+    on_request: [:answer],
+    ranks: [rank],
+    is_fallback: false,
+  })
+
+  in_time = List.filled_by(plans.size, at => at).filter(at => arrivals[at].0 < window)
+  winner = in_time.sorted_by(at => (arrivals[at].1, arrivals[at].0)).first()
+  timing = Timing { offer_window: 500ms * window, lifetime: 1m, tries: 1 }
+  sim.set_max_delay(0ms)
+  with Transport = network(servers(plans)) {
+    with Transport = Overrunning { time: 500ms * overrun } {
+      expect try_to_boot(config(timing), offer => rank_of(plans, offer))
+        == winner.map(at => offer_from("{at}", "0"))
+    }
   }
 }
 
