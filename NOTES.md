@@ -19,7 +19,8 @@
 ## Other rules
 - Every retry is a new transaction, with a new discover. Late replies to the earlier ones are ignored.
 - A transaction has expired at the very instant that its lifetime ends.
-- The window always runs to its end, even for a fallback server. An offer that comes later is ignored, and one that's repeated counts once.
+- The window always runs to its end, even for a fallback server. An offer that's read at its end or later is ignored, even if the transport had it sooner. One that's repeated counts once.
+- A confirmation that a slow transport hands over after the confirmation wait still counts, until the expiry.
 - A request goes to the address that its discover went to, and names its server in the offer. So a server that isn't configured can be booted from, if it answers the broadcast and the policy allows it.
 - After a decline, the next best offer is requested at once, in the same transaction.
 - After silence, the client retries, so that one lost message doesn't cost it the preferred server. On an address's last try it goes on to the next best offers instead, until the transaction expires.

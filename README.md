@@ -70,7 +70,7 @@ These hold whatever the transport delivers, provided that your policy and your t
 - **Queries.** Every query has your machine's name and the current transaction's id. No id is reused within a boot attempt. That ids differ from one attempt to the next is left to chance, and only tested.
 - **Delays.** Every retry has a delay before it. Delays start at `first_delay` and double up to the cap, so they never shrink or exceed it. The client asks for one sleep of exactly that length, and sleeps nowhere else. A timer may wake a little late.
 - **Addresses.** The client sends only to the addresses in your config, in their order. It gives up only after `tries` transactions for each, and each of those handed its discover to the transport or expired. It ends early only if its task is canceled or the transport is closed. Once a send or a receive returns `:closed`, it fails with `:transport_closed`, with no further call or delay.
-- **Your policy.** The client requests only an offer that came in the current transaction's window, and never one that the policy rejects. By then it has requested every offer with a better rank that it read in that window. What's said here of ranks is proved for a policy that just computes one from the offer and your own data. One that also logs, waits or calls a port is only tested.
+- **Your policy.** The client requests only an offer that it read before the current transaction's window closed, and never one that the policy rejects. By then it has requested every offer with a better rank that it read in that window. What's said here of ranks is proved for a policy that just computes one from the offer and your own data. One that also logs, waits or calls a port is only tested.
 - **`Preferences.rank`** puts the server before the version.
 
 The compiler refuses a policy that changes your preference lists, whether they're in a variable of yours or behind a port.

@@ -213,6 +213,7 @@ pub fn boot(config: Config, policy: readonly fn(Offer) -> Int?) -> Offer fails B
         delay = timing.delay_after(last_delay)
         pause(delay)
         last_delay = delay
+        prove is_longest_delay(last_delay)
       }
 
       transaction =
@@ -300,6 +301,7 @@ fn Exchange.negotiate(self, is_last_try: Bool, policy: readonly fn(Offer) -> Int
   // The claims in `boot` about how it fails rely on these.
   claim never fails BootError.gave_up(_)
   claim was_closed() == (fails BootError.transport_closed)
+  claim before Transport.receive() { not was_closed() }
 
   @send(:discover)
   offers = @collect_offers()
@@ -345,12 +347,14 @@ fn Exchange.send(self, take kind: QueryKind) {
 
 // Returns each offer once, in the order that they arrived.
 fn Exchange.collect_offers(self) -> List<Offer> {
-  // They're exactly the offers that came for this transaction.
+  // They're exactly the offers that came for this transaction in its window.
   claim if succeeds {
     every offer in result { was_offered(@transaction.id, offer) }
   }
 
-  claim if succeeds { @has_every_offer(result) }
+  claim if succeeds {
+    last Exchange.deadline_in returned closes and @has_every_offer(result, closes)
+  }
 
   // There's one window, and each offer was judged by a look at the clock that came after it was
   // read and before the window closed.
@@ -377,9 +381,13 @@ fn Exchange.collect_offers(self) -> List<Offer> {
   deadline = @deadline_in(@timing.offer_window)
   var offers = Set<Offer>()
   while next_reply(deadline) is some(reply) {
-    invariant @has_every_offer(offers.keys())
+    invariant @has_every_offer(offers.keys(), deadline)
+    invariant every offer in offers.keys() { came_in_window(offer) }
+    invariant not was_closed()
 
-    if @transaction.offer_in(reply, now()) is some(offer) { offers.add(offer) }
+    // A receive can outlast its time limit, and so the window.
+    time = now()
+    if @transaction.offer_in(reply, time) is some(offer) and time < deadline { offers.add(offer) }
   }
 
   @stop_if_expired()
@@ -393,16 +401,14 @@ spec fn came_in_window(offer: Offer) -> Bool {
     }
 }
 
-// Whether these include each offer that came for this transaction, unless it has expired.
-spec fn Exchange.has_every_offer(self, offers: [Offer]) -> Bool {
-  any now() returned time { time >= @transaction.expires }
-    or every Transport.receive() returned outcome {
-      if outcome is :received(reply)
-          and reply.transaction == @transaction.id
-          and reply.kind == :offer {
-        offers.has(reply.offer)
-      }
-    }
+// Whether these include each offer for this transaction that was read before the window closed.
+spec fn Exchange.has_every_offer(self, offers: [Offer], closes: MonotonicTime) -> Bool {
+  after Transport.receive() returned :received(reply) {
+    reply.transaction != @transaction.id
+      or reply.kind != :offer
+      or offers.has(reply.offer)
+      or any Transaction.offer_in(_, judged, time) returned _ { judged == reply and time >= closes }
+  }
 }
 
 // Returns none if the server says nothing in time.

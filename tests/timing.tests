@@ -46,6 +46,14 @@ test "a confirmation at or after the expiry isn't" {
   }
 }
 
+test "a confirmation that the transport hands over after the wait counts until the expiry"
+    with Transport = network([server("alpha", on_request: [:delay(5s)])]) {
+  // The window's last receive returns at 6s, and the confirmation comes at 11s.
+  with Transport = Overrunning { time: 6s } {
+    expect boot(config(Timing { tries: 1, lifetime: 20s })) == offer_from("alpha")
+  }
+}
+
 test "a repeated offer is requested once" {
   with Transport = network([server("alpha", [:repeat(each(0s, 500ms, 1500ms))], [:drop])]) {
     expect setbacks(config(Timing { tries: 1 }), _ => 0) == [:unconfirmed]
