@@ -25,6 +25,8 @@ Call it inside `with netboot.Transport = YourTransport { … } { … }`. A trans
 
 - **The policy** gives each offer a rank, or none to reject it. The lowest rank wins, and a tie goes to the offer that came first. `Preferences.rank` goes by server and then by version, and puts what isn't listed last.
 - **`boot` fails** with `:gave_up`, which says what went wrong in each try, with `:canceled` if its task is canceled or passes its deadline, or with `:transport_closed`.
+- **List each server that you rely on as a fallback,** even if it hears broadcasts. Better-ranked offers that are never confirmed can use up a transaction before its offer is requested. At the default timing, five of them do.
+- **Give each boot its own transport,** if several run at once. On a shared one, they discard each other's replies.
 - **The messages** are in messages.stet, and can be sent as JSON. Nothing authenticates them: anyone who hears a discover can make an offer under any server's name. On a network that you don't trust, authenticate in your transport.
 
 Set any of these in the config, as in `timing: netboot.Timing { tries: 5 }`. Each has to be above zero, and the lifetime has to be longer than the window, or the Timing is refused, by the compiler or by a panic.
@@ -75,4 +77,4 @@ These hold whatever the transport delivers, provided that your policy and your t
 
 The compiler refuses a policy that changes your preference lists, whether they're in a variable of yours or behind a port.
 
-The proofs rely on Stet's runtime for its clock, sleeps and time limits. They mostly say what the client never does, so these are only tested: that a healthy server leads to a boot, when it moves on to the next best offer, ties, the lengths of the window and the confirmation wait, the reasons in `:gave_up`, that a cancel is noticed at once, the JSON format and the fakes. The tests use scripted servers, a faulty transport, and generated servers with several images each. Against those, the client has to send the same queries at the same times as the plain one in tests/model.tests.
+The proofs rely on Stet's runtime for its clock, sleeps and time limits. They mostly say what the client never does, so these are only tested: that a healthy fallback server leads to a boot, when it moves on to the next best offer, ties, that the window and the confirmation wait last as long as you set, the reasons in `:gave_up`, that a cancel is noticed at once, the JSON format and the fakes. The tests use scripted servers, a faulty transport, and generated servers with several images each. Against those, the client has to send the same queries at the same times as the plain one in tests/model.tests.

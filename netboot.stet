@@ -321,7 +321,7 @@ fn Exchange.negotiate(self, is_last_try: Bool, policy: readonly fn(Offer) -> Int
     }
 
     // Silence may be one lost message, so the better offer gets its retries first. The last try
-    // goes on, or a server that offers and never confirms would shut out all those ranked below it.
+    // goes on until the expiry, so that one offer that's never confirmed needn't shut out the rest.
     if setback == :unconfirmed and not is_last_try { break }
   }
 

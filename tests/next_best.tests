@@ -32,6 +32,18 @@ test "the next best offer isn't requested once the transaction has expired" {
   }
 }
 
+// This is an open question in NOTES.md.
+test "silent offers can use up the last try, and then only falling back reaches a healthy server" {
+  (images, timing) = each((5, Timing {}), (1, Timing { confirmation_wait: 9s }))
+  offers = List.filled_by(images, at => offer_from("alpha", "1.{at}"))
+  alpha = netboot.ScriptedServer { ..server("alpha", on_request: [:drop]), offers }
+  with Transport = network([alpha, server("beta")]) {
+    expect boot(config(timing)) fails :gave_up(_)
+    expect not requested(Transport.sent).has("beta")
+    expect boot(config(timing, ["beta"])) == offer_from("beta")
+  }
+}
+
 test "a rejected offer isn't a last resort" {
   with Transport = network([server("alpha", on_request: [:decline]), server("beta")]) {
     found =
