@@ -2,10 +2,6 @@
 
 ## Open questions
 - **Should a server that offers and never confirms be able to shut out a healthy one?** Today it can. Each silent offer costs a whole confirmation wait, so at the default timing five of them use up the last try, and so does one if the wait is 9s. The healthy server is then reached only if it's a configured fallback. The client could skip a silent server's other images, which would go against the policy's order, or share the time that's left among the offers, which would cut the wait short for a slow server.
-- **Should a policy's waits be interrupted at the expiry?** They aren't, so a policy that waits for a service that has vanished holds up the boot until the caller's own deadline. The client could give the policy the same time limit as the transport.
-- **Should there be a limit on the offers in a window?** There's none, since any limit could drop the best offer. A flood of distinct offers at a gigabit a second takes 300 to 550 MB in the default window. The client could rank offers as they come and keep only the best few, and would then have fewer to fall back on.
-- **Do the retry delays start again at the next server?** SPEC.md says that each delay is at least as long as the one before, with no exception, so they don't. They keep growing through the whole boot attempt.
-- **When does a transaction expire?** SPEC.md doesn't say. The client decides: a configured lifetime after it opened the transaction. An offer is accepted when its confirmation is read, so the confirmation has to beat the expiry too.
 
 ## Rules that must always hold
 1. My machine never accepts an offer after its transaction has expired.
@@ -21,12 +17,15 @@
 
 ## Other rules
 - Every retry is a new transaction, with a new discover. Late replies to the earlier ones are ignored.
-- A transaction has expired at the very instant that its lifetime ends.
+- A transaction expires a configured lifetime after the client opened it, at the very instant that the lifetime ends. The confirmation has to be read before then.
 - The window always runs to its end, even for a fallback server. An offer that's read at its end or later is ignored, even if the transport had it sooner. One that's repeated counts once.
+- There's no limit on the offers in a window.
+- A policy's waits aren't interrupted at the expiry. They're the caller's own code, and the caller can limit them.
 - A confirmation that a slow transport hands over after the confirmation wait still counts, until the expiry.
 - A request goes to the address that its discover went to, and names its server in the offer. So a server that isn't configured can be booted from, if it answers the broadcast and the policy allows it.
 - After a decline, the next best offer is requested at once, in the same transaction.
 - After silence, the client retries, so that one lost message doesn't cost it the preferred server. On an address's last try it goes on to the next best offers instead, until the transaction expires.
 - A try that ends in declines, in rejected offers or in a failed call to the transport is retried like one that got no reply. Only a closed transport or a cancel ends the attempt early.
 - A send may take until the expiry. If it times out sooner, the query may have gone out, so the client still waits for replies.
+- Retry delays don't start again at the next server.
 - There's no delay after the last try, and no random jitter in the delays.
