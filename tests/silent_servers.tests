@@ -1,0 +1,74 @@
+// On an address's last try, the offers of a server that has left a request unanswered go last.
+
+import netboot { Action, Offer, Preferences, ScriptedServer, SentQuery, Timing, Transport }
+import sim
+import ./lab { config, network, offer_from, server, setbacks }
+
+const one_try = Timing { tries: 1 }
+const preferences = Preferences { servers: ["alpha", "beta"], versions: ["1", "2", "3", "4", "5"] }
+
+fn rank(offer: Offer) -> Int? { preferences.rank(offer) }
+
+// A server that offers versions 1 to `images`.
+fn offering(name: Str, images: Size, on_request: [Action]) -> ScriptedServer {
+  offers = List.filled_by(images, at => offer_from(name, "{at + 1}"))
+  ScriptedServer { ..server(name), offers, on_request }
+}
+
+// Each request, with its time since the first discover.
+fn requests(sent: [SentQuery]) -> List<Text> {
+  sent.filter_map(each => {
+    :request(offer) = each.query.kind else return none
+    "{offer.server}/{offer.image.version} at {each.time - sent[0].time}"
+  })
+}
+
+test "a silent server's many images don't shut out a healthy server"
+    with Transport = network([offering("alpha", 5, [:drop]), offering("beta", 1, [:answer])]) {
+  sim.set_max_delay(0ms)
+  expect netboot.boot(config(), rank) == offer_from("beta", "1")
+  expect requests(Transport.sent)
+    == ["alpha/1 at 1s", "alpha/1 at 5s", "alpha/1 at 10s", "beta/1 at 12s"]
+}
+
+test "a server that vanishes on the only try costs one wait"
+    with Transport = network([offering("alpha", 5, [:vanish]), offering("beta", 1, [:answer])]) {
+  sim.set_max_delay(0ms)
+  expect netboot.boot(config(one_try), rank) == offer_from("beta", "1")
+  expect requests(Transport.sent) == ["alpha/1 at 1s", "beta/1 at 3s"]
+}
+
+test "a decline isn't silence"
+    with Transport =
+      network([offering("alpha", 2, [:decline, :answer]), offering("beta", 1, [:answer])]) {
+  sim.set_max_delay(0ms)
+  expect netboot.boot(config(one_try), rank) == offer_from("alpha", "2")
+  expect requests(Transport.sent) == ["alpha/1 at 1s", "alpha/2 at 1s"]
+}
+
+test "a silent server's offers wait behind the others, and aren't dropped"
+    with Transport =
+      network([offering("alpha", 2, [:drop, :answer]), offering("beta", 2, [:decline])]) {
+  sim.set_max_delay(0ms)
+  expect netboot.boot(config(one_try), rank) == offer_from("alpha", "2")
+  expect requests(Transport.sent)
+    == ["alpha/1 at 1s", "beta/1 at 3s", "beta/2 at 3s", "alpha/2 at 3s"]
+}
+
+test "once every server is silent, the best offers go first until the expiry"
+    with Transport = network([offering("alpha", 3, [:drop]), offering("beta", 2, [:drop])]) {
+  sim.set_max_delay(0ms)
+  start = Clock.monotonic()
+  expect setbacks(config(one_try), rank) == [:expired]
+  expect requests(Transport.sent)
+    == ["alpha/1 at 1s", "beta/1 at 3s", "alpha/2 at 5s", "alpha/3 at 7s", "beta/2 at 9s"]
+  expect Clock.monotonic() - start == 10s
+}
+
+test "one lost request on an earlier try doesn't cost the best offer"
+    with Transport =
+      network([offering("alpha", 5, [:drop, :answer]), offering("beta", 1, [:answer])]) {
+  sim.set_max_delay(0ms)
+  expect netboot.boot(config(), rank) == offer_from("alpha", "1")
+  expect requests(Transport.sent) == ["alpha/1 at 1s", "alpha/1 at 5s"]
+}
