@@ -111,7 +111,8 @@ pub fn boot(config: Config, policy: readonly fn(Offer) -> Int?) -> Offer fails B
     if query.kind is :request(offer) { was_offered(query.transaction, offer) }
   }
 
-  // The policy doesn't reject it, and every better offer from the window was requested first.
+  // The policy doesn't reject it, and every better offer from the window was requested first. Only
+  // a silent server's offer is passed over, and only for a server that isn't silent.
   claim before Transport.send(_, query) {
     if query.kind is :request(offer) {
       policy(offer) is some(rank)
@@ -121,9 +122,27 @@ pub fn boot(config: Config, policy: readonly fn(Offer) -> Int?) -> Offer fails B
         and every other in offers {
           if policy(other) is some(other_rank) and other_rank < rank {
             was_requested(query.transaction, other)
+              or (is_silent(query.transaction, other.server)
+                and not is_silent(query.transaction, offer.server))
           }
         }
     }
+  }
+
+  // A silent server isn't asked again while another has an allowed offer that's still unasked.
+  claim before Transport.send(_, query) {
+    if query.kind is :request(offer) and is_silent(query.transaction, offer.server) {
+      last Exchange.collect_offers returned offers and every other in offers {
+        policy(other) is none
+          or was_requested(query.transaction, other)
+          or is_silent(query.transaction, other.server)
+      }
+    }
+  }
+
+  // Only an address's last try goes on after silence.
+  claim before Transport.send(_, query) {
+    open_transaction.calls.size % config.timing.tries == 0 or not has_silence(query.transaction)
   }
 
   // Every query names the machine.
@@ -238,6 +257,9 @@ spec fn has_made_tries(count: Int) -> Bool {
     and pause.calls.size == max(count - 1, 0)
     and every open_transaction(id, _) returned _ { id.number <= count }
     and every Transport.send(_, query) returned _ { query.transaction.number <= count }
+    and every Exchange.await_verdict(exchange, _) returned _ {
+      exchange.transaction.id.number <= count
+    }
 }
 
 spec fn is_longest_delay(delay: Duration?) -> Bool {
@@ -269,6 +291,17 @@ spec fn was_requested(id: TransactionId, offer: Offer) -> Bool {
   }
 }
 
+// Whether a request to this server has had no verdict in this transaction.
+spec fn is_silent(id: TransactionId, server: Str) -> Bool {
+  any Exchange.await_verdict(exchange, offer) returned none {
+    exchange.transaction.id == id and offer.server == server
+  }
+}
+
+spec fn has_silence(id: TransactionId) -> Bool {
+  any Exchange.await_verdict(exchange, _) returned none { exchange.transaction.id == id }
+}
+
 fn open_transaction(take id: TransactionId, lifetime: Duration) -> Transaction {
   claim result.id == old id and last now returned time and result.expires == time + lifetime
 
@@ -298,10 +331,24 @@ fn pause(delay: PositiveDuration) {
 type Exchange { transaction: Transaction, client: Text, to: Address, timing: Timing }
 
 fn Exchange.negotiate(self, is_last_try: Bool, policy: readonly fn(Offer) -> Int?) -> Offer {
-  // The claims in `boot` about how it fails rely on these.
+  // The claims in `boot` about how it ends rely on these.
+  claim if succeeds { @has_confirmation(result) }
   claim never fails BootError.gave_up(_)
   claim was_closed() == (fails BootError.transport_closed)
   claim before Transport.receive() { not was_closed() }
+
+  // Silence is judged for each request, before the next one goes out, and for nothing else.
+  claim before Transport.send(_, _) { @has_awaited_verdict() }
+  claim before Exchange.await_verdict(_, offer) {
+    last Transport.send(_, query) returned _ and query.kind == :request(offer)
+  }
+
+  // A last try drops no allowed offer. Only the expiry or the transport can cut it short.
+  claim if is_last_try and (fails Setback.unconfirmed or fails Setback.declined) {
+    last Exchange.collect_offers returned offers and every offer in offers {
+      policy(offer) is none or was_requested(@transaction.id, offer)
+    }
+  }
 
   @send(:discover)
   offers = @collect_offers()
@@ -311,7 +358,8 @@ fn Exchange.negotiate(self, is_last_try: Bool, policy: readonly fn(Offer) -> Int
   ranked = ranking.best_first(offers, policy)
   for at, offer in ranked {
     invariant every earlier in 0..at { was_requested(@transaction.id, ranked[earlier]) }
-    invariant not was_closed()
+    invariant is_last_try or not has_silence(@transaction.id)
+    invariant @has_awaited_verdict() and not was_closed()
 
     @send(:request(offer))
     setback = match @await_verdict(offer) {
@@ -326,6 +374,24 @@ fn Exchange.negotiate(self, is_last_try: Bool, policy: readonly fn(Offer) -> Int
   }
 
   fail setback
+}
+
+// Whether the latest reply confirmed this offer, and the clock then showed that it was in time.
+spec fn Exchange.has_confirmation(self, offer: Offer) -> Bool {
+  last Transport.receive returned :received(reply)
+    and reply == Reply { transaction: @transaction.id, kind: :confirm, offer }
+    and last now returned time
+    and time < @transaction.expires
+    and after Transport.receive returned _ { now called }
+}
+
+// Whether the client has waited for a verdict on its latest query, if that was a request.
+spec fn Exchange.has_awaited_verdict(self) -> Bool {
+  if last Transport.send(_, query) returned _ and query.kind is :request(offer) {
+    last Exchange.await_verdict(exchange, awaited) returned _
+      and exchange.transaction == @transaction
+      and awaited == offer
+  }
 }
 
 fn Exchange.send(self, take kind: QueryKind) {
@@ -413,16 +479,36 @@ spec fn Exchange.has_every_offer(self, offers: [Offer], closes: MonotonicTime) -
 
 // Returns none if the server says nothing in time.
 fn Exchange.await_verdict(self, requested: Offer) -> Verdict? {
+  claim if succeeds and result is not none { @has_read_verdict(requested) }
+  claim if succeeds and result is none { not @has_read_verdict(requested) or @has_seen_expiry() }
+  claim if succeeds and result is none {
+    last Exchange.deadline_in(_, wait) returned deadline
+      and wait == @timing.confirmation_wait
+      and any now returned time { time >= deadline }
+  }
+
   claim was_closed() == (fails BootError.transport_closed)
   claim before Transport.receive() { not was_closed() }
 
   deadline = @deadline_in(@timing.confirmation_wait)
   while next_reply(deadline) is some(reply) {
+    invariant not @has_read_verdict(requested) or @has_seen_expiry()
+
     if @transaction.verdict_in(reply, requested, now()) is some(verdict) { return verdict }
   }
 
   @stop_if_expired()
   none
+}
+
+spec fn Exchange.has_read_verdict(self, requested: Offer) -> Bool {
+  any Transport.receive() returned :received(reply) {
+    reply.transaction == @transaction.id and reply.offer == requested and reply.kind != :offer
+  }
+}
+
+spec fn Exchange.has_seen_expiry(self) -> Bool {
+  any now returned time { time >= @transaction.expires }
 }
 
 fn Exchange.deadline_in(self, wait: Duration) -> MonotonicTime {

@@ -1,6 +1,6 @@
 // Boots against generated servers, and judges the client only by what crossed the transport.
 
-import netboot { Config, Offer, Reply, SentQuery, Timing, Transport }
+import netboot { Config, Offer, Query, Reply, SentQuery, Timing, Transport }
 import sim
 import ./lab { Overrunning, config, discovers, network, offer_from, server }
 import ./plans {
@@ -18,6 +18,20 @@ fn requests(sent: [SentQuery], discover: SentQuery) -> List<Offer> {
   })
 }
 
+// The servers that kept the client waiting for the whole of `wait`, before it sent this request.
+fn silent_before(sent: [SentQuery], request: Query, wait: Duration) -> List<Text> {
+  var silent = List<Text>()
+  for at, each in sent {
+    if each.query == request { break }
+    :request(offer) = each.query.kind else continue
+    if each.query.transaction == request.transaction and sent[at + 1].time - each.time >= wait {
+      silent.push(offer.server)
+    }
+  }
+
+  silent
+}
+
 test "the rules hold whatever the servers do" (plans: ServerPlans, timing_plan: TimingPlan) {
   sim.set_max_delay(0ms)
   given = config_for(plans, timing_plan.timing())
@@ -33,13 +47,23 @@ test "the rules hold whatever the servers do" (plans: ServerPlans, timing_plan: 
     expect sent.all(each => each.query.client == given.client)
     expect Set.of(opened.map(each => each.query.transaction)).size == opened.size
     for discover in opened {
-      // Only this transaction's offers are requested, once each, best first, and none rejected.
+      // Only this transaction's offers are requested, once each, and none rejected.
       transaction = discover.query.transaction
       asked = requests(sent, discover)
       expect asked.all(offer => received.has(Reply { transaction, kind: :offer, offer }))
       expect Set.of(asked).size == asked.size
       ranks = asked.filter_map(offer => rank_of(plans, offer))
-      expect ranks.size == asked.size and ranks.is_sorted()
+      expect ranks.size == asked.size
+
+      // Each is the best that's left, with silent servers' offers behind the others.
+      for at, offer in asked {
+        request = Query { ..discover.query, kind: :request(offer) }
+        silent = silent_before(sent, request, given.timing.confirmation_wait)
+        for later in at..asked.size {
+          expect (silent.has(offer.server), ranks[at])
+            <= (silent.has(asked[later].server), ranks[later])
+        }
+      }
     }
 
     if booted is some(offer) {
@@ -67,6 +91,29 @@ test "no other servers can keep the client from a healthy fallback" (
   with Transport = network(servers(plans)) {
     expect try_to_boot(config_for(plans, timing.timing()), offer => rank_of(plans, offer))
       is not none
+  }
+}
+
+test "each silent server costs a healthy one a single wait, however many images it offers" (
+  others: ServerPlans,
+  timing_plan: TimingPlan,
+) {
+  // Each of them has an image that's ranked above the healthy server's.
+  silent = others.map(plan => ServerPlan {
+    on_discover: [:answer],
+    on_request: [:drop],
+    ranks: plan.ranks + [1],
+    is_fallback: false,
+  })
+
+  plans = silent
+    + [ServerPlan { on_discover: [:answer], on_request: [:answer], ranks: [2], is_fallback: false }]
+  timing = timing_plan.timing()
+  has_time = timing.offer_window + timing.confirmation_wait * silent.size < timing.lifetime
+  sim.set_max_delay(0ms)
+  with Transport = network(servers(plans)) {
+    expect try_to_boot(config(timing), offer => rank_of(plans, offer))
+      == if has_time { offer_from("{silent.size}", "0") } else { none }
   }
 }
 

@@ -52,8 +52,10 @@ fn model_try(
 
   if offers.is_empty() { fail Setback.no_offers }
 
-  var setback = Setback.offers_rejected
-  for offer in [0, 1, 2].flat_map(rank => offers.filter(each => rank_of(plans, each) == rank)) {
+  var setback = Setback.offers_rejected, silent = List<Text>()
+  var unasked = [0, 1, 2].flat_map(rank => offers.filter(each => rank_of(plans, each) == rank))
+  while not unasked.is_empty() {
+    offer = unasked.remove(unasked.find_where(each => not silent.has(each.server)) else 0)
     _ = Transport.send(to, Query { ..discover, kind: :request(offer) })
     wait_end = min(Clock.monotonic() + given.timing.confirmation_wait, expires)
     setback = :unconfirmed
@@ -64,6 +66,7 @@ fn model_try(
 
     if Clock.monotonic() >= expires { fail Setback.expired }
     if setback == :unconfirmed and not is_last { break }
+    if setback == :unconfirmed { silent.push(offer.server) }
   }
 
   fail setback
@@ -107,6 +110,23 @@ test "the client sends what the model does, at the same times, and ends the same
   plans: ServerPlans,
   timing: TimingPlan,
 ) {
+  sim.set_max_delay(0ms)
+  expect run(plans, timing, is_model: false) == run(plans, timing, is_model: true)
+}
+
+// The test above seldom draws a last try with many offers, and time to request them all.
+test "the client goes through a crowded last try as the model does" (drawn: ServerPlans) {
+  plans =
+    drawn.map(plan => ServerPlan { ..plan, on_discover: [:answer], ranks: plan.ranks + [2, 0] })
+  timing = TimingPlan {
+    window: 1,
+    wait: 1,
+    life_after_window: 12,
+    tries: 1,
+    first_delay: 1,
+    cap: 1,
+  }
+
   sim.set_max_delay(0ms)
   expect run(plans, timing, is_model: false) == run(plans, timing, is_model: true)
 }
