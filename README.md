@@ -25,7 +25,8 @@ Call it inside `with netboot.Transport = YourTransport { … } { … }`. A trans
 
 - **The policy** gives each offer a rank, or none to reject it. The lowest rank wins, and a tie goes to the offer that came first. `Preferences.rank` goes by server and then by version, and puts what isn't listed last.
 - **`boot` fails** with `:gave_up`, which says what went wrong in each try, with `:canceled` if its task is canceled or passes its deadline, or with `:transport_closed`.
-- **List each server that you rely on as a fallback,** even if it hears broadcasts. Better-ranked offers that are never confirmed can use up a transaction before its offer is requested. At the default timing, five of them do.
+- **A silent server's offers go last.** If a request gets no answer, the client retries. On an address's last try it goes on to the other servers' offers instead, and then to the rest of the silent servers'.
+- **List each server that you rely on as a fallback,** even if it hears broadcasts. Each silent server ahead of it costs one confirmation wait, however many images it offers. So a last try gets past n of them if `offer_window` + n × `confirmation_wait`, plus the time that the healthy server takes to confirm, is less than `lifetime`. That's four at the default timing, and none with a 9s wait. Slow declines use up time too.
 - **Give each boot its own transport,** if several run at once. On a shared one, they discard each other's replies.
 - **The messages** are in messages.stet, and can be sent as JSON. Nothing authenticates them: anyone who hears a discover can make an offer under any server's name. On a network that you don't trust, authenticate in your transport.
 
@@ -72,9 +73,10 @@ These hold whatever the transport delivers, provided that your policy and your t
 - **Queries.** Every query has your machine's name and the current transaction's id. No id is reused within a boot attempt. That ids differ from one attempt to the next is left to chance, and only tested.
 - **Delays.** Every retry has a delay before it. Delays start at `first_delay` and double up to the cap, so they never shrink or exceed it. The client asks for one sleep of exactly that length, and sleeps nowhere else. A timer may wake a little late.
 - **Addresses.** The client sends only to the addresses in your config, in their order. It gives up only after `tries` transactions for each, and each of those handed its discover to the transport or expired. It ends early only if its task is canceled or the transport is closed. Once a send or a receive returns `:closed`, it fails with `:transport_closed`, with no further call or delay.
-- **Your policy.** The client requests only an offer that it read before the current transaction's window closed, and never one that the policy rejects. By then it has requested every offer with a better rank that it read in that window. What's said here of ranks is proved for a policy that just computes one from the offer and your own data. One that also logs, waits or calls a port is only tested.
+- **Your policy.** The client requests only an offer that it read before the current transaction's window closed, and never one that the policy rejects. By then it has requested every offer with a better rank that it read in that window, unless that offer's server is silent and this one's isn't. What's said of ranks, here and under silent servers, is proved for a policy that just computes one from the offer and your own data. One that also logs, waits or calls a port is only tested.
+- **Silent servers.** A server counts as silent once the wait after a request has ended with no confirmation or decline read for it in that transaction. Only an address's last try goes on after that. It never asks a silent server again while an allowed offer from one that isn't silent is unasked. It ends as declined or unconfirmed only once it has requested every allowed offer.
 - **`Preferences.rank`** puts the server before the version.
 
 The compiler refuses a policy that changes your preference lists, whether they're in a variable of yours or behind a port.
 
-The proofs rely on Stet's runtime for its clock, sleeps and time limits. They mostly say what the client never does, so these are only tested: that a healthy fallback server leads to a boot, when it moves on to the next best offer, ties, that the window and the confirmation wait last as long as you set, the reasons in `:gave_up`, that a cancel is noticed at once, the JSON format and the fakes. The tests use scripted servers, a faulty transport, and generated servers with several images each. Against those, the client has to send the same queries at the same times as the plain one in tests/model.tests.
+The proofs rely on Stet's runtime for its clock, sleeps and time limits. They mostly say what the client never does, so these are only tested: that a healthy fallback server leads to a boot, how many silent servers a timing gets past, when it moves on to the next best offer, ties, that the window and the confirmation wait last as long as you set, the reasons in `:gave_up`, that a cancel is noticed at once, the JSON format and the fakes. The tests use scripted servers, a faulty transport, and generated servers with several images each. Against those, the client has to send the same queries at the same times as the plain one in tests/model.tests.

@@ -354,23 +354,59 @@ fn Exchange.negotiate(self, is_last_try: Bool, policy: readonly fn(Offer) -> Int
   offers = @collect_offers()
   if offers.is_empty() { fail Setback.no_offers }
 
+  // A silent server's offers are postponed, so that they can't use up the transaction while another
+  // server's are waiting. Both lists have the best first.
   var setback = Setback.offers_rejected
+  var silent_servers = Set<Text>(), postponed = List<Offer>()
   ranked = ranking.best_first(offers, policy)
   for at, offer in ranked {
-    invariant every earlier in 0..at { was_requested(@transaction.id, ranked[earlier]) }
+    invariant every earlier in 0..at {
+      was_requested(@transaction.id, ranked[earlier])
+        or (postponed.has(ranked[earlier]) and is_silent(@transaction.id, ranked[earlier].server))
+    }
+
+    invariant every server: Text {
+      silent_servers.has(server) == is_silent(@transaction.id, server)
+    }
+
+    invariant every each in postponed { silent_servers.has(each.server) and ranked[..at].has(each) }
+    invariant every later in 0..postponed.size {
+      every earlier in 0..later {
+        policy(postponed[earlier]) is some(a) and policy(postponed[later]) is some(b) and a <= b
+      }
+    }
+
     invariant is_last_try or not has_silence(@transaction.id)
     invariant @has_awaited_verdict() and not was_closed()
 
-    @send(:request(offer))
-    setback = match @await_verdict(offer) {
-      some(:confirmed) => return offer
-      some(:declined) => :declined
-      none => :unconfirmed
+    if silent_servers.has(offer.server) {
+      postponed.push(offer)
+      continue
     }
 
-    // Silence may be one lost message, so the better offer gets its retries first. The last try
-    // goes on until the expiry, so that one offer that's never confirmed needn't shut out the rest.
-    if setback == :unconfirmed and not is_last_try { break }
+    prove every other in ranked {
+      if policy(other) is some(other_rank) and policy(offer) is some(rank) and other_rank < rank {
+        was_requested(@transaction.id, other) or is_silent(@transaction.id, other.server)
+      }
+    }
+
+    setback = @request(offer) else return offer
+    if setback == :unconfirmed {
+      // Silence may be one lost message, so the better offer gets its retries first.
+      if not is_last_try { fail setback }
+      silent_servers.add(offer.server)
+    }
+  }
+
+  for at, offer in postponed {
+    invariant every each in ranked {
+      was_requested(@transaction.id, each) or postponed[at..].has(each)
+    }
+
+    invariant every each in postponed { is_silent(@transaction.id, each.server) }
+    invariant @has_awaited_verdict() and not was_closed()
+
+    setback = @request(offer) else return offer
   }
 
   fail setback
@@ -391,6 +427,18 @@ spec fn Exchange.has_awaited_verdict(self) -> Bool {
     last Exchange.await_verdict(exchange, awaited) returned _
       and exchange.transaction == @transaction
       and awaited == offer
+  }
+}
+
+// Returns none if the server confirms the offer.
+fn Exchange.request(self, offer: Offer) -> Setback? {
+  claim if succeeds and result is none { @has_confirmation(offer) }
+
+  @send(:request(offer))
+  match @await_verdict(offer) {
+    some(:confirmed) => none
+    some(:declined) => :declined
+    none => :unconfirmed
   }
 }
 

@@ -32,16 +32,22 @@ test "the next best offer isn't requested once the transaction has expired" {
   }
 }
 
-// This is an open question in NOTES.md.
-test "silent offers can use up the last try, and then only falling back reaches a healthy server" {
-  (images, timing) = each((5, Timing {}), (1, Timing { confirmation_wait: 9s }))
-  offers = List.filled_by(images, at => offer_from("alpha", "1.{at}"))
-  alpha = netboot.ScriptedServer { ..server("alpha", on_request: [:drop]), offers }
-  with Transport = network([alpha, server("beta")]) {
+test "silent servers can use up the last try, and then only falling back reaches a healthy server" {
+  (count, timing) = each((5, Timing {}), (1, Timing { confirmation_wait: 9s }))
+  with Transport = network(silent_servers(count) + [server("healthy")]) {
     expect boot(config(timing)) fails :gave_up(_)
-    expect not requested(Transport.sent).has("beta")
-    expect boot(config(timing, ["beta"])) == offer_from("beta")
+    expect not requested(Transport.sent).has("healthy")
+    expect boot(config(timing, ["healthy"])) == offer_from("healthy")
   }
+}
+
+test "the default timing gets past four silent servers"
+    with Transport = network(silent_servers(4) + [server("healthy")]) {
+  expect boot() == offer_from("healthy")
+}
+
+fn silent_servers(count: Size) -> List<netboot.ScriptedServer> {
+  List.filled_by(count, at => server("silent-{at}", on_request: [:drop]))
 }
 
 test "a rejected offer isn't a last resort" {

@@ -72,3 +72,50 @@ test "one lost request on an earlier try doesn't cost the best offer"
   expect netboot.boot(config(), rank) == offer_from("alpha", "1")
   expect requests(Transport.sent) == ["alpha/1 at 1s", "alpha/1 at 5s"]
 }
+
+test "servers are told apart by name, and silence is forgotten at the next address" {
+  offers = [offer_from("alpha", "1"), offer_from("alpha", "2"), offer_from("beta", "1")]
+  relay = ScriptedServer { ..server("relay", on_request: [:drop, :decline]), offers }
+  sim.set_max_delay(0ms)
+  with Transport = network([relay]) {
+    expect setbacks(config(one_try, ["relay"]), rank) == [:declined, :declined]
+    seen = requests(Transport.sent)
+    expect seen[..3] == ["alpha/1 at 1s", "beta/1 at 3s", "alpha/2 at 3s"]
+    expect seen[3..] == ["alpha/1 at 5s", "alpha/2 at 5s", "beta/1 at 5s"]
+  }
+}
+
+test "a server stays silent although its answer comes during the next request"
+    with Transport = network([
+      offering("alpha", 2, [:delay(2500ms), :answer]),
+      offering("beta", 1, [:drop]),
+      offering("gamma", 1, [:answer]),
+    ]) {
+  sim.set_max_delay(0ms)
+  expect netboot.boot(config(one_try), rank) == offer_from("gamma", "1")
+  expect requests(Transport.sent) == ["alpha/1 at 1s", "beta/1 at 3s", "gamma/1 at 5s"]
+}
+
+test "a decline that a slow transport hands over after the wait isn't silence"
+    with Transport =
+      network([offering("alpha", 2, [:decline, :answer]), offering("beta", 1, [:answer])]) {
+  sim.set_max_delay(0ms)
+  with Transport = LateDecline {} {
+    expect netboot.boot(config(one_try), rank) == offer_from("alpha", "2")
+  }
+
+  expect requests(Transport.sent) == ["alpha/1 at 1s", "alpha/2 at 4s"]
+}
+
+// Blocks for three seconds before it hands over a decline, and can't be interrupted meanwhile.
+type LateDecline {}
+
+LateDecline is Transport {
+  fn receive(self) -> Transport.receive {
+    outcome = Transport.receive()
+    if outcome is :received(reply) and reply.kind == :decline { sim.block_core(3s) }
+    outcome
+  }
+
+  forward send
+}
