@@ -28,6 +28,7 @@ Call it inside `with netboot.Transport = YourTransport { … } { … }`. A trans
 - **A silent server's offers go last.** If a request gets no answer, the client retries. On an address's last try it goes on to the other servers' offers instead, and then to the rest of the silent servers'.
 - **List each server that you rely on as a fallback,** even if it hears broadcasts. Each silent server ahead of it costs one confirmation wait, however many images it offers. So a last try gets past n of them if `offer_window` + n × `confirmation_wait`, plus the time that the healthy server takes to confirm, is less than `lifetime`. That's four at the default timing, and none with a 9s wait. Slow declines use up time too.
 - **Give each boot its own transport,** if several run at once. On a shared one, they discard each other's replies.
+- **A flood of offers takes memory.** There's no limit on the offers in a window. Each distinct one takes about 450 bytes, or more if its names are long, so a flood at a gigabit a second takes about 250 to 550 MB in the default window.
 - **The messages** are in messages.stet, and can be sent as JSON. Nothing authenticates them: anyone who hears a discover can make an offer under any server's name. On a network that you don't trust, authenticate in your transport.
 
 Set any of these in the config, as in `timing: netboot.Timing { tries: 5 }`. Each has to be above zero, and the lifetime has to be longer than the window, or the Timing is refused, by the compiler or by a panic.
