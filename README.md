@@ -77,6 +77,7 @@ These hold whatever the transport delivers, provided that your policy and your t
 - **Your policy.** The client requests only an offer that it read before the current transaction's window closed, and never one that the policy rejects. By then it has requested every offer with a better rank that it read in that window, unless that offer's server is silent and this one's isn't. What's said of ranks, here and under silent servers, is proved for a policy that just computes one from the offer and your own data. One that also logs, waits or calls a port is only tested.
 - **Silent servers.** A server counts as silent once the wait after a request has ended with no confirmation or decline read for it in that transaction. Only an address's last try goes on after that. It never asks a silent server again while an allowed offer from one that isn't silent is unasked. It ends as declined or unconfirmed only once it has requested every allowed offer.
 - **`Preferences.rank`** puts the server before the version.
+- **The demo's UDP transport** returns `:closed` from a send or a receive exactly when its socket does.
 
 The compiler refuses a policy that changes your preference lists, whether they're in a variable of yours or behind a port.
 

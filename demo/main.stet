@@ -15,6 +15,9 @@ type UdpTransport { socket: read net.Socket }
 
 UdpTransport is Transport {
   fn send(self, to: Address, query: Query) -> Transport.send {
+    // The client stops at `:closed`, and would go on retrying after anything else.
+    claim (result == :closed) == (Udp.send returned :closed)
+
     action = if query.kind is :request(offer) { "request {offer.image.path}" } else { "discover" }
     Console.print("transaction {query.transaction.number}, to {to.host}: {action}")
 
@@ -27,6 +30,8 @@ UdpTransport is Transport {
   }
 
   fn receive(self) -> Transport.receive {
+    claim (result == :closed) == (Udp.receive returned :closed)
+
     var bytes = List<u8>()
     match Udp.receive(@socket, edit bytes, max_datagram_size) {
       :ok(_, _) => :received(json.decode<Reply>(bytes) catch _ { return :unreadable })
