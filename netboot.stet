@@ -140,9 +140,13 @@ pub fn boot(config: Config, policy: readonly fn(Offer) -> Int?) -> Offer fails B
     }
   }
 
-  // Only an address's last try goes on after silence.
+  // Only an address's last try goes on after silence, and each one is treated as a last try.
   claim before Transport.send(_, query) {
     open_transaction.calls.size % config.timing.tries == 0 or not has_silence(query.transaction)
+  }
+
+  claim before Exchange.negotiate(_, is_last_try, _) {
+    is_last_try == (open_transaction.calls.size % config.timing.tries == 0)
   }
 
   // Every query names the machine.
@@ -336,6 +340,12 @@ fn Exchange.negotiate(self, is_last_try: Bool, policy: readonly fn(Offer) -> Int
   claim never fails BootError.gave_up(_)
   claim was_closed() == (fails BootError.transport_closed)
   claim before Transport.receive() { not was_closed() }
+
+  // It keeps to its own transaction, which shortens the proof that ids aren't reused.
+  claim every Transport.send(_, query) returned _ { query.transaction == @transaction.id }
+  claim every Exchange.await_verdict(exchange, _) returned _ {
+    exchange.transaction.id == @transaction.id
+  }
 
   // Silence is judged for each request, before the next one goes out, and for nothing else.
   claim before Transport.send(_, _) { @has_awaited_verdict() }
