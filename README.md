@@ -75,7 +75,7 @@ These hold whatever the transport delivers, provided that your policy and your t
 - **Delays.** Every retry has a delay before it. Delays start at `first_delay` and double up to the cap, so they never shrink or exceed it. The client asks for one sleep of exactly that length, and sleeps nowhere else. A timer may wake a little late.
 - **Addresses.** The client sends only to the addresses in your config, in their order. It gives up only after `tries` transactions for each, and each of those handed its discover to the transport or expired. It ends early only if its task is canceled or the transport is closed. Once a send or a receive returns `:closed`, it fails with `:transport_closed`, with no further call or delay.
 - **Your policy.** The client requests only an offer that it read before the current transaction's window closed, and never one that the policy rejects. By then it has requested every offer with a better rank that it read in that window, unless that offer's server is silent and this one's isn't. What's said of ranks, here and under silent servers, is proved for a policy that just computes one from the offer and your own data. One that also logs, waits or calls a port is only tested.
-- **Silent servers.** A server counts as silent once the wait after a request has ended with no confirmation or decline read for it in that transaction. Only an address's last try goes on after that. It never asks a silent server again while an allowed offer from one that isn't silent is unasked. It ends as declined or unconfirmed only once it has requested every allowed offer.
+- **Silent servers.** A server counts as silent in a transaction once the wait after a request has ended, if no confirmation or decline of it was read before the expiry. Only an address's last try goes on after that. It never asks a silent server again while an allowed offer from one that isn't silent is unasked. It ends as declined or unconfirmed only once it has requested every allowed offer.
 - **`Preferences.rank`** puts the server before the version.
 - **The demo's UDP transport** returns `:closed` from a send or a receive exactly when its socket does.
 
