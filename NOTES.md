@@ -7,17 +7,20 @@ None.
 1. My machine never accepts an offer after its transaction has expired.
 2. A confirmation for an old transaction is ignored. My machine boots only from the offer that it requested and that the server confirmed.
 3. Each retry delay is at least as long as the one before, and never exceeds my cap.
-4. No transaction id is used twice in a boot attempt.
+4. No transaction id is used twice across a boot attempt, its renewals and its release.
 5. Ranking offers never changes my lists of preferred servers and image versions.
 6. My policy decides: apart from rule 11, the best offer is always requested first. One that it rejects is never requested.
-7. The client sends only to the addresses that I configured, and doesn't give up until it has tried them all.
+7. The client sends only to the addresses that I configured, and a boot doesn't give up until it has tried them all.
 8. The client never waits on the transport past a transaction's expiry, so a stuck send or a dead transaction can't hold up the retry.
 9. Every query names my machine.
-10. If my transport says that it's closed, on a send or a receive, the attempt ends there and tells me so.
+10. If my transport says that it's closed, on a send or a receive, the boot, the keeping or the giving back ends there and tells me so.
 11. On an address's last try, my machine never asks a silent server again while an offer that my policy allows, from a server that isn't silent, is still unasked.
+12. My machine never holds an address past the end of the latest lease that it accepted, and a lease that's over never comes back.
+13. Only a confirmation of my own offer, for the current unexpired transaction, renews a lease. My address and image never change.
+14. Once a lease is over, for any reason, keeping it fails at once and giving it back sends nothing.
 
 ## Other rules
-- Every retry is a new transaction, with a new discover. Late replies to the earlier ones are ignored.
+- Every retry of a boot is a new transaction, with a new discover. Late replies to the earlier ones are ignored.
 - A transaction expires a configured lifetime after the client opened it, at the very instant that the lifetime ends. The confirmation has to be read before then.
 - The window always runs to its end, even for a fallback server. An offer that's read at its end or later is ignored, even if the transport had it sooner. One that's repeated counts once.
 - There's no limit on the offers in a window.
@@ -31,4 +34,25 @@ None.
 - A try that ends in declines, in rejected offers or in a failed call to the transport is retried like one that got no reply. Only a closed transport or a cancel ends the attempt early.
 - A send may take until the expiry. If it times out sooner, the query may have gone out, so the client still waits for replies.
 - Retry delays don't start again at the next server.
-- There's no delay after the last try, and no random jitter in the delays.
+- There's no delay after a boot's last try, and no random jitter in the delays.
+
+### Granting a lease
+- A confirmation may grant a lease of 1 to 4,294,967,295 whole seconds. A reply of any kind with any other length is unreadable. A confirmation that gives no length, or a JSON `null`, grants an endless lease. A valid length on an offer or a decline means nothing.
+- A lease runs from just before the client sent the query that was confirmed, and is over at the very instant that it ends.
+- A confirmation whose lease has already ended when it's read counts as a decline, in a boot and in a renewal.
+
+### Keeping a lease
+- A renewal starts when half of the latest lease has gone, or at once if that's past. Keeping an endless lease just waits.
+- Each try is a new transaction. It sends one renew query, which names my offer, and waits the confirmation wait. It expires after the configured lifetime, or at the lease's end if that's sooner.
+- It tries the address where the lease was last confirmed, then my other configured addresses in their order, with the broadcast address first, and then goes round again. Each gets the configured number of tries in a round, even if I listed it twice.
+- After silence or a failed call to the transport, it retries with the same growing delays as a boot. Each renewal starts from the first delay and the first address, and so does keeping a lease again.
+- A confirmation of my offer replaces the lease, even with a shorter or an endless one. It has to be read before the old lease ends.
+- A decline ends the lease at once. As in a boot, it counts until its transaction expires, and not once the next try has begun.
+- No wait or delay runs past the lease's end. I'm told then that it ran out, even if some addresses are untried.
+- A cancel or a closed transport stops the keeping, and leaves me the lease as last renewed. The transport isn't called between renewals, so one that closes then is noticed at the next renewal.
+
+### Giving a lease back
+- One release query, which names my offer, goes to the address where the lease was last confirmed. It's a new transaction, with no reply and no retry, and expires as a renewal's does.
+- The lease is over even if the send fails, and I'm told if it did. A send that times out counts as failed.
+- The release goes out even from a task that has been canceled, and may then take until 5 s after the cancel.
+- A lease that's declined or given back has that moment as its end. A lease that's over keeps its first reason.
