@@ -27,8 +27,16 @@ pub data Query { transaction: TransactionId, client: Text, kind: QueryKind }
 
 pub type ReplyKind = offer | confirm | decline
 
+pub type LeaseSeconds = Int where 1 <= it <= 4_294_967_295
+
 // A message from a server. One that confirms or declines repeats the offer that was requested.
-pub data Reply { transaction: TransactionId, kind: ReplyKind, offer: Offer }
+pub data Reply {
+  transaction: TransactionId,
+  kind: ReplyKind,
+  offer: Offer,
+  // what a confirmation grants, where none is an endless lease
+  lease_seconds: LeaseSeconds? = none,
+}
 
 // A transport that carries bytes can use these as its wire format.
 Query is Json

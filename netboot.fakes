@@ -15,12 +15,17 @@ pub type Action =
 // and `[:drop, :answer]` loses just the first.
 pub type Script = List<Action> where not it.is_empty()
 
+// The length of the lease in each confirmation that a server sends, where none is an endless one.
+// The last goes on for good. A query that's dropped or declined doesn't use one up.
+pub type LeaseLengths = List<LeaseSeconds?> where not it.is_empty()
+
 // A server only looks at the requests for its own offers.
 pub data ScriptedServer {
   at: Address,
   offers: List<Offer>,
   on_discover: Script = [:answer],
   on_request: Script = [:answer],
+  lease_seconds: LeaseLengths = [none],
 }
 
 pub data SentQuery { time: MonotonicTime, to: Address, query: Query }
@@ -79,10 +84,30 @@ fn ScriptedServer.respond(edit self, query: Query) -> List<(Reply, Duration)> {
     :request(offer) => {
       if not @offers.has(offer) { return [] }
       action = advance(edit @on_request)
-      kind: ReplyKind = if action == :decline { :decline } else { :confirm }
-      @perform(action, [Reply { transaction, kind, offer }])
+      @give_verdict(action, transaction, offer)
     }
   }
+}
+
+fn ScriptedServer.give_verdict(
+  edit self,
+  action: Action,
+  transaction: TransactionId,
+  offer: Offer,
+) -> List<(Reply, Duration)> {
+  replies: List<Reply> = match action {
+    :drop | :vanish => []
+    :decline => [Reply { transaction, kind: :decline, offer }]
+    :answer | :delay(_) | :repeat(_) => [
+      Reply { transaction, kind: :confirm, offer, lease_seconds: @next_lease() },
+    ]
+  }
+
+  @perform(action, replies)
+}
+
+fn ScriptedServer.next_lease(edit self) -> LeaseSeconds? {
+  if @lease_seconds.size > 1 { @lease_seconds.remove(0) } else { @lease_seconds[0] }
 }
 
 fn ScriptedServer.perform(edit self, action: Action, replies: [Reply]) -> List<(Reply, Duration)> {

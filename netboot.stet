@@ -20,6 +20,7 @@ pub type Image = messages.Image
 pub type Offer = messages.Offer
 pub type Query = messages.Query
 pub type QueryKind = messages.QueryKind
+pub type LeaseSeconds = messages.LeaseSeconds
 pub type Reply = messages.Reply
 pub type ReplyKind = messages.ReplyKind
 pub type Preferences = ranking.Preferences
@@ -75,7 +76,7 @@ pub fn boot(config: Config, policy: readonly fn(Offer) -> Int?) -> Offer fails B
   claim if succeeds {
     last open_transaction returned current
       and last Transport.receive returned :received(reply)
-      and reply == Reply { transaction: current.id, kind: :confirm, offer: result }
+      and confirms(reply, current.id, result)
       and last now returned time
       and time < current.expires
   }
@@ -283,6 +284,10 @@ spec fn was_closed() -> Bool {
   Transport.send returned :closed or Transport.receive returned :closed
 }
 
+spec fn confirms(reply: Reply, id: TransactionId, offer: Offer) -> Bool {
+  reply.transaction == id and reply.kind == :confirm and reply.offer == offer
+}
+
 spec fn was_offered(id: TransactionId, offer: Offer) -> Bool {
   any Transport.receive() returned :received(reply) {
     reply.transaction == id and reply.kind == :offer and reply.offer == offer
@@ -425,7 +430,7 @@ fn Exchange.negotiate(self, is_last_try: Bool, policy: readonly fn(Offer) -> Int
 // Whether the latest reply confirmed this offer, and the clock then showed that it was in time.
 spec fn Exchange.has_confirmation(self, offer: Offer) -> Bool {
   last Transport.receive returned :received(reply)
-    and reply == Reply { transaction: @transaction.id, kind: :confirm, offer }
+    and confirms(reply, @transaction.id, offer)
     and last now returned time
     and time < @transaction.expires
     and after Transport.receive returned _ { now called }

@@ -1,4 +1,4 @@
-import netboot { QueryKind, ReplyKind, Transport }
+import netboot { QueryKind, ReplyKind, ScriptedServer, Transport }
 import sim
 import tasks
 import ./lab { address, network, offer_from, server }
@@ -51,5 +51,26 @@ test "a broadcast reaches every server, and replies come in order of arrival" {
     expect ask(:discover) == [(:offer, 1s), (:offer, 5s)]
     expect ask(:discover, to: "alpha") == [(:offer, 5s)]
     expect ask(:discover, to: "nobody") == []
+  }
+}
+
+// The length in each confirmation that has been received.
+fn granted() -> List<Int?> {
+  var lengths = List<Int?>()
+  for call in Transport.receive.calls {
+    if call.result is :received(reply) and reply.kind == :confirm {
+      lengths.push(reply.lease_seconds)
+    }
+  }
+
+  lengths
+}
+
+test "each confirmation grants the next length, and the last goes on for good" {
+  script: List<netboot.Action> = [:answer, :drop, :decline, :repeat(1s), :delay(1s), :answer]
+  alpha = ScriptedServer { ..server("alpha", on_request: script), lease_seconds: [60, 10, none, 5] }
+  with Transport = network([alpha]) {
+    for _ in 0..7 { _ = ask(:request(offer_from("alpha"))) }
+    expect granted() == [60, 10, 10, none, 5, 5]
   }
 }
