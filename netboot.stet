@@ -7,7 +7,10 @@ import tasks
 import ./config as configuration
 import ./messages
 import ./ranking
+import ./term { Term }
 import ./transaction { Transaction, Verdict }
+
+part lease
 
 pub type PositiveDuration = configuration.PositiveDuration
 
@@ -64,26 +67,27 @@ BootError is Shown {
   }
 }
 
-// Makes one boot attempt, and returns the offer that a server confirmed. It tries the broadcast
-// address and then each fallback server, `timing.tries` times each. Each try is a new transaction.
+// Makes one boot attempt, and returns the lease on the offer that a server confirmed. It tries the
+// broadcast address and then each fallback server, `timing.tries` times each. Each try is a new
+// transaction.
 //
 // The policy gives each offer a rank, and the lowest is best. It rejects an offer by returning
 // none.
-pub fn boot(config: Config, policy: readonly fn(Offer) -> Int?) -> Offer fails BootError
+pub fn boot(config: Config, policy: readonly fn(Offer) -> Int?) -> Lease fails BootError
     uses Clock, Random, Transport, tasks {
   // The offer was confirmed for the latest transaction, which hadn't expired at the last look at
   // the clock.
   claim if succeeds {
     last open_transaction returned current
       and last Transport.receive returned :received(reply)
-      and confirms(reply, current.id, result)
+      and confirms(reply, current.id, result.offer)
       and last now returned time
       and time < current.expires
   }
 
   // It's the offer that was last requested, and the confirmation was read after that request.
   claim if succeeds {
-    last Transport.send(_, query) returned _ and query.kind == :request(result)
+    last Transport.send(_, query) returned _ and query.kind == :request(result.offer)
   }
 
   claim if succeeds {
@@ -244,10 +248,12 @@ pub fn boot(config: Config, policy: readonly fn(Offer) -> Int?) -> Offer fails B
         open_transaction(TransactionId { attempt, number: failed_tries.size + 1 }, timing.lifetime)
       exchange = Exchange { transaction, client: config.client, to, timing }
       is_last_try = try_index == timing.tries - 1
-      return exchange.negotiate(is_last_try, policy) catch Setback(setback) {
+      (offer, term) = exchange.negotiate(is_last_try, policy) catch Setback(setback) {
         failed_tries.push(FailedTry { to, setback })
         continue
       }
+
+      return Lease { offer, term }
     }
   }
 
@@ -262,7 +268,7 @@ spec fn has_made_tries(count: Int) -> Bool {
     and pause.calls.size == max(count - 1, 0)
     and every open_transaction(id, _) returned _ { id.number <= count }
     and every Transport.send(_, query) returned _ { query.transaction.number <= count }
-    and every Exchange.await_verdict(exchange, _) returned _ {
+    and every Exchange.await_verdict(exchange, _, _) returned _ {
       exchange.transaction.id.number <= count
     }
 }
@@ -302,13 +308,13 @@ spec fn was_requested(id: TransactionId, offer: Offer) -> Bool {
 
 // Whether a request to this server has had no verdict in this transaction.
 spec fn is_silent(id: TransactionId, server: Str) -> Bool {
-  any Exchange.await_verdict(exchange, offer) returned none {
+  any Exchange.await_verdict(exchange, offer, _) returned none {
     exchange.transaction.id == id and offer.server == server
   }
 }
 
 spec fn has_silence(id: TransactionId) -> Bool {
-  any Exchange.await_verdict(exchange, _) returned none { exchange.transaction.id == id }
+  any Exchange.await_verdict(exchange, _, _) returned none { exchange.transaction.id == id }
 }
 
 fn open_transaction(take id: TransactionId, lifetime: Duration) -> Transaction {
@@ -339,22 +345,26 @@ fn pause(delay: PositiveDuration) {
 // offer. So a forged reply can't make the client send anywhere new.
 type Exchange { transaction: Transaction, client: Text, to: Address, timing: Timing }
 
-fn Exchange.negotiate(self, is_last_try: Bool, policy: readonly fn(Offer) -> Int?) -> Offer {
+fn Exchange.negotiate(
+  self,
+  is_last_try: Bool,
+  policy: readonly fn(Offer) -> Int?,
+) -> (Offer, Term) {
   // The claims in `boot` about how it ends rely on these.
-  claim if succeeds { @has_confirmation(result) }
+  claim if succeeds { @has_confirmation(result.0) }
   claim never fails BootError.gave_up(_)
   claim was_closed() == (fails BootError.transport_closed)
   claim before Transport.receive() { not was_closed() }
 
   // It keeps to its own transaction, which shortens the proof that ids aren't reused.
   claim every Transport.send(_, query) returned _ { query.transaction == @transaction.id }
-  claim every Exchange.await_verdict(exchange, _) returned _ {
+  claim every Exchange.await_verdict(exchange, _, _) returned _ {
     exchange.transaction.id == @transaction.id
   }
 
   // Silence is judged for each request, before the next one goes out, and for nothing else.
   claim before Transport.send(_, _) { @has_awaited_verdict() }
-  claim before Exchange.await_verdict(_, offer) {
+  claim before Exchange.await_verdict(_, offer, _) {
     last Transport.send(_, query) returned _ and query.kind == :request(offer)
   }
 
@@ -365,7 +375,7 @@ fn Exchange.negotiate(self, is_last_try: Bool, policy: readonly fn(Offer) -> Int
     }
   }
 
-  @send(:discover)
+  _ = @send(:discover)
   offers = @collect_offers()
   if offers.is_empty() { fail Setback.no_offers }
 
@@ -405,7 +415,9 @@ fn Exchange.negotiate(self, is_last_try: Bool, policy: readonly fn(Offer) -> Int
       }
     }
 
-    setback = @request(offer) else return offer
+    verdict = @request(offer)
+    if verdict is some(:confirmed(term)) { return (offer, term) }
+    setback = setback_after(verdict)
     if setback == :unconfirmed {
       // Silence may be one lost message, so the better offer gets its retries first.
       if not is_last_try { fail setback }
@@ -421,10 +433,17 @@ fn Exchange.negotiate(self, is_last_try: Bool, policy: readonly fn(Offer) -> Int
     invariant every each in postponed { is_silent(@transaction.id, each.server) }
     invariant @has_awaited_verdict() and not was_closed()
 
-    setback = @request(offer) else return offer
+    verdict = @request(offer)
+    if verdict is some(:confirmed(term)) { return (offer, term) }
+    setback = setback_after(verdict)
   }
 
   fail setback
+}
+
+// Why a request that wasn't confirmed came to nothing.
+fn setback_after(verdict: Verdict?) -> Setback {
+  if verdict is none { :unconfirmed } else { :declined }
 }
 
 // Whether the latest reply confirmed this offer, and the clock then showed that it was in time.
@@ -439,25 +458,22 @@ spec fn Exchange.has_confirmation(self, offer: Offer) -> Bool {
 // Whether the client has waited for a verdict on its latest query, if that was a request.
 spec fn Exchange.has_awaited_verdict(self) -> Bool {
   if last Transport.send(_, query) returned _ and query.kind is :request(offer) {
-    last Exchange.await_verdict(exchange, awaited) returned _
+    last Exchange.await_verdict(exchange, awaited, _) returned _
       and exchange.transaction == @transaction
       and awaited == offer
   }
 }
 
-// Returns none if the server confirms the offer.
-fn Exchange.request(self, offer: Offer) -> Setback? {
-  claim if succeeds and result is none { @has_confirmation(offer) }
+// Returns none if the server says nothing in time.
+fn Exchange.request(self, offer: Offer) -> Verdict? {
+  claim if succeeds and result is some(:confirmed(_)) { @has_confirmation(offer) }
 
-  @send(:request(offer))
-  match @await_verdict(offer) {
-    some(:confirmed) => none
-    some(:declined) => :declined
-    none => :unconfirmed
-  }
+  asked = @send(:request(offer))
+  @await_verdict(offer, asked)
 }
 
-fn Exchange.send(self, take kind: QueryKind) {
+// Returns the time just before the send.
+fn Exchange.send(self, take kind: QueryKind) -> MonotonicTime {
   claim before Transport.send(_, _) { is_limited_to(@transaction.expires) } except [Transport]
 
   stop_if_canceled()
@@ -472,6 +488,8 @@ fn Exchange.send(self, take kind: QueryKind) {
     // The query may have gone out, and the wait that follows notices a cancel or the expiry.
     :timed_out | :canceled => {}
   }
+
+  time
 }
 
 // Returns each offer once, in the order that they arrived.
@@ -541,7 +559,7 @@ spec fn Exchange.has_every_offer(self, offers: [Offer], closes: MonotonicTime) -
 }
 
 // Returns none if the server says nothing in time.
-fn Exchange.await_verdict(self, requested: Offer) -> Verdict? {
+fn Exchange.await_verdict(self, requested: Offer, asked: MonotonicTime) -> Verdict? {
   claim if succeeds and result is not none { @has_read_verdict(requested) }
   claim if succeeds and result is none { not @has_read_verdict(requested) or @has_seen_expiry() }
   claim if succeeds and result is none {
@@ -557,7 +575,7 @@ fn Exchange.await_verdict(self, requested: Offer) -> Verdict? {
   while next_reply(deadline) is some(reply) {
     invariant not @has_read_verdict(requested) or @has_seen_expiry()
 
-    if @transaction.verdict_in(reply, requested, now()) is some(verdict) { return verdict }
+    if @transaction.verdict_in(reply, requested, asked, now()) is some(verdict) { return verdict }
   }
 
   @stop_if_expired()

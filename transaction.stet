@@ -1,11 +1,12 @@
 // Decides which replies count. It's given the time, and does no input or output.
 
 import ./messages { Offer, Reply, TransactionId }
+import ./term { Term }
 
 // One pass through the handshake, from a discover to a confirmation.
 pub data Transaction { id: TransactionId, expires: MonotonicTime }
 
-pub type Verdict = confirmed | declined
+pub type Verdict = confirmed(Term) | declined
 
 pub fn Transaction.has_expired(self, now: MonotonicTime) -> Bool { now >= @expires }
 
@@ -22,21 +23,30 @@ pub fn Transaction.offer_in(self, reply: Reply, now: MonotonicTime) -> Offer? {
   if @admits(reply, now) and reply.kind == :offer { reply.offer } else { none }
 }
 
-// Returns what a reply says about the requested offer, or none if the reply is to be ignored.
+// Returns what a reply says about the requested offer, or none if the reply is to be ignored. A
+// lease runs from `asked`, which is just before the query was sent.
 pub fn Transaction.verdict_in(
   self,
   reply: Reply,
   requested: Offer,
+  asked: MonotonicTime,
   now: MonotonicTime,
 ) -> Verdict? {
   spec is_relevant = reply.transaction == @id and reply.offer == requested and now < @expires
+  spec granted = Term(asked, reply.lease_seconds)
+  spec grants_time = reply.kind == :confirm and not granted.has_ended(now)
 
-  claim (result == :confirmed) == (is_relevant and reply.kind == :confirm)
-  claim (result == :declined) == (is_relevant and reply.kind == :decline)
+  claim (result is not none) == (is_relevant and reply.kind != :offer)
+  claim if result is some(verdict) {
+    verdict == if grants_time { :confirmed(granted) } else { :declined }
+  }
 
   if not @admits(reply, now) or reply.offer != requested { return none }
   match reply.kind {
-    :confirm => :confirmed
+    :confirm => {
+      term = Term(asked, reply.lease_seconds)
+      if term.has_ended(now) { :declined } else { :confirmed(term) }
+    }
     :decline => :declined
     :offer => none
   }

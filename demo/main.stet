@@ -52,7 +52,7 @@ fn boot(socket: net.Socket, port: net.Port) -> Offer {
 
   preferences = netboot.Preferences { versions: ["2.1", "2.0"] }
   with Transport = UdpTransport { socket } {
-    netboot.boot(config, offer => preferences.rank(offer))
+    netboot.boot(config, offer => preferences.rank(offer)).offer
   }
 }
 

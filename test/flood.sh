@@ -51,7 +51,7 @@ fn main() {
   }
 
   with Transport = Flood {} {
-    Console.print(netboot.boot(config, _ => 0).image.version)
+    Console.print(netboot.boot(config, _ => 0).offer.image.version)
   }
 }
 END

@@ -8,7 +8,7 @@ import ./plans {
 }
 
 fn try_to_boot(given: Config, policy: readonly fn(Offer) -> Int?) -> Offer? {
-  netboot.boot(given, policy) catch :gave_up(_) { return none }
+  netboot.boot(given, policy).offer catch :gave_up(_) { return none }
 }
 
 fn requests(sent: [SentQuery], discover: SentQuery) -> List<Offer> {
@@ -228,7 +228,7 @@ test "any call that fails costs one try, and a closed transport ends the attempt
     with Transport = network([server("alpha", on_request: [:decline]), server("beta")]) {
   with Transport = Breakable {} {
     outcome = simulate(only: [:error], () => {
-      netboot.boot(config(fallbacks: ["beta"]), _ => 0).server catch e { "{e}" }
+      netboot.boot(config(fallbacks: ["beta"]), _ => 0).offer.server catch e { "{e}" }
     })
 
     failures = Transport.failed_sends

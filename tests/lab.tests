@@ -1,8 +1,8 @@
 // The lab that these tests boot in. They see only what a user of the package would.
 
 import netboot {
-  Action, Address, Config, FakeNetwork, Image, Offer, Preferences, ScriptedServer, Setback, Timing,
-  Transport,
+  Action, Address, Config, FakeNetwork, Image, Lease, LeaseLengths, Offer, Preferences,
+  ScriptedServer, Setback, Timing, Transport,
 }
 import tasks
 
@@ -20,6 +20,15 @@ pub fn server(
   ScriptedServer { at: address(name), offers: [offer_from(name)], on_discover, on_request }
 }
 
+// A server that grants leases of these lengths.
+pub fn granting(
+  name: Str,
+  lease_seconds: LeaseLengths,
+  on_request: [Action] = [:answer],
+) -> ScriptedServer {
+  ScriptedServer { ..server(name, on_request: on_request), lease_seconds }
+}
+
 pub fn network(take servers: List<ScriptedServer>) -> FakeNetwork {
   FakeNetwork(address("all"), servers)
 }
@@ -35,9 +44,11 @@ pub fn config(timing: Timing = Timing {}, fallbacks: [Str] = []) -> Config {
 
 const preferences = Preferences { servers: ["alpha", "beta"], versions: ["2.0"] }
 
-pub fn boot(given: Config = config()) -> Offer {
+pub fn boot_lease(given: Config = config()) -> Lease {
   netboot.boot(given, offer => preferences.rank(offer))
 }
+
+pub fn boot(given: Config = config()) -> Offer { boot_lease(given).offer }
 
 // The servers whose offers were requested, in order.
 pub fn requested(sent: [netboot.SentQuery]) -> List<Text> {
@@ -50,11 +61,11 @@ pub fn requested(sent: [netboot.SentQuery]) -> List<Text> {
 
 // Why each transaction failed, in an attempt that has to give up.
 pub fn setbacks(given: Config, policy: readonly fn(Offer) -> Int?) -> List<Setback> {
-  offer = netboot.boot(given, policy) catch :gave_up(tries) {
+  lease = netboot.boot(given, policy) catch :gave_up(tries) {
     return tries.map(each => each.setback)
   }
 
-  panic("it booted from {offer.server}")
+  panic("it booted from {lease.offer.server}")
 }
 
 pub fn discovers(sent: [netboot.SentQuery]) -> List<netboot.SentQuery> {
@@ -69,4 +80,16 @@ pub Overrunning is Transport {
   fn receive(self) -> Transport.receive { tasks.uncanceled(@time, () => Transport.receive()) }
 
   forward send
+}
+
+// Passes each query on to the enclosing transport. Sending one of this kind then takes this long.
+pub data SlowSender { kind: netboot.QueryKind, time: Duration }
+
+pub SlowSender is Transport {
+  fn send(self, to: Address, query: netboot.Query) -> Transport.send {
+    outcome = Transport.send(to, query)
+    if query.kind == @kind and tasks.sleep(@time) != :woke { :canceled } else { outcome }
+  }
+
+  forward receive
 }

@@ -80,7 +80,7 @@ fn listen(until: MonotonicTime) -> Reply? {
 }
 
 fn real_boot(given: Config, plans: [ServerPlan]) -> Outcome {
-  :booted(netboot.boot(given, offer => rank_of(plans, offer)) catch :gave_up(tries) {
+  :booted(netboot.boot(given, offer => rank_of(plans, offer)).offer catch :gave_up(tries) {
     return :gave_up(tries)
   })
 }

@@ -26,7 +26,7 @@ fn requests(sent: [SentQuery]) -> List<Text> {
 test "a silent server's many images don't shut out a healthy server"
     with Transport = network([offering("alpha", 5, [:drop]), offering("beta", 1, [:answer])]) {
   sim.set_max_delay(0ms)
-  expect netboot.boot(config(), rank) == offer_from("beta", "1")
+  expect netboot.boot(config(), rank).offer == offer_from("beta", "1")
   expect requests(Transport.sent)
     == ["alpha/1 at 1s", "alpha/1 at 5s", "alpha/1 at 10s", "beta/1 at 12s"]
 }
@@ -34,7 +34,7 @@ test "a silent server's many images don't shut out a healthy server"
 test "a server that vanishes on the only try costs one wait"
     with Transport = network([offering("alpha", 5, [:vanish]), offering("beta", 1, [:answer])]) {
   sim.set_max_delay(0ms)
-  expect netboot.boot(config(one_try), rank) == offer_from("beta", "1")
+  expect netboot.boot(config(one_try), rank).offer == offer_from("beta", "1")
   expect requests(Transport.sent) == ["alpha/1 at 1s", "beta/1 at 3s"]
 }
 
@@ -42,7 +42,7 @@ test "a decline isn't silence"
     with Transport =
       network([offering("alpha", 2, [:decline, :answer]), offering("beta", 1, [:answer])]) {
   sim.set_max_delay(0ms)
-  expect netboot.boot(config(one_try), rank) == offer_from("alpha", "2")
+  expect netboot.boot(config(one_try), rank).offer == offer_from("alpha", "2")
   expect requests(Transport.sent) == ["alpha/1 at 1s", "alpha/2 at 1s"]
 }
 
@@ -50,7 +50,7 @@ test "a silent server's offers wait behind the others, and aren't dropped"
     with Transport =
       network([offering("alpha", 2, [:drop, :answer]), offering("beta", 2, [:decline])]) {
   sim.set_max_delay(0ms)
-  expect netboot.boot(config(one_try), rank) == offer_from("alpha", "2")
+  expect netboot.boot(config(one_try), rank).offer == offer_from("alpha", "2")
   expect requests(Transport.sent)
     == ["alpha/1 at 1s", "beta/1 at 3s", "beta/2 at 3s", "alpha/2 at 3s"]
 }
@@ -69,7 +69,7 @@ test "one lost request on an earlier try doesn't cost the best offer"
     with Transport =
       network([offering("alpha", 5, [:drop, :answer]), offering("beta", 1, [:answer])]) {
   sim.set_max_delay(0ms)
-  expect netboot.boot(config(), rank) == offer_from("alpha", "1")
+  expect netboot.boot(config(), rank).offer == offer_from("alpha", "1")
   expect requests(Transport.sent) == ["alpha/1 at 1s", "alpha/1 at 5s"]
 }
 
@@ -92,7 +92,7 @@ test "a server stays silent although its answer comes during the next request"
       offering("gamma", 1, [:answer]),
     ]) {
   sim.set_max_delay(0ms)
-  expect netboot.boot(config(one_try), rank) == offer_from("gamma", "1")
+  expect netboot.boot(config(one_try), rank).offer == offer_from("gamma", "1")
   expect requests(Transport.sent) == ["alpha/1 at 1s", "beta/1 at 3s", "gamma/1 at 5s"]
 }
 
@@ -101,7 +101,7 @@ test "a decline that a slow transport hands over after the wait isn't silence"
       network([offering("alpha", 2, [:decline, :answer]), offering("beta", 1, [:answer])]) {
   sim.set_max_delay(0ms)
   with Transport = LateDecline {} {
-    expect netboot.boot(config(one_try), rank) == offer_from("alpha", "2")
+    expect netboot.boot(config(one_try), rank).offer == offer_from("alpha", "2")
   }
 
   expect requests(Transport.sent) == ["alpha/1 at 1s", "alpha/2 at 4s"]

@@ -2,7 +2,8 @@ import netboot { Address, Query, QueryKind, Timing, Transport }
 import sim
 import tasks
 import ./lab {
-  Overrunning, boot, config, discovers, network, offer_from, requested, server, setbacks,
+  Overrunning, SlowSender, boot, config, discovers, network, offer_from, requested, server,
+  setbacks,
 }
 
 test "an offer counts only if it comes within the window" {
@@ -68,18 +69,6 @@ test "a transaction that has expired doesn't hold up the retry"
 
   [first, second] = discovers(Transport.sent)[..] else panic("expected two discovers")
   expect second.time - first.time == short_lived.lifetime + short_lived.first_delay
-}
-
-// Passes each query on to the enclosing transport. Sending one of this kind then takes this long.
-type SlowSender { kind: QueryKind, time: Duration }
-
-SlowSender is Transport {
-  fn send(self, to: Address, query: Query) -> Transport.send {
-    outcome = Transport.send(to, query)
-    if query.kind == @kind and tasks.sleep(@time) != :woke { :canceled } else { outcome }
-  }
-
-  forward receive
 }
 
 test "a send that never returns is interrupted at the expiry"
