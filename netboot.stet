@@ -67,6 +67,14 @@ BootError is Shown {
   }
 }
 
+// What stops any work on the transport, with no retry.
+type Interruption = canceled | transport_closed
+
+table Interruption.boot_error(self) -> BootError {
+  :canceled         => :canceled
+  :transport_closed => :transport_closed
+}
+
 // Makes one boot attempt, and returns the lease on the offer that a server confirmed. It tries the
 // broadcast address and then each fallback server, `timing.tries` times each. Each try is a new
 // transaction.
@@ -239,7 +247,7 @@ pub fn boot(config: Config, policy: readonly fn(Offer) -> Int?) -> Lease fails B
 
       if not failed_tries.is_empty() {
         delay = timing.delay_after(last_delay)
-        pause(delay)
+        pause(delay) catch Interruption(why) { fail why.boot_error() }
         last_delay = delay
         prove is_longest_delay(last_delay)
       }
@@ -248,8 +256,12 @@ pub fn boot(config: Config, policy: readonly fn(Offer) -> Int?) -> Lease fails B
         open_transaction(TransactionId { attempt, number: failed_tries.size + 1 }, timing.lifetime)
       exchange = Exchange { transaction, client: config.client, to, timing }
       is_last_try = try_index == timing.tries - 1
-      (offer, term) = exchange.negotiate(is_last_try, policy) catch Setback(setback) {
-        failed_tries.push(FailedTry { to, setback })
+      (offer, term) = exchange.negotiate(is_last_try, policy) catch problem {
+        match problem {
+          Setback(setback) => failed_tries.push(FailedTry { to, setback })
+          Interruption(why) => fail why.boot_error()
+        }
+
         continue
       }
 
@@ -258,7 +270,7 @@ pub fn boot(config: Config, policy: readonly fn(Offer) -> Int?) -> Lease fails B
   }
 
   // A cancel may be why the last try failed, and no delay follows that one to notice it.
-  stop_if_canceled()
+  stop_if_canceled() catch Interruption(why) { fail why.boot_error() }
   fail BootError.gave_up(failed_tries)
 }
 
@@ -332,11 +344,11 @@ fn pause(delay: PositiveDuration) {
 
   claim tasks.Tasks.sleep.calls.size == 1
   claim succeeds == (tasks.Tasks.sleep returned :woke)
-  claim if fails { fails BootError.canceled }
+  claim if fails { fails Interruption.canceled }
 
   match tasks.sleep(delay) {
     :woke => {}
-    :timed_out | :canceled => fail BootError.canceled
+    :timed_out | :canceled => fail Interruption.canceled
     :malformed => panic("the host's timer gave an invalid answer")
   }
 }
@@ -352,8 +364,7 @@ fn Exchange.negotiate(
 ) -> (Offer, Term) {
   // The claims in `boot` about how it ends rely on these.
   claim if succeeds { @has_confirmation(result.0) }
-  claim never fails BootError.gave_up(_)
-  claim was_closed() == (fails BootError.transport_closed)
+  claim was_closed() == (fails Interruption.transport_closed)
   claim before Transport.receive() { not was_closed() }
 
   // It keeps to its own transaction, which shortens the proof that ids aren't reused.
@@ -484,7 +495,7 @@ fn Exchange.send(self, take kind: QueryKind) -> MonotonicTime {
   match tasks.limit_waits(@transaction.expires - time, () => Transport.send(@to, query)) {
     :sent => {}
     :failed | :malformed => fail Setback.transport_failed
-    :closed => fail BootError.transport_closed
+    :closed => fail Interruption.transport_closed
     // The query may have gone out, and the wait that follows notices a cancel or the expiry.
     :timed_out | :canceled => {}
   }
@@ -522,7 +533,7 @@ fn Exchange.collect_offers(self) -> List<Offer> {
     every offer in result { came_in_window(offer) }
   }
 
-  claim was_closed() == (fails BootError.transport_closed)
+  claim was_closed() == (fails Interruption.transport_closed)
   claim before Transport.receive() { not was_closed() }
 
   deadline = @deadline_in(@timing.offer_window)
@@ -568,7 +579,7 @@ fn Exchange.await_verdict(self, requested: Offer, asked: MonotonicTime) -> Verdi
       and any now returned time { time >= deadline }
   }
 
-  claim was_closed() == (fails BootError.transport_closed)
+  claim was_closed() == (fails Interruption.transport_closed)
   claim before Transport.receive() { not was_closed() }
 
   deadline = @deadline_in(@timing.confirmation_wait)
@@ -616,7 +627,7 @@ fn next_reply(deadline: MonotonicTime) -> Reply? {
     }
   }
 
-  claim was_closed() == (fails BootError.transport_closed)
+  claim was_closed() == (fails Interruption.transport_closed)
   claim before Transport.receive() { not was_closed() }
 
   loop {
@@ -628,7 +639,7 @@ fn next_reply(deadline: MonotonicTime) -> Reply? {
       :received(reply) => return reply
       :unreadable | :timed_out | :canceled => {}
       :malformed => fail Setback.transport_failed
-      :closed => fail BootError.transport_closed
+      :closed => fail Interruption.transport_closed
     }
   }
 }
@@ -645,9 +656,9 @@ spec fn is_limited_to(deadline: MonotonicTime) -> Bool {
 
 fn stop_if_canceled() {
   claim fails == (tasks.Tasks.canceled returned true)
-  claim if fails { fails BootError.canceled }
+  claim if fails { fails Interruption.canceled }
 
-  if tasks.is_canceled() { fail BootError.canceled }
+  if tasks.is_canceled() { fail Interruption.canceled }
 }
 
 // Claims name this in place of the clock, which a policy or a transport may read too.
