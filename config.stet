@@ -16,6 +16,13 @@ pub data Config {
   timing: Timing = Timing {},
 }
 
+// One round of a renewal: `first`, and then the other addresses in order, each of them once.
+internal fn Config.addresses_from(self, first: Address) -> List<Address> {
+  var round: List<Address> = [first]
+  for each in [@broadcast] + @fallback_servers { round.push_unique(each) }
+  round
+}
+
 pub type PositiveDuration = Duration where it > 0s
 pub type Tries = Int where it >= 1
 

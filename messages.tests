@@ -10,6 +10,9 @@ test "the wire format stays as servers expect it" {
   request = Query { ..discover, kind: :request(offer_from("alpha")) }
   expect json.encode(request).ends_with(`"client":"node-7","kind":{"request":` + offer + "}}")
 
+  renewal = Query { ..discover, kind: :renew(offer_from("alpha")) }
+  expect json.encode(renewal).ends_with(`"client":"node-7","kind":{"renew":` + offer + "}}")
+
   reply = Reply { transaction: id(1), kind: :confirm, offer: offer_from("alpha") }
   expect json.encode(reply)
     == `{"transaction":{"attempt":"this","number":1},"kind":"confirm","offer":` + offer + "}"

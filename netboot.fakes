@@ -4,11 +4,11 @@ import tasks
 
 // What a server does with one query.
 pub type Action =
-  | answer            // It makes its offers, or confirms the request, at once.
+  | answer            // It makes its offers, or confirms the request or renewal, at once.
   | drop              // Its reply is lost.
   | delay(Duration)   // Its reply comes this much later.
   | repeat(Duration)  // It answers at once, and a copy comes this much later.
-  | decline           // It declines the request, or makes no offers.
+  | decline           // It declines the request or renewal, or makes no offers.
   | vanish            // It answers neither this query nor any later one.
 
 // An action for each query in turn. The last one goes on for good, so `[:drop]` loses every reply
@@ -19,12 +19,13 @@ pub type Script = List<Action> where not it.is_empty()
 // The last goes on for good. A query that's dropped or declined doesn't use one up.
 pub type LeaseLengths = List<LeaseSeconds?> where not it.is_empty()
 
-// A server only looks at the requests for its own offers.
+// A server only looks at the requests and renewals for its own offers.
 pub data ScriptedServer {
   at: Address,
   offers: List<Offer>,
   on_discover: Script = [:answer],
   on_request: Script = [:answer],
+  on_renew: Script = [:answer],
   lease_seconds: LeaseLengths = [none],
 }
 
@@ -84,6 +85,11 @@ fn ScriptedServer.respond(edit self, query: Query) -> List<(Reply, Duration)> {
     :request(offer) => {
       if not @offers.has(offer) { return [] }
       action = advance(edit @on_request)
+      @give_verdict(action, transaction, offer)
+    }
+    :renew(offer) => {
+      if not @offers.has(offer) { return [] }
+      action = advance(edit @on_renew)
       @give_verdict(action, transaction, offer)
     }
   }

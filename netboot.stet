@@ -265,7 +265,7 @@ pub fn boot(config: Config, policy: readonly fn(Offer) -> Int?) -> Lease fails B
         continue
       }
 
-      return Lease { offer, term }
+      return Lease { offer, term, config, confirmed_at: to, last_id: transaction.id }
     }
   }
 

@@ -10,3 +10,9 @@ pub fn Term.new(starts: MonotonicTime, seconds: LeaseSeconds?) -> Term {
 }
 
 pub fn Term.has_ended(self, now: MonotonicTime) -> Bool { @ends is some(end) and now >= end }
+
+// When a renewal is due. An endless term needs none.
+pub fn Term.halfway(self) -> MonotonicTime? { @ends.map(end => @starts + (end - @starts) / 2) }
+
+// Returns this time, or the term's end if that's sooner.
+pub fn Term.cap(self, time: MonotonicTime) -> MonotonicTime { min(time, @ends else time) }

@@ -72,7 +72,7 @@ fn serve(socket: net.Socket) {
       kind: netboot.ReplyKind = match query.kind {
         :discover => :offer
         :request(requested) if requested == offer => :confirm
-        :request(_) => continue
+        :request(_) | :renew(_) => continue
       }
 
       // If this is lost, the client tries again.

@@ -1,7 +1,7 @@
 // The lab that these tests boot in. They see only what a user of the package would.
 
 import netboot {
-  Action, Address, Config, FakeNetwork, Image, Lease, LeaseLengths, Offer, Preferences,
+  Action, Address, Config, FakeNetwork, Image, KeepError, Lease, LeaseLengths, Offer, Preferences,
   ScriptedServer, Setback, Timing, Transport,
 }
 import tasks
@@ -25,8 +25,9 @@ pub fn granting(
   name: Str,
   lease_seconds: LeaseLengths,
   on_request: [Action] = [:answer],
+  on_renew: [Action] = [:answer],
 ) -> ScriptedServer {
-  ScriptedServer { ..server(name, on_request: on_request), lease_seconds }
+  ScriptedServer { ..server(name, on_request: on_request), on_renew, lease_seconds }
 }
 
 pub fn network(take servers: List<ScriptedServer>) -> FakeNetwork {
@@ -49,6 +50,24 @@ pub fn boot_lease(given: Config = config()) -> Lease {
 }
 
 pub fn boot(given: Config = config()) -> Offer { boot_lease(given).offer }
+
+// Keeps the lease, cancels that at this time, and returns why the keeping stopped.
+pub fn keep_until(edit lease: Lease, time: MonotonicTime) -> KeepError {
+  tasks.cancel_when(
+    () => lease.keep() catch reason { reason },
+    () => { _ = tasks.sleep(time - Clock.monotonic()) },
+  )
+}
+
+// Where each renewal went, and how long after the first query.
+pub fn renewals(sent: [netboot.SentQuery]) -> List<(Address, Duration)> {
+  sent.filter(each => each.query.kind is :renew(_)).map(each => (each.to, each.time - sent[0].time))
+}
+
+// Queries to this address at each of these seconds.
+pub fn to_at(name: Str, seconds: [Int]) -> List<(Address, Duration)> {
+  seconds.map(second => (address(name), 1s * second))
+}
 
 // The servers whose offers were requested, in order.
 pub fn requested(sent: [netboot.SentQuery]) -> List<Text> {

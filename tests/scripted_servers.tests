@@ -74,3 +74,15 @@ test "each confirmation grants the next length, and the last goes on for good" {
     expect granted() == [60, 10, 10, none, 5, 5]
   }
 }
+
+test "renewals have their own script, and share the lengths with requests" {
+  with Transport =
+      network([lab.granting("alpha", [60, 10], on_renew: [:decline, :drop, :delay(2s)])]) {
+    expect ask(:renew(offer_from("beta"))) == []
+    expect ask(:request(offer_from("alpha"))) == [(:confirm, 0s)]
+    expect ask(:renew(offer_from("alpha"))) == [(:decline, 0s)]
+    expect ask(:renew(offer_from("alpha"))) == []
+    expect ask(:renew(offer_from("alpha"))) == [(:confirm, 2s)]
+    expect granted() == [60, 10]
+  }
+}

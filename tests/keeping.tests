@@ -1,0 +1,116 @@
+// Keeping a lease. Each boot sends its first query at `start`.
+
+import netboot { Action, Config, Query, Transport }
+import sim
+import tasks
+import ./lab {
+  address, boot_lease, config, granting, keep_until, network, offer_from, renewals, to_at,
+}
+
+test "a lease is renewed halfway through, again and again"
+    with Transport = network([granting("alpha", [60], [:delay(1500ms)])]) {
+  sim.set_max_delay(0ms)
+  start = Clock.monotonic()
+  var lease = boot_lease()
+  expect lease.ends() == start + 61s
+
+  expect keep_until(edit lease, start + 70s) == :canceled
+  expect Clock.monotonic() == start + 70s
+  expect lease.is_held() and lease.ends() == start + 121s
+  expect renewals(Transport.sent) == to_at("all", [31, 61])
+
+  attempt = Transport.sent[0].query.transaction.attempt
+  expect Transport.sent[2..].map(each => each.query) == [2, 3][..].map(number => Query {
+    transaction: netboot.TransactionId { attempt, number },
+    client: "node-7",
+    kind: :renew(offer_from("alpha")),
+  })
+}
+
+test "a lease runs out if every confirmation of a renewal is lost, or comes after its wait" {
+  sim.set_max_delay(0ms)
+  start = Clock.monotonic()
+  with Transport = network([granting("alpha", [60], on_renew: [each(:drop, :delay(2500ms))])]) {
+    var lease = boot_lease()
+    expect lease.keep() fails :ran_out
+    expect Clock.monotonic() == start + 61s
+    expect not lease.is_held() and lease.ends() == start + 61s
+    expect renewals(Transport.sent) == to_at("all", [31, 34, 38, 44, 54])
+  }
+}
+
+test "a renewal starts where the lease was confirmed, and goes round the other addresses"
+    with Transport = network([granting("alpha", [600], on_renew: [:drop, :drop, :drop, :answer])]) {
+  sim.set_max_delay(0ms)
+  start = Clock.monotonic()
+  var lease =
+    boot_lease(Config { ..config(fallbacks: ["alpha", "beta"]), broadcast: address("unheard") })
+  expect Clock.monotonic() == start + 11s
+
+  expect keep_until(edit lease, start + 500s) == :canceled
+  expect lease.ends() == start + 1080s
+  expect keep_until(edit lease, start + 800s) == :canceled
+  expect renewals(Transport.sent)
+    == to_at("alpha", [311, 314, 318])
+      + to_at("unheard", [324, 334, 352])
+      + to_at("beta", [384, 416, 448])
+      + to_at("alpha", [480, 780])
+}
+
+test "a decline ends the lease at once"
+    with Transport = network([granting("alpha", [60], on_renew: [:decline, :answer])]) {
+  sim.set_max_delay(0ms)
+  start = Clock.monotonic()
+  var lease = boot_lease()
+  expect lease.keep() fails :declined
+  expect Clock.monotonic() == start + 31s
+  expect not lease.is_held() and lease.ends() == start + 31s
+
+  expect lease.keep() fails :declined
+  expect Clock.monotonic() == start + 31s
+  expect renewals(Transport.sent) == to_at("all", [31]) and Transport.sent.size == 3
+}
+
+test "a confirmation replaces the lease, even with a shorter or an endless one"
+    with Transport = network([granting("alpha", [60, 10, none])]) {
+  sim.set_max_delay(0ms)
+  start = Clock.monotonic()
+  var lease = boot_lease()
+  expect keep_until(edit lease, start + 500s) == :canceled
+  expect lease.is_held() and lease.ends() is none
+  expect renewals(Transport.sent) == to_at("all", [31, 36])
+}
+
+test "a confirmation that comes after the lease's end doesn't bring it back"
+    with Transport = network([granting("alpha", [2], on_renew: [:delay(1500ms)])]) {
+  sim.set_max_delay(0ms)
+  start = Clock.monotonic()
+  var lease = boot_lease()
+  expect lease.keep() fails :ran_out
+  expect Clock.monotonic() == start + 3s
+
+  _ = tasks.sleep(1s)
+  expect not lease.is_held()
+  expect lease.keep() fails :ran_out
+  expect Clock.monotonic() == start + 4s
+  expect renewals(Transport.sent) == to_at("all", [2])
+}
+
+test "keeping an endless lease just waits" with Transport = network([granting("alpha", [none])]) {
+  sim.set_max_delay(0ms)
+  start = Clock.monotonic()
+  var lease = boot_lease()
+  expect Clock.monotonic() == start + 1s
+  calls = Transport.receive.calls.size
+  expect keep_until(edit lease, start + 500s) == :canceled
+  expect Clock.monotonic() == start + 500s and lease.is_held()
+  expect Transport.sent.size == 2 and Transport.receive.calls.size == calls
+}
+
+test "the longest lease is renewed halfway through too"
+    with Transport = network([granting("alpha", [4_294_967_295], on_renew: [:decline])]) {
+  sim.set_max_delay(0ms)
+  var lease = boot_lease()
+  expect lease.keep() fails :declined
+  expect renewals(Transport.sent) == [(address("all"), 1s + 2_147_483_647_500ms)]
+}
