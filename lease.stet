@@ -12,16 +12,26 @@ pub unique type Lease {
   ended_by: Ending? = none,  // set if it was cut short
 }
 
-type Ending = declined
+type Ending = declined | given_back
 
 pub table KeepError | description: Str {
   declined          | "the lease was declined"
   ran_out           | "the lease ran out"
+  given_back        | "the lease was given back"
   canceled          | "keeping the lease was canceled"
   transport_closed  | "the transport was closed"
 }
 
 KeepError is Shown {
+  fn text(self) -> Text { @description }
+}
+
+pub table GiveBackError | description: Str {
+  send_failed           | "the release may not have been sent"
+  transport_closed      | "the transport was closed"
+}
+
+GiveBackError is Shown {
   fn text(self) -> Text { @description }
 }
 
@@ -43,9 +53,28 @@ table Interruption.keep_error(self) -> KeepError {
   :transport_closed => :transport_closed
 }
 
+// Ends the lease and sends one release. The lease is over even if this fails. If it was over
+// already, this does nothing, since the address may be another machine's.
+pub fn Lease.give_back(edit self) fails GiveBackError uses Clock, Transport, tasks {
+  if not @is_held() { return }
+  exchange = @open_exchange(@confirmed_at)
+  @cut_short(:given_back)
+
+  // A machine that's shutting down has often canceled this task, and there's no second chance.
+  sending = as_cleanup(() => exchange.send(:release(@offer))) catch problem {
+    fail match problem {
+      Interruption(:transport_closed) => GiveBackError.transport_closed
+      Interruption(:canceled) | Setback(_) => GiveBackError.send_failed
+    }
+  }
+
+  if sending.was_interrupted { fail GiveBackError.send_failed }
+}
+
 fn Lease.why_over(self, time: MonotonicTime) -> KeepError? {
   match @ended_by {
     some(:declined) => :declined
+    some(:given_back) => :given_back
     none => if @term.has_ended(time) { :ran_out } else { none }
   }
 }
@@ -114,6 +143,6 @@ fn Lease.cut_short(edit self, ending: Ending) {
 
 // Returns none if the server says nothing in time.
 fn Exchange.renew(self, offer: Offer) -> Verdict? {
-  asked = @send(:renew(offer))
+  asked = @send(:renew(offer)).started
   @await_verdict(offer, asked)
 }

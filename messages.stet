@@ -7,6 +7,7 @@
 //                         <-    confirm or decline
 //       renew(offer)      ->
 //                         <-    confirm or decline
+//       release(offer)    ->
 //
 // All of them carry the id of their transaction, which the client chooses.
 
@@ -22,7 +23,7 @@ pub data Image { path: Text, version: Text }
 // The server with this name proposes that the client take this address and boot this image.
 pub data Offer { server: Text, address: addr.Addr, image: Image }
 
-pub type QueryKind = discover | request(Offer) | renew(Offer)
+pub type QueryKind = discover | request(Offer) | renew(Offer) | release(Offer)
 
 // A message from the client. `client` names the machine, as its hardware address does.
 pub data Query { transaction: TransactionId, client: Text, kind: QueryKind }

@@ -13,6 +13,9 @@ test "the wire format stays as servers expect it" {
   renewal = Query { ..discover, kind: :renew(offer_from("alpha")) }
   expect json.encode(renewal).ends_with(`"client":"node-7","kind":{"renew":` + offer + "}}")
 
+  release = Query { ..discover, kind: :release(offer_from("alpha")) }
+  expect json.encode(release).ends_with(`"client":"node-7","kind":{"release":` + offer + "}}")
+
   reply = Reply { transaction: id(1), kind: :confirm, offer: offer_from("alpha") }
   expect json.encode(reply)
     == `{"transaction":{"attempt":"this","number":1},"kind":"confirm","offer":` + offer + "}"

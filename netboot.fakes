@@ -92,6 +92,7 @@ fn ScriptedServer.respond(edit self, query: Query) -> List<(Reply, Duration)> {
       action = advance(edit @on_renew)
       @give_verdict(action, transaction, offer)
     }
+    :release(_) => []
   }
 }
 

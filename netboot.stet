@@ -30,7 +30,7 @@ pub type Preferences = ranking.Preferences
 
 // The program supplies this. It may lose, delay, repeat and reorder messages. The client interrupts
 // each wait when its time is up, and the provider then returns `:canceled`. Either operation
-// returns `:closed` if the transport will never work again, and that ends the boot attempt.
+// returns `:closed` if the transport will never work again, and that ends the work that called it.
 pub port Transport {
   // This doesn't say `dials to`, since programs could then only add the package as `trusted`.
   send(to: Address, query: Query) within forever -> sent | failed | closed
@@ -479,12 +479,14 @@ spec fn Exchange.has_awaited_verdict(self) -> Bool {
 fn Exchange.request(self, offer: Offer) -> Verdict? {
   claim if succeeds and result is some(:confirmed(_)) { @has_confirmation(offer) }
 
-  asked = @send(:request(offer))
+  asked = @send(:request(offer)).started
   @await_verdict(offer, asked)
 }
 
-// Returns the time just before the send.
-fn Exchange.send(self, take kind: QueryKind) -> MonotonicTime {
+// `started` is the time just before the send.
+data Sending { started: MonotonicTime, was_interrupted: Bool }
+
+fn Exchange.send(self, take kind: QueryKind) -> Sending {
   claim before Transport.send(_, _) { is_limited_to(@transaction.expires) } except [Transport]
 
   stop_if_canceled()
@@ -493,14 +495,12 @@ fn Exchange.send(self, take kind: QueryKind) -> MonotonicTime {
 
   query = Query { transaction: @transaction.id, client: @client, kind }
   match tasks.limit_waits(@transaction.expires - time, () => Transport.send(@to, query)) {
-    :sent => {}
+    :sent => Sending { started: time, was_interrupted: false }
     :failed | :malformed => fail Setback.transport_failed
     :closed => fail Interruption.transport_closed
-    // The query may have gone out, and the wait that follows notices a cancel or the expiry.
-    :timed_out | :canceled => {}
+    // The query may have gone out, and a wait for its reply notices a cancel or the expiry.
+    :timed_out | :canceled => Sending { started: time, was_interrupted: true }
   }
-
-  time
 }
 
 // Returns each offer once, in the order that they arrived.

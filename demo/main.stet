@@ -72,7 +72,7 @@ fn serve(socket: net.Socket) {
       kind: netboot.ReplyKind = match query.kind {
         :discover => :offer
         :request(requested) if requested == offer => :confirm
-        :request(_) | :renew(_) => continue
+        :request(_) | :renew(_) | :release(_) => continue
       }
 
       // If this is lost, the client tries again.

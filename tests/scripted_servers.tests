@@ -86,3 +86,7 @@ test "renewals have their own script, and share the lengths with requests" {
     expect granted() == [60, 10]
   }
 }
+
+test "a release gets no reply" with Transport = network([server("alpha")]) {
+  expect ask(:release(offer_from("alpha"))) == []
+}

@@ -1,0 +1,150 @@
+// Giving a lease back. Each boot sends its first query at `start`.
+
+import json
+import netboot { Query, Reply, SentQuery, Timing, TransactionId, Transport }
+import sim
+import tasks
+import ./lab {
+  SlowSender, address, boot_lease, config, granting, keep_until, network, offer_from, renewals,
+  to_at,
+}
+
+fn releases(sent: [SentQuery]) -> List<SentQuery> {
+  sent.filter(each => each.query.kind is :release(_))
+}
+
+test "a lease is given back by one release, and is then over"
+    with Transport = network([granting("alpha", [60], [:delay(1500ms)])]) {
+  sim.set_max_delay(0ms)
+  start = Clock.monotonic()
+  var lease = boot_lease()
+  expect keep_until(edit lease, start + 70s) == :canceled
+
+  lease.give_back()
+  expect not lease.is_held() and lease.ends() == start + 70s
+  lease.give_back()
+  expect lease.keep() fails :given_back
+  expect Clock.monotonic() == start + 70s
+
+  transaction = TransactionId { ..Transport.sent[0].query.transaction, number: 4 }
+  query = Query { transaction, client: "node-7", kind: :release(offer_from("alpha")) }
+  expect Transport.sent[4..] == [SentQuery { time: start + 70s, to: address("all"), query }]
+}
+
+test "the release goes to the address where the lease was last confirmed"
+    with Transport = network([granting("alpha", [60], on_renew: [:drop, :answer, :drop])]) {
+  sim.set_max_delay(0ms)
+  start = Clock.monotonic()
+  var lease = boot_lease(config(Timing { tries: 1 }, ["alpha", "beta"]))
+  expect keep_until(edit lease, start + 68s) == :canceled
+  expect renewals(Transport.sent)
+    == to_at("all", [31]) + to_at("alpha", [34, 64]) + to_at("all", [67])
+
+  lease.give_back()
+  expect releases(Transport.sent).map(each => each.to) == [address("alpha")]
+}
+
+test "a lease that was lost isn't given back, and keeps its reason" {
+  (action, reason): (netboot.Action, netboot.KeepError) =
+    each((:drop, :ran_out), (:decline, :declined))
+  with Transport = network([granting("alpha", [60], on_renew: [action])]) {
+    var lease = boot_lease()
+    expect (lease.keep() catch e { e }) == reason
+    ends = lease.ends()
+    sent = Transport.sent.size
+
+    _ = tasks.sleep(each(0s, 1h))
+    lease.give_back()
+    expect (lease.keep() catch e { e }) == reason
+    expect lease.ends() == ends and Transport.sent.size == sent
+  }
+}
+
+test "a lease that nobody kept is given back only before the instant that it ends"
+    with Transport = network([granting("alpha", [60])]) {
+  sim.set_max_delay(0ms)
+  (idle, count) = each((59_999ms, 1), (60s, 0))
+  var lease = boot_lease()
+  _ = tasks.sleep(idle)
+  lease.give_back()
+  expect releases(Transport.sent).size == count
+}
+
+// Delivers each confirmation as a server from before leases writes it.
+type OldJson {}
+
+OldJson is Transport {
+  fn receive(self) -> Transport.receive {
+    outcome = Transport.receive()
+    :received(Reply { transaction, kind: :confirm, .. }) = outcome else return outcome
+    text = `{"transaction":{"attempt":`
+      + json.quote(transaction.attempt)
+      + `,"number":1},"kind":"confirm","offer":`
+      + `{"server":"alpha","address":"10.0.0.50","image":{"path":"os.img","version":"1.0"}}}`
+    :received(json.try_decode<Reply>(text) else return :unreadable)
+  }
+
+  forward send
+}
+
+test "an old server's endless lease is over even if the transport is closed on its release"
+    with Transport = network([granting("alpha", [60])]) {
+  sim.set_max_delay(0ms)
+  start = Clock.monotonic()
+  var lease = with Transport = OldJson {} { boot_lease() }
+  expect Clock.monotonic() == start + 1s and lease.ends() is none
+  expect keep_until(edit lease, start + 500s) == :canceled
+  expect Transport.sent.size == 2
+
+  Transport.send.answer_next(:closed)
+  expect lease.give_back() fails :transport_closed
+  expect not lease.is_held()
+  expect lease.keep() fails :given_back
+}
+
+test "a release that fails is reported and isn't retried"
+    with Transport = network([granting("alpha", [60])]) {
+  var lease = boot_lease()
+  Transport.send.answer_next(each(:failed, :malformed, :timed_out, :canceled))
+  expect lease.give_back() fails :send_failed
+  expect not lease.is_held()
+  lease.give_back()
+  expect Transport.send.calls.size == 3
+}
+
+test "a release that's stuck is interrupted at the expiry or the lease's end, whichever is first" {
+  sim.set_max_delay(0ms)
+  (seconds, wait): (netboot.LeaseSeconds?, Duration) = each((none, 10s), (60, 10s), (4, 4s))
+  with Transport = network([granting("alpha", [seconds])]) {
+    var lease = boot_lease()
+    booted = Clock.monotonic()
+    with Transport = SlowSender { kind: :release(lease.offer), time: forever } {
+      expect lease.give_back() fails :send_failed
+    }
+
+    expect Clock.monotonic() - booted == wait and not lease.is_held()
+  }
+}
+
+test "a task that has been canceled can still give its lease back"
+    with Transport = network([granting("alpha", [60])]) {
+  var lease = boot_lease()
+  tasks.limit_waits(5s, () => {
+    expect lease.keep() fails :canceled
+    expect lease.give_back() succeeds
+  })
+
+  expect releases(Transport.sent).size == 1
+}
+
+test "a stuck release holds up a canceled task for five seconds"
+    with Transport = network([granting("alpha", [60])]) {
+  sim.set_max_delay(0ms)
+  var lease = boot_lease()
+  booted = Clock.monotonic()
+  with Transport = SlowSender { kind: :release(lease.offer), time: forever } {
+    expect tasks.limit_waits(1s, () => lease.give_back()) fails :send_failed
+  }
+
+  expect Clock.monotonic() - booted == 6s
+}
