@@ -4,6 +4,7 @@ import netboot {
   Action, Address, Config, FakeNetwork, Image, KeepError, Lease, LeaseLengths, Offer, Preferences,
   ScriptedServer, Setback, Timing, Transport,
 }
+import sim
 import tasks
 
 pub fn address(name: Str) -> Address { Address { host: "{name}.lab.example", port: 6700 } }
@@ -111,4 +112,18 @@ pub SlowSender is Transport {
   }
 
   forward receive
+}
+
+// Blocks for this long before it hands over a reply of this kind, and can't be interrupted
+// meanwhile.
+pub data HoldingBack { kind: netboot.ReplyKind, time: Duration }
+
+pub HoldingBack is Transport {
+  fn receive(self) -> Transport.receive {
+    outcome = Transport.receive()
+    if outcome is :received(reply) and reply.kind == @kind { sim.block_core(@time) }
+    outcome
+  }
+
+  forward send
 }

@@ -2,7 +2,7 @@
 
 import netboot { Action, Offer, Preferences, ScriptedServer, SentQuery, Timing, Transport }
 import sim
-import ./lab { config, network, offer_from, server, setbacks }
+import ./lab { HoldingBack, config, network, offer_from, server, setbacks }
 
 const one_try = Timing { tries: 1 }
 const preferences = Preferences { servers: ["alpha", "beta"], versions: ["1", "2", "3", "4", "5"] }
@@ -100,22 +100,9 @@ test "a decline that a slow transport hands over after the wait isn't silence"
     with Transport =
       network([offering("alpha", 2, [:decline, :answer]), offering("beta", 1, [:answer])]) {
   sim.set_max_delay(0ms)
-  with Transport = LateDecline {} {
+  with Transport = HoldingBack { kind: :decline, time: 3s } {
     expect netboot.boot(config(one_try), rank).offer == offer_from("alpha", "2")
   }
 
   expect requests(Transport.sent) == ["alpha/1 at 1s", "alpha/2 at 4s"]
-}
-
-// Blocks for three seconds before it hands over a decline, and can't be interrupted meanwhile.
-type LateDecline {}
-
-LateDecline is Transport {
-  fn receive(self) -> Transport.receive {
-    outcome = Transport.receive()
-    if outcome is :received(reply) and reply.kind == :decline { sim.block_core(3s) }
-    outcome
-  }
-
-  forward send
 }

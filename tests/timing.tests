@@ -2,8 +2,8 @@ import netboot { Address, Query, QueryKind, Timing, Transport }
 import sim
 import tasks
 import ./lab {
-  Overrunning, SlowSender, boot, config, discovers, network, offer_from, requested, server,
-  setbacks,
+  HoldingBack, Overrunning, SlowSender, boot, config, discovers, network, offer_from, requested,
+  server, setbacks,
 }
 
 test "an offer counts only if it comes within the window" {
@@ -123,24 +123,11 @@ test "a slow discover doesn't keep the window open past the expiry"
 
 test "a confirmation is ignored if the transport holds on to it until the expiry"
     with Transport = network([server("alpha", on_request: [:delay(1s)])]) {
-  with Transport = Stalling {} {
+  with Transport = HoldingBack { kind: :confirm, time: 1s } {
     expect setbacks(config(Timing { tries: 1, lifetime: 3s }), _ => 0) == [:expired]
     expect Transport.receive.calls.last()?.result
       is some(:received(netboot.Reply { kind: :confirm, .. }))
   }
-}
-
-// Blocks for a second before it hands over a confirmation, and can't be interrupted meanwhile.
-type Stalling {}
-
-Stalling is Transport {
-  fn receive(self) -> Transport.receive {
-    outcome = Transport.receive()
-    if outcome is :received(reply) and reply.kind == :confirm { sim.block_core(1s) }
-    outcome
-  }
-
-  forward send
 }
 
 test "it boots with the shortest and the longest timings"

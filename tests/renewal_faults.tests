@@ -1,0 +1,208 @@
+// Renewals that meet late and stray replies, a faulty transport or a cancel. Unless a test says
+// otherwise, the lease is from 1s to 61s after `start`, and the first renewal is at 31s.
+
+import netboot { Action, FakeNetwork, KeepError, Offer, Reply, Timing, TransactionId, Transport }
+import sim
+import tasks
+import ./lab {
+  HoldingBack, SlowSender, boot_lease, config, granting, keep_until, network, offer_from, renewals,
+  to_at,
+}
+
+fn alpha(on_renew: [Action]) -> FakeNetwork {
+  network([granting("alpha", [60], on_renew: on_renew)])
+}
+
+test "a reply about another offer or transaction neither renews a lease nor ends it"
+    with Transport = alpha([:drop]) {
+  sim.set_max_delay(0ms)
+  start = Clock.monotonic()
+  var lease = boot_lease()
+  boot_id = Transport.sent[0].query.transaction
+  mine = Reply {
+    transaction: TransactionId { ..boot_id, number: 2 },
+    kind: each(:confirm, :decline),
+    offer: lease.offer,
+  }
+
+  stray = each(
+    Reply { ..mine, kind: :offer },
+    Reply { ..mine, transaction: boot_id },
+    Reply { ..mine, transaction: TransactionId { attempt: "other", number: 2 } },
+    Reply { ..mine, offer: offer_from("beta") },
+    Reply { ..mine, offer: offer_from("alpha", "2.0") },
+    Reply { ..mine, offer: Offer { ..lease.offer, address: :v4(1) } },
+  )
+
+  Transport.inject(stray, 31s)
+  expect keep_until(edit lease, start + 100s) == :ran_out
+  expect Clock.monotonic() == start + 61s and lease.offer == offer_from("alpha")
+}
+
+test "a copy of one renewal's confirmation doesn't confirm the next"
+    with Transport = alpha([:repeat(31s), :drop]) {
+  sim.set_max_delay(0ms)
+  start = Clock.monotonic()
+  var lease = boot_lease()
+  expect lease.keep() fails :ran_out
+  expect Clock.monotonic() == start + 91s
+}
+
+test "a renewal whose new lease has ended when it's read is a decline"
+    with Transport = network([granting("alpha", [60, 1], on_renew: [:delay(1s)])]) {
+  sim.set_max_delay(0ms)
+  start = Clock.monotonic()
+  var lease = boot_lease()
+  expect lease.keep() fails :declined
+  expect Clock.monotonic() == start + 32s and not lease.is_held()
+}
+
+test "a decline that a slow transport hands over after the wait stays a decline"
+    with Transport = alpha([:decline, :answer]) {
+  sim.set_max_delay(0ms)
+  start = Clock.monotonic()
+  var lease = boot_lease()
+  with Transport = HoldingBack { kind: :decline, time: 3s } {
+    expect keep_until(edit lease, start + 100s) == :declined
+  }
+
+  expect lease.ends() == start + 34s
+}
+
+test "a confirmation that's held back counts until its transaction expires or the lease ends" {
+  sim.set_max_delay(0ms)
+  start = Clock.monotonic()
+  (lifetime, time, is_renewed) =
+    each((10s, 9999ms, true), (10s, 10s, false), (1h, 29_999ms, true), (1h, 30s, false))
+  with Transport = network([granting("alpha", [60, 600], on_renew: [:answer, :drop])]) {
+    var lease = boot_lease(config(Timing { lifetime }))
+    with Transport = HoldingBack { kind: :confirm, time } {
+      expect keep_until(edit lease, start + 100s) == if is_renewed { :canceled } else { :ran_out }
+    }
+
+    expect lease.is_held() == is_renewed
+    expect lease.ends() == start + if is_renewed { 631s } else { 61s }
+  }
+}
+
+test "a stuck send is interrupted at each expiry, and at the lease's end"
+    with Transport = alpha([:drop]) {
+  sim.set_max_delay(0ms)
+  start = Clock.monotonic()
+  var lease = boot_lease()
+  with Transport = SlowSender { kind: :renew(lease.offer), time: forever } {
+    expect lease.keep() fails :ran_out
+  }
+
+  expect renewals(Transport.sent) == to_at("all", [31, 42, 54])
+  expect Clock.monotonic() == start + 61s
+}
+
+test "a renewed lease runs from before a slow send" with Transport = alpha([:answer]) {
+  sim.set_max_delay(0ms)
+  start = Clock.monotonic()
+  var lease = boot_lease()
+  with Transport = SlowSender { kind: :renew(lease.offer), time: 5s } {
+    expect keep_until(edit lease, start + 40s) == :canceled
+  }
+
+  expect lease.ends() == start + 91s
+}
+
+test "a call that fails is retried after the first delay" with Transport = alpha([:answer]) {
+  sim.set_max_delay(0ms)
+  start = Clock.monotonic()
+  var lease = boot_lease()
+  if each(true, false) {
+    Transport.send.answer_next(each(:failed, :malformed))
+  } else {
+    Transport.receive.answer_next(:malformed)
+  }
+
+  expect keep_until(edit lease, start + 40s) == :canceled
+  expect lease.ends() == start + 92s
+}
+
+test "a closed transport stops the keeping, and the lease can be kept again"
+    with Transport = alpha([:answer]) {
+  sim.set_max_delay(0ms)
+  start = Clock.monotonic()
+  var lease = boot_lease()
+  if each(true, false) {
+    Transport.send.answer_next(:closed)
+  } else {
+    Transport.receive.answer_next(:closed)
+  }
+
+  expect keep_until(edit lease, start + 40s) == :transport_closed
+  expect Clock.monotonic() == start + 31s and Transport.send.calls.size == 3
+  expect lease.is_held() and lease.ends() == start + 61s
+
+  // The renewal is overdue, so it starts at once.
+  _ = tasks.sleep(9s)
+  expect keep_until(edit lease, start + 50s) == :canceled
+  expect lease.ends() == start + 100s
+  expect Transport.send.calls.map(call => call.args.query.transaction.number) == [1, 1, 2, 3]
+}
+
+test "a cancel stops the keeping at once, whatever it's waiting for"
+    with Transport = alpha([:drop]) {
+  sim.set_max_delay(0ms)
+  start = Clock.monotonic()
+  var lease = boot_lease()
+  cancel_time = start + each(20s, 32s, 33_500ms, 60_999ms)
+  expect keep_until(edit lease, cancel_time) == :canceled
+  expect Clock.monotonic() == cancel_time
+  expect lease.is_held() and lease.ends() == start + 61s
+}
+
+test "delays start from the first in each renewal, whatever the boot's came to"
+    with Transport = network([
+      granting("alpha", [60], [:drop, :answer], [:drop, :drop, :answer, :drop, :answer]),
+    ]) {
+  sim.set_max_delay(0ms)
+  start = Clock.monotonic()
+  var lease = boot_lease()
+  expect lease.ends() == start + 65s
+  expect keep_until(edit lease, start + 80s) == :canceled
+  expect renewals(Transport.sent) == to_at("all", [35, 38, 42, 72, 75])
+}
+
+test "an address that's listed twice gets one turn in each round" with Transport = alpha([:drop]) {
+  sim.set_max_delay(0ms)
+  var lease = boot_lease(config(Timing { tries: 1 }, ["beta", "all", "beta"]))
+  expect lease.keep() fails :ran_out
+  expect renewals(Transport.sent).map(each => each.0)
+    == ["all", "beta", "all", "beta", "all"].map(lab.address)
+}
+
+test "a lease that ran out before it was kept sends nothing" with Transport = alpha([:answer]) {
+  sim.set_max_delay(0ms)
+  var lease = boot_lease()
+  _ = tasks.sleep(60s)
+  expect lease.keep() fails :ran_out
+  expect Transport.sent.size == 2
+}
+
+test "the longest timings don't run past the lease's end" with Transport = alpha([:drop]) {
+  sim.set_max_delay(0ms)
+  start = Clock.monotonic()
+  var lease = boot_lease(config(Timing {
+    confirmation_wait: each(2s, forever),
+    lifetime: forever,
+    first_delay: forever,
+    max_delay: forever,
+    tries: Int.max_value(),
+  }))
+
+  expect lease.keep() fails :ran_out
+  expect Clock.monotonic() == start + 61s
+}
+
+test "each reason has a message" {
+  expect KeepError.all.map(reason => "{reason}").join("; ")
+    == "the lease was declined; the lease ran out; the lease was given back; "
+      + "keeping the lease was canceled; the transport was closed"
+  expect netboot.GiveBackError.all.map(reason => "{reason}").join("; ")
+    == "the release may not have been sent; the transport was closed"
+}
