@@ -69,8 +69,9 @@ test "the rules hold whatever the servers do" (plans: ServerPlans, timing_plan: 
     if booted is some(offer) {
       latest = opened[opened.size - 1]
       expect Clock.monotonic() - latest.time < given.timing.lifetime
+      lease_seconds = received[received.size - 1].lease_seconds
       expect received.last()
-        == Reply { transaction: latest.query.transaction, kind: :confirm, offer }
+        == Reply { transaction: latest.query.transaction, kind: :confirm, offer, lease_seconds }
       expect requests(sent, latest).last() == offer
     } else {
       addresses = [given.broadcast] + given.fallback_servers

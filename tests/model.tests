@@ -2,16 +2,29 @@
 // code.
 
 import netboot {
-  Address, Config, FailedTry, Offer, Query, QueryKind, Reply, Setback, TransactionId, Transport,
+  Address, Config, FailedTry, KeepError, Offer, Query, QueryKind, Reply, Setback, TransactionId,
+  Transport,
 }
 import sim
 import tasks
-import ./lab { network }
-import ./plans as generated { ServerPlan, ServerPlans, TimingPlan, config_for, rank_of, servers }
+import ./lab { keep_until, network }
+import ./plans as generated {
+  ServerPlan, ServerPlans, ShortLease, ShortLeases, Steps, Ticks, TimingPlan, config_for, rank_of,
+  servers,
+}
 
-type Outcome = booted(Offer) | gave_up(List<FailedTry>)
+data ModelLease {
+  offer: Offer,
+  starts: MonotonicTime,
+  length: Duration?,
+  at: Address,
+  transactions: Int,
+  cut: (KeepError, MonotonicTime)? = none,
+}
 
-fn model_boot(given: Config, plans: [ServerPlan]) -> Outcome {
+data GaveUp { tries: List<FailedTry> }
+
+fn model_boot(given: Config, plans: [ServerPlan]) -> ModelLease {
   timing = given.timing
   var failed = List<FailedTry>()
   for to in [given.broadcast] + given.fallback_servers {
@@ -21,16 +34,14 @@ fn model_boot(given: Config, plans: [ServerPlan]) -> Outcome {
       }
 
       id = TransactionId { attempt: "model", number: failed.size + 1 }
-      offer = model_try(given, plans, to, id, turn == timing.tries) catch Setback(setback) {
+      return model_try(given, plans, to, id, turn == timing.tries) catch Setback(setback) {
         failed.push(FailedTry { to, setback })
         continue
       }
-
-      return :booted(offer)
     }
   }
 
-  :gave_up(failed)
+  fail GaveUp { tries: failed }
 }
 
 fn model_try(
@@ -39,7 +50,7 @@ fn model_try(
   to: Address,
   transaction: TransactionId,
   is_last: Bool,
-) -> Offer {
+) -> ModelLease {
   expires = Clock.monotonic() + given.timing.lifetime
   window_end = Clock.monotonic() + given.timing.offer_window
   discover = Query { transaction, client: given.client, kind: :discover }
@@ -56,12 +67,19 @@ fn model_try(
   var unasked = [0, 1, 2].flat_map(rank => offers.filter(each => rank_of(plans, each) == rank))
   while not unasked.is_empty() {
     offer = unasked.remove(unasked.find_where(each => not silent.has(each.server)) else 0)
+    starts = Clock.monotonic()
     _ = Transport.send(to, Query { ..discover, kind: :request(offer) })
     wait_end = min(Clock.monotonic() + given.timing.confirmation_wait, expires)
     setback = :unconfirmed
     while setback == :unconfirmed and listen(wait_end) is some(reply) {
-      if reply == Reply { transaction, kind: :confirm, offer } { return offer }
-      if reply == Reply { transaction, kind: :decline, offer } { setback = :declined }
+      if reply.transaction != transaction or reply.offer != offer or reply.kind == :offer {
+        continue
+      }
+
+      length = reply.lease_seconds.map(seconds => 1s * seconds)
+      lease = ModelLease { offer, starts, length, at: to, transactions: transaction.number }
+      if reply.kind == :confirm and lease.is_held() { return lease }
+      setback = :declined
     }
 
     if Clock.monotonic() >= expires { fail Setback.expired }
@@ -72,6 +90,65 @@ fn model_try(
   fail setback
 }
 
+fn ModelLease.ends(self) -> MonotonicTime? {
+  if @cut is some((_, time)) { time } else { @starts + try @length }
+}
+
+fn ModelLease.is_held(self) -> Bool {
+  Clock.monotonic() < (@ends() else MonotonicTime.distant_future())
+}
+
+fn ModelLease.send(edit self, given: Config, to: Address, kind: QueryKind) -> TransactionId {
+  @transactions += 1
+  transaction = TransactionId { attempt: "model", number: @transactions }
+  _ = Transport.send(to, Query { transaction, client: given.client, kind })
+  transaction
+}
+
+// It's told when the cancel will come, and never waits past that.
+fn ModelLease.keep(edit self, given: Config, cancel_time: MonotonicTime) -> KeepError {
+  timing = given.timing
+  var failures = 0, next_try = @starts + (@length else forever) / 2
+  loop {
+    stop = min(cancel_time, @ends() else cancel_time)
+    _ = tasks.sleep(max(min(next_try, stop) - Clock.monotonic(), 0s))
+    if not @is_held() { return @cut?.0 else :ran_out }
+    if Clock.monotonic() >= cancel_time { return :canceled }
+
+    others = ([given.broadcast] + given.fallback_servers).filter(each => each != @at)
+    turns = ([@at] + others).flat_map(each => List.filled(timing.tries, each))
+    to = turns[failures % turns.size]
+    starts = Clock.monotonic()
+    transaction = @send(given, to, :renew(@offer))
+    wait_end = min(starts + min(timing.confirmation_wait, timing.lifetime), stop)
+    var answer: Reply? = none
+    while answer is none and listen(wait_end) is some(reply) {
+      if reply.transaction == transaction and reply.kind != :offer { answer = reply }
+    }
+
+    if answer is some(reply) {
+      length = reply.lease_seconds.map(seconds => 1s * seconds)
+      renewed = ModelLease { ..self, starts, length, at: to }
+      if reply.kind == :confirm and renewed.is_held() {
+        self = renewed
+        failures = 0
+        next_try = starts + (length else forever) / 2
+      } else {
+        @cut = (:declined, Clock.monotonic())
+      }
+    } else {
+      next_try = wait_end + min(timing.first_delay * Int(2).pow(failures), timing.max_delay)
+      failures += 1
+    }
+  }
+}
+
+fn ModelLease.give_back(edit self, given: Config) {
+  if not @is_held() { return }
+  _ = @send(given, @at, :release(@offer))
+  @cut = (:given_back, Clock.monotonic())
+}
+
 fn listen(until: MonotonicTime) -> Reply? {
   if Clock.monotonic() >= until { return none }
   :received(reply) =
@@ -79,21 +156,81 @@ fn listen(until: MonotonicTime) -> Reply? {
   reply
 }
 
-fn real_boot(given: Config, plans: [ServerPlan]) -> Outcome {
-  :booted(netboot.boot(given, offer => rank_of(plans, offer)).offer catch :gave_up(tries) {
-    return :gave_up(tries)
+// What the caller does with its lease.
+type Use = look | keep(Ticks) | idle(Ticks) | give_back
+type Uses = List<Use> where it.size <= 4
+
+// The odd millisecond keeps a cancel from tying with anything else.
+fn cancel_time(ticks: Ticks) -> MonotonicTime { Clock.monotonic() + 4s * ticks + 1ms }
+
+// What the caller knows after one use. Times count from the start of the boot.
+data Standing { offer: Offer, time: Duration, ends: Duration?, is_held: Bool, told: KeepError? }
+
+fn model_life(given: Config, plans: [ServerPlan], steps: [Use]) -> List<Standing> {
+  start = Clock.monotonic()
+  var lease = model_boot(given, plans)
+  steps.map(step => {
+    var told: KeepError? = none
+    match step {
+      :look => {}
+      :keep(ticks) => told = lease.keep(given, cancel_time(ticks))
+      :idle(ticks) => _ = tasks.sleep(500ms * ticks)
+      :give_back => lease.give_back(given)
+    }
+
+    ends = lease.ends().map(end => end - start)
+    Standing {
+      offer: lease.offer,
+      time: Clock.monotonic() - start,
+      ends,
+      is_held: lease.is_held(),
+      told,
+    }
   })
 }
+
+fn real_life(given: Config, plans: [ServerPlan], steps: [Use]) -> List<Standing> {
+  start = Clock.monotonic()
+  var lease = netboot.boot(given, offer => rank_of(plans, offer)) catch :gave_up(tries) {
+    fail GaveUp { tries }
+  }
+
+  steps.map(step => {
+    var told: KeepError? = none
+    match step {
+      :look => {}
+      :keep(ticks) => told = keep_until(edit lease, cancel_time(ticks))
+      :idle(ticks) => _ = tasks.sleep(500ms * ticks)
+      :give_back => lease.give_back()
+    }
+
+    ends = lease.ends().map(end => end - start)
+    Standing {
+      offer: lease.offer,
+      time: Clock.monotonic() - start,
+      ends,
+      is_held: lease.is_held(),
+      told,
+    }
+  })
+}
+
+type Outcome = booted(List<Standing>) | gave_up(List<FailedTry>)
 
 // What the servers and the caller see of an attempt. Times count from its start.
 data Seen { time: Duration, to: Address, number: Int, client: Text, kind: QueryKind }
 data Run { queries: List<Seen>, outcome: Outcome, length: Duration }
 
-fn run(plans: [ServerPlan], timing: TimingPlan, is_model: Bool) -> Run {
+fn run(plans: [ServerPlan], timing: TimingPlan, is_model: Bool, steps: [Use] = [:look]) -> Run {
   given = config_for(plans, timing.timing())
   start = Clock.monotonic()
   with Transport = network(servers(plans)) {
-    outcome = if is_model { model_boot(given, plans) } else { real_boot(given, plans) }
+    outcome = Outcome.booted(
+      if is_model { model_life(given, plans, steps) } else { real_life(given, plans, steps) }
+    ) catch GaveUp { tries } {
+      Outcome.gave_up(tries)
+    }
+
     queries = Transport.sent.map(each => Seen {
       time: each.time - start,
       to: each.to,
@@ -129,4 +266,28 @@ test "the client goes through a crowded last try as the model does" (drawn: Serv
 
   sim.set_max_delay(0ms)
   expect run(plans, timing, is_model: false) == run(plans, timing, is_model: true)
+}
+
+test "the client keeps a lease and gives it back as the model does" (
+  others: ServerPlans,
+  timing: TimingPlan,
+  on_renew: Steps,
+  first_lease: ShortLease,
+  later_leases: ShortLeases,
+  more: Uses,
+) {
+  // This one makes sure of a boot.
+  fallback = ServerPlan {
+    on_discover: [:answer],
+    on_request: [:answer],
+    ranks: [0],
+    is_fallback: true,
+    on_renew,
+    leases: [some(first_lease)] + later_leases.first_items(3),
+  }
+
+  plans = others + [fallback]
+  steps = [Use.look, :keep(5)] + more + [Use.give_back]
+  sim.set_max_delay(0ms)
+  expect run(plans, timing, false, steps) == run(plans, timing, true, steps)
 }

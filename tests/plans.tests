@@ -13,7 +13,19 @@ pub type FewTries = Int where 1 <= it <= 3
 // The policy's rank for each image that a server offers, or none if it rejects that one.
 pub type ImageRanks = List<Rank?> where it.size <= 4
 
-pub data ServerPlan { on_discover: Steps, on_request: Steps, ranks: ImageRanks, is_fallback: Bool }
+// Leases are about as long as the waits, so that their ends often tie with other times.
+pub type ShortLease = Int where 1 <= it <= 24
+pub type ShortLeases = List<ShortLease?> where 1 <= it.size <= 4
+
+pub data ServerPlan {
+  on_discover: Steps,
+  on_request: Steps,
+  ranks: ImageRanks,
+  is_fallback: Bool,
+  on_renew: Steps = [:answer],
+  leases: ShortLeases = [none],
+}
+
 pub type ServerPlans = List<ServerPlan> where it.size <= 4
 
 pub data TimingPlan {
@@ -54,6 +66,8 @@ pub fn servers(plans: [ServerPlan]) -> List<ScriptedServer> {
     offers: List.filled_by(plans[at].ranks.size, image => offer_from("{at}", "{image}")),
     on_discover: plans[at].on_discover.map(step => step.action()),
     on_request: plans[at].on_request.map(step => step.action()),
+    on_renew: plans[at].on_renew.map(step => step.action()),
+    lease_seconds: plans[at].leases.map(seconds => netboot.LeaseSeconds.of(try seconds)),
   })
 }
 
