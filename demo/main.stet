@@ -1,14 +1,17 @@
 // Boots over real UDP, from a server that it runs itself on the loopback address. The server can't
-// hear broadcasts, so the client retries and then falls back to it.
+// hear broadcasts, so the client retries and then falls back to it. It then works for long enough
+// to renew its lease once, and gives the lease back.
 
 import json
 import net
-import netboot { Address, Image, Offer, Query, Reply, Transport }
+import netboot { Address, Image, Offer, Query, QueryKind, Reply, Transport }
 import sockets { Datagrams }
 import tasks
 
 const loopback: Host = "127.0.0.1"
 const max_datagram_size = 65_507
+const lease_seconds = 4
+const work_time = 3s
 
 // Sends each message as one datagram of JSON.
 type UdpTransport { socket: read net.Socket }
@@ -18,8 +21,7 @@ UdpTransport is Transport {
     // The client stops at `:closed`, and would go on retrying after anything else.
     claim (result == :closed) == (Udp.send returned :closed)
 
-    action = if query.kind is :request(offer) { "request {offer.image.path}" } else { "discover" }
-    Console.print("transaction {query.transaction.number}, to {to.host}: {action}")
+    Console.print("transaction {query.transaction.number}, to {to.host}: {describe(query.kind)}")
 
     match Udp.send(@socket, to.host, to.port, json.encode(query)) {
       :sent => :sent
@@ -42,7 +44,16 @@ UdpTransport is Transport {
   }
 }
 
-fn boot(socket: net.Socket, port: net.Port) -> Offer {
+fn describe(kind: QueryKind) -> Text {
+  match kind {
+    :discover => "discover"
+    :request(offer) => "request {offer.image.path}"
+    :renew(offer) => "renew {offer.address}"
+    :release(offer) => "release {offer.address}"
+  }
+}
+
+fn run_machine(socket: net.Socket, port: net.Port) {
   config = netboot.Config {
     client: "02:00:00:00:00:07",
     broadcast: Address { host: "127.255.255.255", port },
@@ -52,8 +63,18 @@ fn boot(socket: net.Socket, port: net.Port) -> Offer {
 
   preferences = netboot.Preferences { versions: ["2.1", "2.0"] }
   with Transport = UdpTransport { socket } {
-    netboot.boot(config, offer => preferences.rank(offer)).offer
+    var lease = netboot.boot(config, offer => preferences.rank(offer))
+    offer = copy lease.offer
+
+    // The end of the work cancels the keeping, and the loss of the lease cancels the work.
+    tasks.cancel_when(() => lease.keep() catch :canceled {}, () => work(offer))
+    lease.give_back()
   }
+}
+
+fn work(offer: Offer) {
+  Console.print("booting {offer.image.path} from {offer.server}, as {offer.address}")
+  _ = tasks.sleep(work_time)
 }
 
 // Answers queries until its task is canceled. It has one address to give, and two images.
@@ -71,7 +92,7 @@ fn serve(socket: net.Socket) {
     for offer in offers {
       kind: netboot.ReplyKind = match query.kind {
         :discover => :offer
-        :request(requested) if requested == offer => :confirm
+        :request(wanted) | :renew(wanted) if wanted == offer => :confirm
         :request(_) | :renew(_) | :release(_) => continue
       }
 
@@ -80,6 +101,7 @@ fn serve(socket: net.Socket) {
         transaction: query.transaction,
         kind,
         offer,
+        lease_seconds: if kind == :confirm { lease_seconds } else { none },
       }))
     }
   }
@@ -98,12 +120,11 @@ fn main() -> u8 {
 
   (code, _) = tasks.race(
     () => {
-      offer = boot(client_socket, port) catch e {
+      run_machine(client_socket, port) catch e {
         Log.line("{e}")
         return u8(1)
       }
 
-      Console.print("booting {offer.image.path} from {offer.server}, as {offer.address}")
       0
     },
     () => serve(server_socket),

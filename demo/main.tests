@@ -7,7 +7,7 @@ test "a socket whose sends say that it's closed ends the attempt at the first on
   start = Clock.monotonic()
 
   Udp.send.answer_next(:closed)
-  expect boot(socket, 6700) fails :transport_closed
+  expect run_machine(socket, 6700) fails netboot.BootError.transport_closed
   expect Udp.send.calls.size == 1
   expect Udp.receive never called
   expect Clock.monotonic() == start

@@ -1,5 +1,6 @@
 #!/bin/sh
-# The demo boots over real UDP sockets, after falling back from broadcasts.
+# The demo boots over real UDP sockets, after falling back from broadcasts. It renews its lease
+# once, and gives it back.
 set -e
 
 mkdir -p tmp
@@ -12,4 +13,6 @@ transaction 2, to 127.255.255.255: discover
 transaction 3, to 127.0.0.1: discover
 transaction 3, to 127.0.0.1: request lab-2.1.img
 booting lab-2.1.img from rack-1, as 10.0.0.50
+transaction 4, to 127.0.0.1: renew 10.0.0.50
+transaction 5, to 127.0.0.1: release 10.0.0.50
 END
