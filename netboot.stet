@@ -102,6 +102,16 @@ pub fn boot(config: Config, policy: readonly fn(Offer) -> Int?) -> Lease fails B
     after Transport.send returned _ { Transport.receive called }
   }
 
+  // The lease is the one that this confirmation grants, and it carries on from this boot.
+  claim if succeeds { was_just_granted(result.term) and result.ended_by is none }
+  claim if succeeds {
+    result.config == config and last Transport.send(to, _) returned _ and to == result.confirmed_at
+  }
+
+  claim if succeeds {
+    every Transport.send(_, query) returned _ { query.transaction.number <= result.last_id.number }
+  }
+
   // Every query is for the latest transaction, and none is sent once that has expired.
   claim before Transport.send(_, query) {
     last open_transaction returned current
@@ -306,6 +316,20 @@ spec fn confirms(reply: Reply, id: TransactionId, offer: Offer) -> Bool {
   reply.transaction == id and reply.kind == :confirm and reply.offer == offer
 }
 
+// Whether this term runs from just before the latest send, for as long as the latest reply says,
+// and hadn't ended at the last look at the clock.
+spec fn was_just_granted(term: Term) -> Bool {
+  last Exchange.send returned sending
+    and last Transport.receive returned :received(reply)
+    and last now returned time
+    and term.starts == sending.started
+    and if reply.lease_seconds is some(seconds) {
+      term.ends is some(end) and end == term.starts + 1s * seconds and time < end
+    } else {
+      term.ends is none
+    }
+}
+
 spec fn was_offered(id: TransactionId, offer: Offer) -> Bool {
   any Transport.receive() returned :received(reply) {
     reply.transaction == id and reply.kind == :offer and reply.offer == offer
@@ -363,7 +387,7 @@ fn Exchange.negotiate(
   policy: readonly fn(Offer) -> Int?,
 ) -> (Offer, Term) {
   // The claims in `boot` about how it ends rely on these.
-  claim if succeeds { @has_confirmation(result.0) }
+  claim if succeeds { @has_confirmation(result.0) and was_just_granted(result.1) }
   claim was_closed() == (fails Interruption.transport_closed)
   claim before Transport.receive() { not was_closed() }
 
@@ -477,7 +501,9 @@ spec fn Exchange.has_awaited_verdict(self) -> Bool {
 
 // Returns none if the server says nothing in time.
 fn Exchange.request(self, offer: Offer) -> Verdict? {
-  claim if succeeds and result is some(:confirmed(_)) { @has_confirmation(offer) }
+  claim if succeeds and result is some(:confirmed(term)) {
+    @has_confirmation(offer) and was_just_granted(term)
+  }
 
   asked = @send(:request(offer)).started
   @await_verdict(offer, asked)
@@ -488,6 +514,11 @@ data Sending { started: MonotonicTime, was_interrupted: Bool }
 
 fn Exchange.send(self, take kind: QueryKind) -> Sending {
   claim before Transport.send(_, _) { is_limited_to(@transaction.expires) } except [Transport]
+
+  // It looks at the clock once, before the send.
+  claim before Transport.send(_, _) { now called }
+  claim now.calls.size <= 1
+  claim if succeeds { last now returned time and result.started == time }
 
   stop_if_canceled()
   time = now()
