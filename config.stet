@@ -16,10 +16,19 @@ pub data Config {
   timing: Timing = Timing {},
 }
 
+internal spec fn Config.is_configured(self, address: Address) -> Bool {
+  address == @broadcast or @fallback_servers.has(address)
+}
+
 // One round of a renewal: `first`, and then the other addresses in order, each of them once.
 internal fn Config.addresses_from(self, first: Address) -> List<Address> {
+  claim result.first() == first
+  claim every each in result { each == first or @is_configured(each) }
+  claim result.has(@broadcast) and every each in @fallback_servers { result.has(each) }
+
   var round: List<Address> = [first]
-  for each in [@broadcast] + @fallback_servers { round.push_unique(each) }
+  round.push_unique(@broadcast)
+  for each in @fallback_servers { round.push_unique(each) }
   round
 }
 

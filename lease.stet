@@ -11,6 +11,17 @@ pub unique type Lease {
   last_id: TransactionId,    // of the latest transaction, whether the boot's or a later one
   ended_by: Ending? = none,  // set if it was cut short
 }
+  claim @config.is_configured(@confirmed_at)
+  claim @ended_by is none or @term.ends is not none
+  claim every method {
+    // The address and the image never change, and nor does the way to the servers.
+    @offer == old @offer and @config == old @config
+  }
+
+  claim every pub method {
+    // A lease that was declined or given back stays so.
+    old @ended_by is none or (@ended_by == old @ended_by and @term == old @term)
+  }
 
 type Ending = declined | given_back
 
@@ -38,12 +49,66 @@ GiveBackError is Shown {
 // Returns none if the lease is endless. For one that was cut short, it's when that happened.
 pub fn Lease.ends(self) -> MonotonicTime? { @term.ends }
 
-pub fn Lease.is_held(self) -> Bool uses Clock { @why_over(now()) is none }
+pub fn Lease.is_held(self) -> Bool uses Clock {
+  claim last now returned time and result == (@ended_by is none and is_before_end(time, @term))
+
+  @why_over(now()) is none
+}
 
 // Renews the lease again and again, and fails when it's lost. After `:canceled` or
 // `:transport_closed` it stands as last renewed, and nothing is renewing it.
 pub fn Lease.keep(edit self) -> never fails KeepError uses Clock, Transport, tasks {
+  // A lease that's over stays as it is, with no query and no wait.
+  claim (old self).was_held()
+    or (@term == old @term
+      and @ended_by == old @ended_by
+      and Transport.send never called
+      and pause never called
+      and not (fails :canceled)
+      and not (fails :transport_closed))
+
+  // What it says of the lease is so.
+  claim (fails :declined) == (@ended_by == :declined)
+  claim if fails :ran_out { last now returned time and not is_before_end(time, @term) }
+
+  // The term is the one from the latest renewal that was confirmed, unless a decline cut it short.
+  claim @ended_by is not none or @has_latest_term(old @term)
+
+  // Every query renews this offer, names the machine and goes to a configured address.
+  claim before Transport.send(to, query) {
+    query.kind == :renew(old @offer)
+      and query.client == old @config.client
+      and (old @config).is_configured(to)
+  }
+
+  // Each has a higher number than any before it, in this call or an earlier one.
+  claim before Transport.send(_, query) {
+    query.transaction.number > old @last_id.number
+      and every Transport.send(_, earlier) returned _ {
+        earlier.transaction.number < query.transaction.number
+      }
+  }
+
+  claim @has_counted_from(old @last_id)
+
+  // A closed transport is always reported, and is never called or waited for again.
+  claim was_closed() == (fails :transport_closed)
+  claim before Transport.send(_, _) { not was_closed() }
+  claim before Transport.receive() { not was_closed() }
+  claim before pause(_) { not was_closed() }
+
+  // Only these functions wait, and the claims on `renew` limit them.
+  claim never uses Transport except [Exchange.send, next_reply]
+  claim never uses tasks.Tasks.sleep except [pause, Transport]
+
   loop {
+    invariant not was_closed()
+    invariant @has_counted_from(old @last_id)
+    invariant @has_latest_term(old @term)
+    invariant (old self).was_held()
+      or (@term == old @term and Transport.send never called and pause never called)
+    invariant @ended_by == old @ended_by
+
     @renew() catch Interruption(why) { fail why.keep_error() }
   }
 }
@@ -56,6 +121,31 @@ table Interruption.keep_error(self) -> KeepError {
 // Ends the lease and sends one release. The lease is over even if this fails. If it was over
 // already, this does nothing, since the address may be another machine's.
 pub fn Lease.give_back(edit self) fails GiveBackError uses Clock, Transport, tasks {
+  // The lease is over however this ends, and no later than it would have been.
+  claim @ended_by is not none or (last now returned time and not is_before_end(time, @term))
+  claim @term.ends is some(end)
+    and ((old @term).ends is none or (old @term).ends is some(was) and end <= was)
+  claim (old self).was_held()
+    or (succeeds and Transport.send never called and @ended_by == old @ended_by)
+
+  // It sends one release at most, in a new transaction, and only while the lease would have lasted.
+  claim Transport.send.calls.size <= 1
+  claim never uses Transport except [Exchange.send]
+  claim before Transport.send(to, query) {
+    to == old @confirmed_at
+      and query.kind == :release(old @offer)
+      and query.client == old @config.client
+      and query.transaction.number > old @last_id.number
+      and last now returned time
+      and is_before_end(time, old @term)
+  }
+
+  claim before Exchange.send(exchange, _) { (old self).is_new_exchange(exchange) }
+
+  // It succeeds only if the release was sent, or none was due.
+  claim succeeds == (Lease.is_held returned false or Transport.send returned :sent)
+  claim was_closed() == (fails :transport_closed)
+
   if not @is_held() { return }
   exchange = @open_exchange(@confirmed_at)
   @cut_short(:given_back)
@@ -69,6 +159,49 @@ pub fn Lease.give_back(edit self) fails GiveBackError uses Clock, Transport, tas
   }
 
   if sending.was_interrupted { fail GiveBackError.send_failed }
+}
+
+spec fn is_before_end(time: MonotonicTime, term: Term) -> Bool {
+  if term.ends is some(end) { time < end }
+}
+
+// Whether it hadn't been cut short, and is endless or had time left at some look at the clock.
+spec fn Lease.was_held(self) -> Bool {
+  @ended_by is none and (@term.ends is none or any now returned time { is_before_end(time, @term) })
+}
+
+// Whether the latest reply confirmed this offer for the latest transaction, and granted this term.
+// A look at the clock after it was read showed that neither the transaction nor the old term had
+// ended.
+spec fn Lease.was_just_renewed(self, before: Term) -> Bool {
+  last Lease.open_exchange returned exchange
+    and exchange.has_confirmation(@offer)
+    and last now returned time
+    and is_before_end(time, before)
+    and was_just_granted(@term)
+    and last Transport.send(to, _) returned _
+    and to == @confirmed_at
+}
+
+// Whether the term is from the latest confirmed renewal, or is `first` if there was none.
+spec fn Lease.has_latest_term(self, first: Term) -> Bool {
+  (@term == first or was_renewed())
+    and after Exchange.renew returned some(:confirmed(term)) { @term == term or was_renewed() }
+}
+
+spec fn was_renewed() -> Bool { Exchange.renew returned some(:confirmed(_)) }
+
+// Whether `last_id` is at or past this id and every query's since.
+spec fn Lease.has_counted_from(self, first: TransactionId) -> Bool {
+  @last_id.number >= first.number
+    and every Transport.send(_, query) returned _ { query.transaction.number <= @last_id.number }
+}
+
+// Whether this is the latest exchange, and expires by the lease's end.
+spec fn Lease.is_new_exchange(self, exchange: Exchange) -> Bool {
+  last Lease.open_exchange returned latest
+    and exchange == latest
+    and if @term.ends is some(end) { exchange.transaction.expires <= end }
 }
 
 fn Lease.why_over(self, time: MonotonicTime) -> KeepError? {
@@ -89,7 +222,11 @@ const longest_sleep = forever / 2
 
 // Fails as soon as the lease is over.
 fn Lease.wait_until(self, deadline: MonotonicTime) {
+  claim if succeeds { last now returned time and time >= deadline }
+
   loop {
+    invariant pause never called or @was_held()
+
     time = now()
     if @why_over(time) is some(reason) { fail reason }
     if time >= deadline { return }
@@ -99,21 +236,98 @@ fn Lease.wait_until(self, deadline: MonotonicTime) {
 
 // Once a renewal is due, goes round the addresses until one of them confirms.
 fn Lease.renew(edit self) {
+  // Only a confirmation that came in time renews the lease.
+  claim if succeeds { @was_just_renewed(old @term) }
+
+  // Otherwise the lease stands as it was, or is cut short by a decline.
+  claim if fails {
+    if @ended_by == old @ended_by {
+      @term == old @term
+    } else {
+      @term.ends is some(end) and (old @term).ends is some(was) and end <= was
+    }
+  }
+
+  claim @ended_by == old @ended_by or Exchange.renew returned some(:declined)
+  claim if Exchange.renew returned some(:declined) {
+    fails KeepError.declined and @ended_by == :declined
+  }
+
+  // Every query is for the latest transaction. None is sent before half of the lease has gone, once
+  // it's over, or for an endless one.
+  claim before Transport.send(_, query) {
+    last Lease.open_exchange returned exchange
+      and query.transaction == exchange.transaction.id
+      and old @ended_by is none
+      and (old @term).ends is some(end)
+      and last now returned time
+      and time < end
+      and any now returned seen { seen >= (old @term).starts + (end - (old @term).starts) / 2 }
+  }
+
+  // No wait outlasts its transaction or the lease, and no sleep outlasts the lease.
+  claim before Exchange.send(exchange, _) { (old self).is_new_exchange(exchange) }
+  claim before next_reply(deadline) {
+    last Lease.open_exchange returned exchange and deadline <= exchange.transaction.expires
+  }
+
+  claim before pause(delay) {
+    if (old @term).ends is some(end) { last now returned time and delay <= end - time }
+  }
+
+  // Every retry has a delay before it. Delays start at the first, and double up to the cap.
+  claim before Lease.try_to_renew(_, _) {
+    Lease.back_off.calls.size == Lease.try_to_renew.calls.size
+  }
+
+  claim before Lease.back_off(_, delay) {
+    delay == (old @config).timing.delay_after(
+      if last Lease.back_off(_, earlier) returned _ { earlier } else { none }
+    )
+  }
+
+  claim before Lease.back_off(_, delay) {
+    delay <= old @config.timing.max_delay
+      and every Lease.back_off(_, earlier) returned _ { earlier <= delay }
+  }
+
+  // The claims in `keep` rely on these.
+  claim @has_counted_from(old @last_id)
+  claim if succeeds {
+    last Exchange.renew returned some(:confirmed(term)) and term == @term
+  } else {
+    not was_renewed()
+  }
+
+  claim (old self).was_held()
+    or ((fails KeepError.declined or fails KeepError.ran_out or fails KeepError.given_back)
+      and @ended_by == old @ended_by
+      and Transport.send never called
+      and pause never called)
+
   @wait_for_halfway()
 
   timing = @config.timing
   round = @config.addresses_from(@confirmed_at)
   var failed_tries = 0, last_delay: Duration? = none
   while not @try_to_renew(round[(failed_tries / timing.tries) % round.size]) {
+    invariant @term == old @term and @ended_by is none
+    invariant @has_counted_from(old @last_id) and not was_renewed()
+
     failed_tries += 1
     delay = timing.delay_after(last_delay)
-    @wait_until(now() + delay)
+    @back_off(delay)
     last_delay = delay
   }
 }
 
+fn Lease.back_off(self, delay: Duration) { @wait_until(now() + delay) }
+
 // Returns false after silence, a failed call or the transaction's expiry.
 fn Lease.try_to_renew(edit self, to: Address) -> Bool {
+  proved require @config.is_configured(to) and @ended_by is none
+  claim if succeeds and result { @was_just_renewed(old @term) }
+
   exchange = @open_exchange(to)
   verdict = exchange.renew(@offer) catch Setback(_) { none }
   match verdict else return false {
@@ -131,6 +345,8 @@ fn Lease.try_to_renew(edit self, to: Address) -> Bool {
 
 // The transaction expires by the lease's end. So no wait runs past that, and no reply counts after.
 fn Lease.open_exchange(edit self, to: Address) -> Exchange {
+  claim last now returned time and result.transaction.expires <= time + @config.timing.lifetime
+
   @last_id.number += 1
   transaction = Transaction { id: @last_id, expires: @term.cap(now() + @config.timing.lifetime) }
   Exchange { transaction, client: @config.client, to, timing: @config.timing }
