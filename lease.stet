@@ -314,6 +314,9 @@ fn Lease.renew(edit self) {
     invariant @term == old @term and @ended_by is none
     invariant @has_counted_from(old @last_id) and not was_renewed()
 
+    // This keeps the proof about delays short.
+    invariant last_delay == if last Lease.back_off(_, earlier) returned _ { earlier } else { none }
+
     failed_tries += 1
     delay = timing.delay_after(last_delay)
     @back_off(delay)
