@@ -100,6 +100,8 @@ pub fn Lease.keep(edit self) -> never fails KeepError uses Clock, Transport, tas
   // Only these functions wait, and the claims on `renew` limit them.
   claim never uses Transport except [Exchange.send, next_reply]
   claim never uses tasks.Tasks.sleep except [pause, Transport]
+  claim never uses Transport except [Lease.renew]
+  claim never uses pause except [Lease.renew]
 
   loop {
     invariant not was_closed()
@@ -131,6 +133,7 @@ pub fn Lease.give_back(edit self) fails GiveBackError uses Clock, Transport, tas
   // It sends one release at most, in a new transaction, and only while the lease would have lasted.
   claim Transport.send.calls.size <= 1
   claim never uses Transport except [Exchange.send]
+  claim never uses tasks.Tasks.sleep except [Transport]
   claim before Transport.send(to, query) {
     to == old @confirmed_at
       and query.kind == :release(old @offer)
@@ -248,6 +251,7 @@ fn Lease.renew(edit self) {
     }
   }
 
+  claim succeeds or @confirmed_at == old @confirmed_at
   claim @ended_by == old @ended_by or Exchange.renew returned some(:declined)
   claim if Exchange.renew returned some(:declined) {
     fails KeepError.declined and @ended_by == :declined
@@ -362,6 +366,13 @@ fn Lease.cut_short(edit self, ending: Ending) {
 
 // Returns none if the server says nothing in time.
 fn Exchange.renew(self, offer: Offer) -> Verdict? {
+  claim if succeeds {
+    last Exchange.await_verdict(exchange, awaited, _) returned verdict
+      and exchange == self
+      and awaited == offer
+      and result == verdict
+  }
+
   asked = @send(:renew(offer)).started
   @await_verdict(offer, asked)
 }
