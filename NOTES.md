@@ -1,7 +1,7 @@
 # Notes
 
 ## Open questions
-None.
+- **May a spread make a delay shorter than the one before, or longer than my cap?** The ticket's ranges would allow both, but it doesn't lift rule 3, so rule 3 wins where they clash. That's near the cap, and at any delay with a spread above 33. The cost is that delays at the cap creep up to it, so after a few of those, machines stay about as far apart as they are and drift no further.
 
 ## Rules that must always hold
 1. My machine never accepts an offer after its transaction has expired.
@@ -18,6 +18,8 @@ None.
 12. My machine never holds an address past the end of the latest lease that it accepted, and a lease that's over never comes back.
 13. Only a confirmation of my own offer, for the current unexpired transaction, renews a lease. My address and image never change.
 14. Once a lease is over, for any reason, keeping it fails at once and giving it back sends nothing.
+15. Each retry delay that the client waits out is within my spread of its plain delay, which is the first delay, doubled for each earlier retry, up to my cap.
+16. With no spread, every delay is the plain one, so nothing about when or what the client sends is left to chance but its ids.
 
 ## Other rules
 - Every retry of a boot is a new transaction, with a new discover. Late replies to the earlier ones are ignored.
@@ -34,7 +36,13 @@ None.
 - A try that ends in declines, in rejected offers or in a failed call to the transport is retried like one that got no reply. Only a closed transport or a cancel ends the attempt early.
 - A send may take until the expiry. If it times out sooner, the query may have gone out, so the client still waits for replies.
 - Retry delays don't start again at the next server.
-- There's no delay after a boot's last try, and no random jitter in the delays.
+- There's no delay after a boot's last try.
+
+### Spreading the retries
+- The spread is a whole percentage from 0 to 50, and 0 unless I set it. It moves the retry delays of a boot and of a renewal, and nothing else.
+- Each delay has its own draw, from around its plain delay and not around the last draw. Machines draw differently, even with the same config.
+- The draw is even over the part of the range that rule 3 allows, so machines don't pile up on the cap or on their last delay at the first clash. Each renewal starts afresh, so its first delay may be shorter than an earlier renewal's or the boot's.
+- Draws go in steps of a millisecond, as the timer does, and stay inside the range. So a delay isn't spread if my percentage of it is less than a millisecond.
 
 ### Granting a lease
 - A confirmation may grant a lease of 1 to 4,294,967,295 whole seconds. A reply of any kind with any other length is unreadable. A confirmation that gives no length, or a JSON `null`, grants an endless lease. A valid length on an offer or a decline means nothing.
