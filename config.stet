@@ -34,6 +34,7 @@ internal fn Config.addresses_from(self, first: Address) -> List<Address> {
 
 pub type PositiveDuration = Duration where it > 0s
 pub type Tries = Int where it >= 1
+pub type Spread = Int where 0 <= it <= 50
 
 // A transaction has to outlast its window, or no offer could ever be requested.
 pub data Timing {
@@ -43,9 +44,10 @@ pub data Timing {
   tries: Tries = 3,                          // transactions for each address
   first_delay: PositiveDuration = 1s,        // before the first retry
   max_delay: PositiveDuration = 30s,         // the cap on every delay, even the first
+  spread: Spread = 0,                        // the percentage by which a delay may vary
 } where offer_window < lifetime
 
-// Returns how long to wait before the next retry, given the delay before the last one, if any.
+// Returns the next retry's plain delay, which is before any spread, given the last one's, if any.
 pub fn Timing.delay_after(self, previous: Duration?) -> Duration {
   claim result
     == min(if previous is some(delay) { delay + delay } else { @first_delay }, @max_delay)

@@ -5,6 +5,7 @@ pub module
 import clock
 import tasks
 import ./config as configuration
+import ./delays { Delay }
 import ./messages
 import ./ranking
 import ./term { Term }
@@ -17,6 +18,7 @@ pub type PositiveDuration = configuration.PositiveDuration
 pub type Address = configuration.Address
 pub type Config = configuration.Config
 pub type Tries = configuration.Tries
+pub type Spread = configuration.Spread
 pub type Timing = configuration.Timing
 pub type TransactionId = messages.TransactionId
 pub type Image = messages.Image
@@ -204,9 +206,9 @@ pub fn boot(config: Config, policy: readonly fn(Offer) -> Int?) -> Lease fails B
     0s < delay <= config.timing.max_delay and every pause(earlier) returned _ { earlier <= delay }
   }
 
-  // They start at the first delay, and double.
+  // Each is within the spread of a plain delay, and those start at the first delay and double.
   claim before pause(delay) {
-    delay == config.timing.delay_after(if last pause(earlier) returned _ { earlier } else { none })
+    delays.is_within_spread(delay, config.timing, pause.calls.size)
   }
 
   // Nothing else adds to them.
@@ -241,7 +243,7 @@ pub fn boot(config: Config, policy: readonly fn(Offer) -> Int?) -> Lease fails B
 
   attempt = clock.random_id(Int.max_value()).hex(16)
   timing = config.timing
-  var failed_tries = List<FailedTry>(), last_delay: Duration? = none
+  var failed_tries = List<FailedTry>(), last_delay: Delay? = none
   addresses = [config.broadcast] + config.fallback_servers
   for address_index, to in addresses {
     invariant failed_tries.size == address_index * timing.tries
@@ -256,8 +258,8 @@ pub fn boot(config: Config, policy: readonly fn(Offer) -> Int?) -> Lease fails B
       invariant is_longest_delay(last_delay)  // This keeps the proof about delays short.
 
       if not failed_tries.is_empty() {
-        delay = timing.delay_after(last_delay)
-        pause(delay) catch Interruption(why) { fail why.boot_error() }
+        delay = delays.draw(timing, last_delay)
+        pause(delay.drawn) catch Interruption(why) { fail why.boot_error() }
         last_delay = delay
         prove is_longest_delay(last_delay)
       }
@@ -295,8 +297,8 @@ spec fn has_made_tries(count: Int) -> Bool {
     }
 }
 
-spec fn is_longest_delay(delay: Duration?) -> Bool {
-  every pause(earlier) returned _ { delay is some(longest) and earlier <= longest }
+spec fn is_longest_delay(delay: Delay?) -> Bool {
+  every pause(earlier) returned _ { delay is some(longest) and earlier <= longest.drawn }
 }
 
 // Whether the latest transaction's discover went to the transport, unless it expired before it

@@ -1,0 +1,35 @@
+// Draws the delays before retries, so that machines which fail together don't retry together.
+
+import clock
+import ./config { Timing }
+
+// `plain` is what the delay would be with no spread, and `drawn` is how long to wait.
+pub data Delay { plain: Duration, drawn: Duration }
+
+// Returns the next retry's delay, given the last one's, if any.
+pub fn draw(timing: Timing, previous: Delay?) -> Delay {
+  plain = timing.delay_after(previous?.plain)
+
+  // The timer rounds a sleep up to a millisecond, which could take a finer draw out of its range.
+  margin = 1ms * (plain.micros().mul_div(timing.spread, 100 * 1000, :floor) else never)
+
+  // Delays never shrink or pass the cap. Clamping the draw instead would bunch machines up there.
+  shortest = max(plain - margin, previous?.drawn else 0s)
+  longest = min(plain + margin, timing.max_delay)
+  if shortest == longest { return Delay { plain, drawn: shortest } }
+
+  // `Random.below` would give the same draws to machines that are copies of one saved image.
+  Delay { plain, drawn: shortest + 1ms * clock.random_id((longest - shortest) / 1ms + 1) }
+}
+
+// The delay with no spread, after this many earlier retries.
+pub spec fn plain_delay(timing: Timing, earlier: Int) -> Duration {
+  uncapped = if earlier <= 0 { timing.first_delay } else { plain_delay(timing, earlier - 1) * 2 }
+  min(uncapped, timing.max_delay)
+}
+
+// With no spread, only the plain delay itself is within it.
+pub spec fn is_within_spread(delay: Duration, timing: Timing, earlier: Int) -> Bool {
+  plain = plain_delay(timing, earlier).micros()
+  plain * (100 - timing.spread) <= delay.micros() * 100 <= plain * (100 + timing.spread)
+}

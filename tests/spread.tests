@@ -1,0 +1,112 @@
+// Retry delays with a spread.
+
+import netboot { Config, Spread, Timing, Transport }
+import sim
+import ./lab { address, boot, config, discovers, network, offer_from, server }
+
+// When each discover went out in a boot that nobody answers, and then when it gave up.
+fn unanswered(timing: Timing) -> List<Duration> {
+  sim.set_max_delay(0ms)
+  start = Clock.monotonic()
+  with Transport = network([]) {
+    expect boot(config(timing)) fails :gave_up(_)
+    Transport.sent.map(each => each.time - start) + [Clock.monotonic() - start]
+  }
+}
+
+fn boot_delays(timing: Timing) -> List<Duration> {
+  times = unanswered(timing)
+  List.filled_by(timing.tries - 1, at => times[at + 1] - times[at] - timing.offer_window)
+}
+
+test "with no spread, discovers go out at the plain times, and nothing is drawn" {
+  expect unanswered(each(Timing {}, Timing { spread: 0 })) == [0s, 2s, 5s, 6s]
+  expect Random.bytes.calls.size == 1  // for the attempt's id
+}
+
+test "a spread moves the retries, but not the first discover or the window" {
+  for _ in 0..50 {
+    [first, second, third, end] = unanswered(Timing { spread: 25 })[..] else panic("three tries")
+    expect first == 0s and 1750ms <= second <= 2250ms
+    expect 2500ms <= third - second <= 3500ms
+    expect end - third == 1s
+  }
+}
+
+test "boots with one config drift apart, and each delay has its own draw" {
+  boots = List.filled_by(200, _ => boot_delays(Timing { spread: 25 }))
+  firsts = boots.map(delays => delays[0])
+  expect Set.of(firsts.map(delay => delay.ms())).size >= 100
+  expect firsts.any(delay => delay < 850ms) and firsts.any(delay => delay > 1150ms)
+  expect boots.any(delays => delays[0] < 1s and delays[1] > 2s)
+  expect boots.any(delays => delays[0] > 1s and delays[1] < 2s)
+}
+
+test "the delay before a fallback server is spread, and luck doesn't add up" {
+  sim.set_max_delay(0ms)
+  given = Config { ..config(Timing { spread: 25 }, ["alpha"]), broadcast: address("unheard") }
+  for _ in 0..50 {
+    start = Clock.monotonic()
+    with Transport = network([server("alpha")]) {
+      expect boot(given) == offer_from("alpha")
+      [_, _, third, fallback, request] = Transport.sent[..] else panic("five queries")
+      expect fallback.to == address("alpha") and discovers(Transport.sent).size == 4
+      expect 3s <= fallback.time - third.time - 1s <= 5s
+      expect 8250ms <= fallback.time - start <= 11_750ms
+      expect request.time - fallback.time == 1s
+    }
+  }
+}
+
+test "a spread may be from 0 to 50" {
+  for _ in 0..50 {
+    expect 1500ms <= unanswered(Timing { spread: 50, tries: 2 })[1] <= 2500ms
+  }
+
+  expect Spread.of(each(-1, 51)) is none
+}
+
+// Whether these take each millisecond in the range about equally often, and no other value.
+fn is_even(delays: [Duration], shortest_ms: Int, longest_ms: Int) -> Bool {
+  counts = List.filled_by(
+    longest_ms - shortest_ms + 1,
+    step => delays.count(delay => delay == 1ms * (shortest_ms + step)),
+  )
+
+  share = delays.size / counts.size
+  counts.sum() == delays.size and counts.all(count => share / 2 < count < share * 3 / 2)
+}
+
+test "draws cover the range evenly to its ends, and the timer doesn't round one out of it" {
+  timing = Timing { spread: 25, tries: 2, first_delay: each(8ms, 10ms) }
+  middle = timing.first_delay.ms()
+  expect is_even(List.filled_by(500, _ => boot_delays(timing)[0]), middle - 2, middle + 2)
+}
+
+test "at the cap, draws cover what's under it evenly" {
+  timing = Timing { spread: 50, tries: 2, max_delay: 8ms }
+  expect is_even(List.filled_by(500, _ => boot_delays(timing)[0]), 4, 8)
+}
+
+test "where two ranges overlap, draws cover evenly what's no shorter than the last delay" {
+  // The first is from 1 to 3ms, and the second would be from 2 to 6ms.
+  boots = List.filled_by(1200, _ => boot_delays(Timing { spread: 50, first_delay: 2ms }))
+  expect is_even(boots.filter(delays => delays[0] < 3ms).map(delays => delays[1]), 2, 6)
+  expect is_even(boots.filter(delays => delays[0] == 3ms).map(delays => delays[1]), 3, 6)
+}
+
+test "spread delays never shrink or pass the cap, and stay in range, at any scale" {
+  timing = Timing {
+    spread: each(1, 25, 34, 50),
+    tries: 40,
+    first_delay: each(1ms, 7s, 1h),
+    max_delay: each(1ms, 45s, 1000h),
+  }
+
+  delays = boot_delays(timing)
+  expect delays.is_sorted() and delays.all(delay => delay <= timing.max_delay)
+  for retry, delay in delays {
+    plain = min(timing.first_delay * Int(2).pow(retry), timing.max_delay)
+    expect (delay - plain).abs() * 100 <= plain * timing.spread
+  }
+}
