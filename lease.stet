@@ -57,7 +57,7 @@ pub fn Lease.is_held(self) -> Bool uses Clock {
 
 // Renews the lease again and again, and fails when it's lost. After `:canceled` or
 // `:transport_closed` it stands as last renewed, and nothing is renewing it.
-pub fn Lease.keep(edit self) -> never fails KeepError uses Clock, Transport, tasks {
+pub fn Lease.keep(edit self) -> never fails KeepError uses Clock, Random, Transport, tasks {
   // A lease that's over stays as it is, with no query and no wait.
   claim (old self).was_held()
     or (@term == old @term
@@ -279,15 +279,14 @@ fn Lease.renew(edit self) {
     if (old @term).ends is some(end) { last now returned time and delay <= end - time }
   }
 
-  // Every retry has a delay before it. Delays start at the first, and double up to the cap.
+  // Every retry has a delay before it. Each is within the spread of a plain delay, and those start
+  // at the first and double. Delays never shrink, or exceed the cap.
   claim before Lease.try_to_renew(_, _) {
     Lease.back_off.calls.size == Lease.try_to_renew.calls.size
   }
 
   claim before Lease.back_off(_, delay) {
-    delay == (old @config).timing.delay_after(
-      if last Lease.back_off(_, earlier) returned _ { earlier } else { none }
-    )
+    delays.is_within_spread(delay, old @config.timing, Lease.back_off.calls.size)
   }
 
   claim before Lease.back_off(_, delay) {
@@ -313,17 +312,19 @@ fn Lease.renew(edit self) {
 
   timing = @config.timing
   round = @config.addresses_from(@confirmed_at)
-  var failed_tries = 0, last_delay: Duration? = none
+  var failed_tries = 0, last_delay: Delay? = none
   while not @try_to_renew(round[(failed_tries / timing.tries) % round.size]) {
     invariant @term == old @term and @ended_by is none
     invariant @has_counted_from(old @last_id) and not was_renewed()
 
     // This keeps the proof about delays short.
-    invariant last_delay == if last Lease.back_off(_, earlier) returned _ { earlier } else { none }
+    invariant every Lease.back_off(_, earlier) returned _ {
+      last_delay is some(longest) and earlier <= longest.drawn
+    }
 
     failed_tries += 1
-    delay = timing.delay_after(last_delay)
-    @back_off(delay)
+    delay = delays.draw(timing, last_delay)
+    @back_off(delay.drawn)
     last_delay = delay
   }
 }

@@ -2,7 +2,10 @@
 
 import netboot { Config, Spread, Timing, Transport }
 import sim
-import ./lab { address, boot, config, discovers, network, offer_from, server }
+import ./lab {
+  address, boot, boot_lease, config, discovers, granting, keep_until, network, offer_from, renewals,
+  server,
+}
 
 // When each discover went out in a boot that nobody answers, and then when it gave up.
 fn unanswered(timing: Timing) -> List<Duration> {
@@ -109,4 +112,65 @@ test "spread delays never shrink or pass the cap, and stay in range, at any scal
     plain = min(timing.first_delay * Int(2).pow(retry), timing.max_delay)
     expect (delay - plain).abs() * 100 <= plain * timing.spread
   }
+}
+
+test "a renewal's retries are spread, and it still starts at halfway" {
+  sim.set_max_delay(0ms)
+  timing = Timing { spread: 10, first_delay: 100s, max_delay: 1000s }
+  var gaps = List<(Duration, Duration)>()
+  for _ in 0..100 {
+    start = Clock.monotonic()
+    with Transport = network([granting("alpha", [3600], on_renew: [:drop, :drop, :answer])]) {
+      var lease = boot_lease(config(timing))
+      expect Transport.sent[1].time == start + 1s
+      expect keep_until(edit lease, start + 5000s) == :canceled
+
+      times = renewals(Transport.sent).map(each => each.1)
+      [first, second, third, next] = times[..] else panic("expected four renewals")
+      expect first == 1801s and next - third == 1800s
+      expect 92s <= second - first <= 112s and 182s <= third - second <= 222s
+      gaps.push((second - first, third - second))
+    }
+  }
+
+  expect gaps.any(((first, second)) => first < 98s and second > 206s)
+  expect gaps.any(((first, second)) => first > 106s and second < 198s)
+}
+
+test "a renewal's spread delays never shrink, pass the cap or outlast the lease"
+    with Transport = network([granting("alpha", [2000], on_renew: [:drop])]) {
+  sim.set_max_delay(0ms)
+  start = Clock.monotonic()
+  timing = Timing { spread: each(1, 25, 34, 50), first_delay: each(1ms, 1s, 1m) }
+  var lease = boot_lease(config(timing))
+  expect lease.keep() fails :ran_out
+  expect Clock.monotonic() == start + 2001s
+
+  times = renewals(Transport.sent).map(each => each.1)
+  delays = List.filled_by(times.size - 1, at => times[at + 1] - times[at] - 2s)
+  expect delays.size >= 30 and delays.is_sorted() and delays.all(delay => delay <= 30s)
+}
+
+test "each renewal draws afresh from around the first delay" {
+  sim.set_max_delay(0ms)
+  start = Clock.monotonic()
+  on_renew = List.filled(50, 0).flat_map(_ => [netboot.Action.drop, :answer])
+  with Transport = network([granting("alpha", [60], [:drop, :answer], on_renew)]) {
+    var lease = boot_lease(config(Timing { spread: 50 }))
+    expect keep_until(edit lease, start + 2000s) == :canceled
+
+    times = renewals(Transport.sent).map(each => each.1)
+    delays = List.filled_by(50, at => times[2 * at + 1] - times[2 * at] - 2s)
+    expect delays.all(delay => 500ms <= delay <= 1500ms) and not delays.is_sorted()
+  }
+}
+
+test "the longest delays can be spread"
+    with Transport = network([granting("alpha", [60], on_renew: [:drop])]) {
+  sim.set_max_delay(0ms)
+  start = Clock.monotonic()
+  longest = each(forever, 1us * Int.max_value())
+  var lease = boot_lease(config(Timing { spread: 50, first_delay: longest, max_delay: longest }))
+  expect lease.keep() fails :ran_out
+  expect Clock.monotonic() == start + 61s and renewals(Transport.sent).size == 1
 }
