@@ -51,7 +51,7 @@ fn Witness.reserved_until(self, time: MonotonicTime, at_boot: MonotonicTime) -> 
 test "whatever fails, the machine is on its address only while the server has set it aside"
     with Transport =
       network([granting("alpha", [20, 8, 30, 12], on_renew: [:repeat(5s), :delay(3s), :answer])]) {
-  given = config(Timing { tries: 1 }, ["alpha"])
+  given = config(Timing { tries: 1, spread: each(0, 50) }, ["alpha"])
   var lease = boot_lease(given)
   at_boot = lease.ends() else panic("alpha always gives a length")
   with Transport = Witness {} {

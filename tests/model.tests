@@ -2,15 +2,15 @@
 // code.
 
 import netboot {
-  Address, Config, FailedTry, KeepError, Offer, Query, QueryKind, Reply, Setback, TransactionId,
-  Transport,
+  Address, Config, FailedTry, KeepError, Offer, Query, QueryKind, Reply, Setback, Spread, Timing,
+  TransactionId, Transport,
 }
 import sim
 import tasks
 import ./lab { keep_until, network }
 import ./plans as generated {
-  ServerPlan, ServerPlans, ShortLease, ShortLeases, Steps, Ticks, TimingPlan, config_for, rank_of,
-  servers,
+  ServerPlan, ServerPlans, ShortLease, ShortLeases, Step, Steps, Ticks, TimingPlan, config_for,
+  rank_of, servers,
 }
 
 data ModelLease {
@@ -24,13 +24,27 @@ data ModelLease {
 
 data GaveUp { tries: List<FailedTry> }
 
-fn model_boot(given: Config, plans: [ServerPlan]) -> ModelLease {
+// When the client opened each transaction, by number. The model can't guess a draw, so it takes the
+// allowed delay that's nearest to the client's. With no spread, only one is allowed.
+data Luck { opened: Map<Int, MonotonicTime> }
+
+fn Luck.delay(self, timing: Timing, number: Int, earlier: [Duration]) -> Duration {
+  plain = min(timing.first_delay * Int(2).pow(earlier.size), timing.max_delay)
+  shortest = max(plain * (100 - timing.spread) / 100, earlier.last() else 0s)
+  longest = min(plain * (100 + timing.spread) / 100, timing.max_delay)
+  opened = @opened.get(number) else return longest
+  (opened - Clock.monotonic()).clamp(shortest, longest)
+}
+
+fn model_boot(given: Config, plans: [ServerPlan], luck: Luck) -> ModelLease {
   timing = given.timing
-  var failed = List<FailedTry>()
+  var failed = List<FailedTry>(), delays = List<Duration>()
   for to in [given.broadcast] + given.fallback_servers {
     for turn in 1..=timing.tries {
       if not failed.is_empty() {
-        _ = tasks.sleep(min(timing.first_delay * Int(2).pow(failed.size - 1), timing.max_delay))
+        delay = luck.delay(timing, failed.size + 1, delays)
+        delays.push(delay)
+        _ = tasks.sleep(delay)
       }
 
       id = TransactionId { attempt: "model", number: failed.size + 1 }
@@ -106,9 +120,9 @@ fn ModelLease.send(edit self, given: Config, to: Address, kind: QueryKind) -> Tr
 }
 
 // It's told when the cancel will come, and never waits past that.
-fn ModelLease.keep(edit self, given: Config, cancel_time: MonotonicTime) -> KeepError {
+fn ModelLease.keep(edit self, given: Config, cancel_time: MonotonicTime, luck: Luck) -> KeepError {
   timing = given.timing
-  var failures = 0, next_try = @starts + (@length else forever) / 2
+  var delays = List<Duration>(), next_try = @starts + (@length else forever) / 2
   loop {
     stop = min(cancel_time, @ends() else cancel_time)
     _ = tasks.sleep(max(min(next_try, stop) - Clock.monotonic(), 0s))
@@ -117,7 +131,7 @@ fn ModelLease.keep(edit self, given: Config, cancel_time: MonotonicTime) -> Keep
 
     others = ([given.broadcast] + given.fallback_servers).filter(each => each != @at)
     turns = ([@at] + others).flat_map(each => List.filled(timing.tries, each))
-    to = turns[failures % turns.size]
+    to = turns[delays.size % turns.size]
     starts = Clock.monotonic()
     transaction = @send(given, to, :renew(@offer))
     wait_end = min(starts + min(timing.confirmation_wait, timing.lifetime), stop)
@@ -131,14 +145,15 @@ fn ModelLease.keep(edit self, given: Config, cancel_time: MonotonicTime) -> Keep
       renewed = ModelLease { ..self, starts, length, at: to }
       if reply.kind == :confirm and renewed.is_held() {
         self = renewed
-        failures = 0
+        delays.clear()
         next_try = starts + (length else forever) / 2
       } else {
         @cut = (:declined, Clock.monotonic())
       }
     } else {
-      next_try = wait_end + min(timing.first_delay * Int(2).pow(failures), timing.max_delay)
-      failures += 1
+      delay = luck.delay(timing, @transactions + 1, delays)
+      delays.push(delay)
+      next_try = wait_end + delay
     }
   }
 }
@@ -157,23 +172,26 @@ fn listen(until: MonotonicTime) -> Reply? {
 }
 
 // What the caller does with its lease.
-type Use = look | keep(Ticks) | idle(Ticks) | give_back
+type Use = look | keep(KeepTicks) | idle(Ticks) | give_back
+type KeepTicks = Int where 1 <= it <= 25
 type Uses = List<Use> where it.size <= 4
 
-// The odd millisecond keeps a cancel from tying with anything else.
-fn cancel_time(ticks: Ticks) -> MonotonicTime { Clock.monotonic() + 4s * ticks + 1ms }
+// With no spread, the odd millisecond keeps a cancel from tying with anything else.
+fn cancel_time(ticks: KeepTicks) -> MonotonicTime { Clock.monotonic() + 4s * ticks + 1ms }
 
 // What the caller knows after one use. Times count from the start of the boot.
 data Standing { offer: Offer, time: Duration, ends: Duration?, is_held: Bool, told: KeepError? }
 
-fn model_life(given: Config, plans: [ServerPlan], steps: [Use]) -> List<Standing> {
+fn model_life(given: Config, plans: [ServerPlan], steps: [Use], client: [Seen]) -> List<Standing> {
   start = Clock.monotonic()
-  var lease = model_boot(given, plans)
+  openings = client.filter(each => each.kind is not :request(_))
+  luck = Luck { opened: Map.of(openings, each => (each.number, start + each.time)) }
+  var lease = model_boot(given, plans, luck)
   steps.map(step => {
     var told: KeepError? = none
     match step {
       :look => {}
-      :keep(ticks) => told = lease.keep(given, cancel_time(ticks))
+      :keep(ticks) => told = lease.keep(given, cancel_time(ticks), luck)
       :idle(ticks) => _ = tasks.sleep(500ms * ticks)
       :give_back => lease.give_back(given)
     }
@@ -221,12 +239,17 @@ type Outcome = booted(List<Standing>) | gave_up(List<FailedTry>)
 data Seen { time: Duration, to: Address, number: Int, client: Text, kind: QueryKind }
 data Run { queries: List<Seen>, outcome: Outcome, length: Duration }
 
-fn run(plans: [ServerPlan], timing: TimingPlan, is_model: Bool, steps: [Use] = [:look]) -> Run {
-  given = config_for(plans, timing.timing())
+// Runs the client, or the model if it's given the client's run.
+fn run(plans: [ServerPlan], timing: Timing, steps: [Use], client: Run?) -> Run {
+  given = config_for(plans, timing)
   start = Clock.monotonic()
   with Transport = network(servers(plans)) {
     outcome = Outcome.booted(
-      if is_model { model_life(given, plans, steps) } else { real_life(given, plans, steps) }
+      if client is some(seen) {
+        model_life(given, plans, steps, seen.queries)
+      } else {
+        real_life(given, plans, steps)
+      }
     ) catch GaveUp { tries } {
       Outcome.gave_up(tries)
     }
@@ -243,12 +266,17 @@ fn run(plans: [ServerPlan], timing: TimingPlan, is_model: Bool, steps: [Use] = [
   }
 }
 
+fn expect_same_as_model(plans: [ServerPlan], timing: Timing, steps: [Use] = [:look]) {
+  sim.set_max_delay(0ms)
+  client = run(plans, timing, steps, none)
+  expect client == run(plans, timing, steps, client)
+}
+
 test "the client sends what the model does, at the same times, and ends the same way" (
   plans: ServerPlans,
   timing: TimingPlan,
 ) {
-  sim.set_max_delay(0ms)
-  expect run(plans, timing, is_model: false) == run(plans, timing, is_model: true)
+  expect_same_as_model(plans, timing.timing())
 }
 
 // The test above seldom draws a last try with many offers, and time to request them all.
@@ -264,8 +292,7 @@ test "the client goes through a crowded last try as the model does" (drawn: Serv
     cap: 1,
   }
 
-  sim.set_max_delay(0ms)
-  expect run(plans, timing, is_model: false) == run(plans, timing, is_model: true)
+  expect_same_as_model(plans, timing.timing())
 }
 
 test "the client keeps a lease and gives it back as the model does" (
@@ -288,6 +315,33 @@ test "the client keeps a lease and gives it back as the model does" (
 
   plans = others + [fallback]
   steps = [Use.look, :keep(5)] + more + [Use.give_back]
-  sim.set_max_delay(0ms)
-  expect run(plans, timing, false, steps) == run(plans, timing, true, steps)
+  expect_same_as_model(plans, timing.timing(), steps)
+}
+
+test "with a spread, the client boots as the model does" (
+  plans: ServerPlans,
+  timing: TimingPlan,
+  spread: Spread,
+) {
+  expect_same_as_model(plans, Timing { ..timing.timing(), spread })
+}
+
+test "with a spread, the client keeps a lease as the model does" (
+  timing: TimingPlan,
+  spread: Spread,
+  on_request: Steps,
+  on_renew: Steps,
+  leases: (ShortLease, ShortLease),
+) {
+  // It vanishes, so that the lease is over before the cancel, which a drawn delay could tie with.
+  server = ServerPlan {
+    on_discover: [:answer],
+    on_request: on_request.first_items(1) + [Step.answer],
+    ranks: [0],
+    is_fallback: true,
+    on_renew: on_renew.first_items(3) + [Step.vanish],
+    leases: [leases.0, leases.1],
+  }
+
+  expect_same_as_model([server], Timing { ..timing.timing(), spread }, [:look, :keep(25)])
 }
