@@ -286,7 +286,8 @@ fn Lease.renew(edit self) {
   }
 
   claim before Lease.back_off(_, delay) {
-    delays.is_within_spread(delay, old @config.timing, Lease.back_off.calls.size)
+    plain = delays.plain_delay(old @config.timing, Lease.back_off.calls.size)
+    delays.is_within(delay, old @config.timing.spread, plain)
   }
 
   claim before Lease.back_off(_, delay) {
@@ -316,6 +317,7 @@ fn Lease.renew(edit self) {
   while not @try_to_renew(round[(failed_tries / timing.tries) % round.size]) {
     invariant @term == old @term and @ended_by is none
     invariant @has_counted_from(old @last_id) and not was_renewed()
+    invariant delays.is_latest(last_delay, timing, Lease.back_off.calls.size)
 
     // This keeps the proof about delays short.
     invariant every Lease.back_off(_, earlier) returned _ {

@@ -208,7 +208,11 @@ pub fn boot(config: Config, policy: readonly fn(Offer) -> Int?) -> Lease fails B
 
   // Each is within the spread of a plain delay, and those start at the first delay and double.
   claim before pause(delay) {
-    delays.is_within_spread(delay, config.timing, pause.calls.size)
+    delays.is_within(
+      delay,
+      config.timing.spread,
+      delays.plain_delay(config.timing, pause.calls.size),
+    )
   }
 
   // Nothing else adds to them.
@@ -249,12 +253,14 @@ pub fn boot(config: Config, policy: readonly fn(Offer) -> Int?) -> Lease fails B
     invariant failed_tries.size == address_index * timing.tries
     invariant has_made_tries(failed_tries.size) and not was_closed()
     invariant failed_tries.is_empty() or has_sent_discover()
+    invariant delays.is_latest(last_delay, timing, pause.calls.size)
     invariant is_longest_delay(last_delay)  // This keeps the proof about delays short.
 
     for try_index in 0..timing.tries {
       invariant failed_tries.size == address_index * timing.tries + try_index
       invariant has_made_tries(failed_tries.size) and not was_closed()
       invariant failed_tries.is_empty() or has_sent_discover()
+      invariant delays.is_latest(last_delay, timing, pause.calls.size)
       invariant is_longest_delay(last_delay)  // This keeps the proof about delays short.
 
       if not failed_tries.is_empty() {
