@@ -49,7 +49,7 @@ Call it inside `with netboot.Transport = YourTransport { … } { … }`. A trans
 - **A flood of offers takes memory.** There's no limit on the offers in a window. Each distinct one takes about 450 bytes, or more if its names are long, so a flood at a gigabit a second takes about 250 to 550 MB in the default window.
 - **The messages** are in messages.stet, and can be sent as JSON. Nothing authenticates them: anyone who hears a discover can make an offer under any server's name, anyone who hears a query can forge a decline that ends your lease, and a server can't tell your release from a forged one. On a network that you don't trust, authenticate in your transport.
 
-Set any of these in the config, as in `timing: netboot.Timing { tries: 5 }`. Each has to be above zero, and the lifetime has to be longer than the window, or the Timing is refused, by the compiler or by a panic.
+Set any of these in the config, as in `timing: netboot.Timing { tries: 5 }`. The spread has to be from 0 to 50, the others have to be above zero, and the lifetime has to be longer than the window, or the Timing is refused, by the compiler or by a panic.
 
 | Timing | Default | What it is |
 |-|-|-|
@@ -59,6 +59,13 @@ Set any of these in the config, as in `timing: netboot.Timing { tries: 5 }`. Eac
 | `tries` | 3 | Transactions for the broadcast address, and for each fallback server, in a boot or in one round of a renewal |
 | `first_delay` | 1s | The delay before the first retry. Each later one is doubled |
 | `max_delay` | 30s | The cap on every delay |
+| `spread` | 0 | The whole percentage by which each retry delay may be shorter or longer, at random |
+
+**Set a spread if many machines may boot at once,** as a rack does when its power comes back. Without one, those that lose a message all retry together. With `spread: 25`, the first delay is from 0.75 to 1.25s and the second from 1.5 to 2.5s, in a boot and in a renewal. Each has its own draw, in steps of a millisecond, from around its *plain* delay, which is what it would be with no spread. Nothing else moves, so the first discovers still go out together.
+
+A delay is still never shorter than the one before, or longer than `max_delay`, so it's drawn from the part of its range that allows. That only matters near the cap, or with a spread above 33. Delays at the cap creep up to it, and machines then drift no further apart, so keep `first_delay` well under the cap.
+
+If you have a program from before the spread, add `Random` to any `uses` list above a call of `lease.keep()`, and `..` to a pattern that lists all of a Timing's fields.
 
 ## Leases
 A confirmation may have `lease_seconds`, from 1 to 4,294,967,295. Without it, the lease is endless. A lease runs from just before the query that was confirmed. NOTES.md has the exact rules.
@@ -131,7 +138,7 @@ Of a boot:
 - **Expiry.** An offer is accepted only on a confirmation of that very offer, which was the last one requested, and only if the confirmation was read after that request and carries the current transaction's id. The clock is read after the confirmation, and shows that the transaction hasn't expired. No request is started after the expiry either.
 - **Waits.** Every send and receive has a time limit that's no longer than what the transaction had left, rounded up to a millisecond. A limit only interrupts a wait, so a transport that blocks or ignores it can still hold up the boot, and so can a slow policy. That `boot` comes to an end is only tested.
 - **Queries.** Every query has your machine's name and the current transaction's id. No id is reused within a boot attempt. That ids differ from one attempt to the next is left to chance, and only tested.
-- **Delays.** Every retry has a delay before it. Delays start at `first_delay` and double up to the cap, so they never shrink or exceed it. The client asks for one sleep of exactly that length, and sleeps nowhere else. A timer may wake a little late.
+- **Delays.** Every retry has a delay before it. Plain delays start at `first_delay` and double up to the cap. Each delay is within your spread of its plain one, and is exactly that with no spread. Whatever is drawn, delays never shrink or exceed the cap. The client asks for one sleep of exactly that length, and sleeps nowhere else. A timer may wake a little late.
 - **Addresses.** The client sends only to the addresses in your config, in their order. It gives up only after `tries` transactions for each, and each of those handed its discover to the transport or expired. It ends early only if its task is canceled or the transport is closed. Once a send or a receive returns `:closed`, it fails with `:transport_closed`, with no further call or delay.
 - **Your policy.** The client requests only an offer that it read before the current transaction's window closed, and never one that the policy rejects. By then it has requested every offer with a better rank that it read in that window, unless that offer's server is silent and this one's isn't. What's said of ranks, here and under silent servers, is proved for a policy that just computes one from the offer and your own data. One that also logs, waits or calls a port is only tested.
 - **Silent servers.** A server counts as silent in a transaction once the wait after a request has ended, if no confirmation or decline of it was read before the expiry. Only an address's last try goes on after that. It never asks a silent server again while an allowed offer from one that isn't silent is unasked. It ends as declined or unconfirmed only once it has requested every allowed offer.
@@ -142,7 +149,7 @@ Of a lease:
 - **Over is over.** Keeping a lease that's over fails, and giving it back succeeds, with no query, no sleep and no change to why it's over. After `give_back` it's always over. No renewal or release is started once the clock shows the lease's end.
 - **Giving back.** At most one release is sent, to the address where the lease was last confirmed. For a lease that's held, `give_back` succeeds exactly when the transport says `:sent`.
 - **Queries.** Every renewal and release names your machine and your offer, and goes to an address in your config. Its id has a higher number than any before it, from the boot on.
-- **Waits and delays.** No time limit outlasts its transaction or the lease, and no sleep outlasts the lease, except that the runtime may add a millisecond or so. A transport that blocks can still delay the news that a lease ran out. Every retry has a delay before it, and in each renewal the delays start at `first_delay` and double up to the cap.
+- **Waits and delays.** No time limit outlasts its transaction or the lease, and no sleep outlasts the lease, except that the runtime may add a millisecond or so. A transport that blocks can still delay the news that a lease ran out. Every retry has a delay before it, and in each renewal the plain delays start at `first_delay` and double up to the cap. Each delay is within your spread of its plain one, and is exactly that with no spread. Within a renewal, delays never shrink or exceed the cap.
 - **A closed transport** is always reported, and that call makes no further use of it.
 
 Of the rest:
@@ -151,4 +158,4 @@ Of the rest:
 
 The compiler refuses a policy that changes your preference lists, whether they're in a variable of yours or behind a port. It also refuses a copy of a lease.
 
-The proofs rely on Stet's runtime for its clock, sleeps and time limits. They mostly say what the client never does, so these are only tested: that a healthy fallback server leads to a boot, how many silent servers a timing gets past, when it moves on to the next best offer, ties, that the window and the confirmation wait last as long as you set, the reasons in `:gave_up`, that a renewal starts on time and waits out each delay, the order and number of its tries at each address, that a canceled task's release goes out, that a cancel is noticed at once, the JSON format and the fakes. The tests use scripted servers, a faulty transport, and generated servers with several images each. Against those, the client has to send the same queries at the same times as the plain one in tests/model.tests, and hold the same leases.
+The proofs rely on Stet's runtime for its clock, sleeps and time limits. They mostly say what the client never does, so these are only tested: that a healthy fallback server leads to a boot, how many silent servers a timing gets past, when it moves on to the next best offer, ties, that the window and the confirmation wait last as long as you set, the reasons in `:gave_up`, that a spread's draws are even, independent and different on each machine, that a renewal starts on time and waits out each delay, the order and number of its tries at each address, that a canceled task's release goes out, that a cancel is noticed at once, the JSON format and the fakes. The tests use scripted servers, a faulty transport, and generated servers with several images each. Against those, the client has to send the same queries at the same times as the plain one in tests/model.tests, and hold the same leases. With a spread, that one takes the client's delays, so long as they're in range.
