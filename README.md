@@ -132,7 +132,7 @@ test "it boots on a poor network, and stops when its second renewal is declined"
 `Transport.sent` lists the client's queries with their times, and `Transport.inject(reply, delay)` delivers any reply that you make up.
 
 ## What's proved
-These hold whatever the transport delivers, provided that your policy and your transport don't call `Transport`, `boot` or a lease's methods themselves. The proofs here cover the package alone and with the demo's policy and transport. They cover yours once your own program's proofs rely on them.
+These hold whatever the transport delivers, provided that your policy and your transport don't call `Transport`, `boot` or a lease's methods themselves. They're proved here for the package alone, and with the demo's policy and transport. They're proved with your policy and transport only when your own program's proofs rely on them.
 
 Of a boot:
 - **Expiry.** An offer is accepted only on a confirmation of that very offer, which was the last one requested, and only if the confirmation was read after that request and carries the current transaction's id. The clock is read after the confirmation, and shows that the transaction hasn't expired. No request is started after the expiry either.
@@ -145,11 +145,13 @@ Of a boot:
 
 Of a lease:
 - **Granting.** A lease runs from a look at the clock just before the confirmed query was sent, for exactly the length in the confirmation, and hadn't ended when the clock was read after that. `is_held` is true exactly when it hasn't been declined or given back and the clock is before its end.
-- **Renewing.** Only a confirmation of your own offer renews a lease, and only if it carries the current transaction's id and the clock then shows that neither that transaction nor the old lease has ended. The lease is always the one from the latest such confirmation, until it's declined or given back. A decline ends it, and your offer never changes. No renewal goes out before halfway, or for an endless lease.
+- **Renewing.** Only a confirmation of your own offer renews a lease, and only if it carries the current transaction's id and the clock then shows that neither that transaction nor the old lease has ended. The lease is always the one from the latest such confirmation, until it's declined or given back. Your offer never changes. No renewal goes out before halfway, or for an endless lease.
+- **Declines.** A decline ends the lease if the client reads it while it's waiting for that renewal's answer. One that comes in the delay before the next try isn't covered, and today it's missed (see REVIEWS.md).
 - **Over is over.** Keeping a lease that's over fails, and giving it back succeeds, with no query, no sleep and no change to why it's over. After `give_back` it's always over. No renewal or release is started once the clock shows the lease's end.
-- **Giving back.** At most one release is sent, to the address where the lease was last confirmed. For a lease that's held, `give_back` succeeds exactly when the transport says `:sent`.
+- **Giving back.** At most one release is sent, to the address where the lease was last confirmed. For a lease that's held, `give_back` succeeds exactly when the transport says `:sent`. That it sends a release at all is only tested, and today it sends none if its task was canceled more than 5s earlier (see REVIEWS.md).
 - **Queries.** Every renewal and release names your machine and your offer, and goes to an address in your config. Its id has a higher number than any before it, from the boot on.
-- **Waits and delays.** No time limit outlasts its transaction or the lease, and no sleep outlasts the lease, except that the runtime may add a millisecond or so. A transport that blocks can still delay the news that a lease ran out. Every retry has a delay before it, and in each renewal the plain delays start at `first_delay` and double up to the cap. Each delay is within your spread of its plain one, and is exactly that with no spread. Within a renewal, delays never shrink or exceed the cap.
+- **Waits.** No time limit outlasts its transaction or the lease, and no sleep outlasts the lease, except that the runtime may add a millisecond or so. A transport that blocks can still delay the news that a lease ran out.
+- **Delays.** The client picks a delay before every retry, by the same rules as in a boot, and each renewal starts again from `first_delay`. That it then waits for that long, no more and no less, is only tested.
 - **A closed transport** is always reported, and that call makes no further use of it.
 
 Of the rest:
@@ -158,4 +160,12 @@ Of the rest:
 
 The compiler refuses a policy that changes your preference lists, whether they're in a variable of yours or behind a port. It also refuses a copy of a lease.
 
-The proofs rely on Stet's runtime for its clock, sleeps and time limits. They mostly say what the client never does, so these are only tested: that a healthy fallback server leads to a boot, how many silent servers a timing gets past, when it moves on to the next best offer, ties, that the window and the confirmation wait last as long as you set, the reasons in `:gave_up`, that a spread's draws are even, independent and different on each machine, that a renewal starts on time and waits out each delay, the order and number of its tries at each address, that a canceled task's release goes out, that a cancel is noticed at once, the JSON format and the fakes. The tests use scripted servers, a faulty transport, and generated servers with several images each. Against those, the client has to send the same queries at the same times as the plain one in tests/model.tests, and hold the same leases. With a spread, that one takes the client's delays, so long as they're in range.
+The proofs rely on Stet's runtime for its clock, sleeps and time limits. They mostly say what the client never does, so these are only tested:
+- **That it gets anywhere:** a good confirmation is accepted, in a boot or a renewal, and a healthy fallback server leads to a boot.
+- **Its choices:** ties, when it moves on to the next best offer, how many silent servers a timing gets past, and the order and number of a renewal's tries at each address.
+- **Its timing:** the window and the confirmation wait last as long as you set, a renewal starts on time, and a cancel is noticed at once.
+- **A spread's draws** are even, independent and different on each machine.
+- **What it tells you:** the time that `lease.ends()` returns, and the reasons in `:gave_up`.
+- **The JSON format and the fakes.**
+
+The tests use scripted servers, a faulty transport, and generated servers with several images each. Against those, the client has to send the same queries at the same times as a simple model of it, in tests/model.tests, and hold the same leases. With a spread, the model uses the delays that the client drew, so long as they're in range.
