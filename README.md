@@ -145,8 +145,8 @@ Of a boot:
 
 Of a lease:
 - **Granting.** A lease runs from a look at the clock just before the confirmed query was sent, for exactly the length in the confirmation, and hadn't ended when the clock was read after that. `is_held` is true exactly when it hasn't been declined or given back and the clock is before its end.
-- **Renewing.** Only a confirmation of your own offer renews a lease, and only if it carries the current transaction's id and the clock then shows that neither that transaction nor the old lease has ended. The lease is always the one from the latest such confirmation, until it's declined or given back. Your offer never changes. No renewal goes out before halfway, or for an endless lease.
-- **Declines.** A decline ends the lease if the client reads it while it's waiting for that renewal's answer. One that comes in the delay before the next try isn't covered, and today it's missed (see REVIEWS.md).
+- **Renewing.** Only a confirmation of your own offer renews a lease, and only if it carries the current transaction's id and the clock then shows that neither that transaction nor the old lease has ended. The lease is always the one from the latest confirmation that the client accepted, until it's declined or given back. Your offer never changes. No renewal goes out before halfway, or for an endless lease.
+- **Declines.** Once the client takes a reply as a decline, the lease is over. That it notices a decline is only tested, and today it misses one that comes in the delay before the next try (see REVIEWS.md).
 - **Over is over.** Keeping a lease that's over fails, and giving it back succeeds, with no query, no sleep and no change to why it's over. After `give_back` it's always over. No renewal or release is started once the clock shows the lease's end.
 - **Giving back.** At most one release is sent, to the address where the lease was last confirmed. For a lease that's held, `give_back` succeeds exactly when the transport says `:sent`. That it sends a release at all is only tested, and today it sends none if its task was canceled more than 5s earlier (see REVIEWS.md).
 - **Queries.** Every renewal and release names your machine and your offer, and goes to an address in your config. Its id has a higher number than any before it, from the boot on.
