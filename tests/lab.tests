@@ -127,3 +127,17 @@ pub HoldingBack is Transport {
 
   forward send
 }
+
+// Turns each confirmation for one of these transactions into a decline, so that one can come late.
+pub data Refusing { numbers: List<Int> }
+
+pub Refusing is Transport {
+  fn receive(self) -> Transport.receive {
+    outcome = Transport.receive()
+    :received(reply) = outcome else return outcome
+    if reply.kind != :confirm or not @numbers.has(reply.transaction.number) { return outcome }
+    :received(netboot.Reply { ..reply, kind: :decline })
+  }
+
+  forward send
+}

@@ -1,0 +1,136 @@
+// What comes in the delay between two tries of a renewal. Unless a test says otherwise, the lease
+// is from 1s to 61s after `start`, and the first renewal is at 31s, in transaction 2.
+
+import netboot { Action, FakeNetwork, Reply, Timing, TransactionId, Transport }
+import sim
+import tasks
+import ./lab { Refusing, boot_lease, config, granting, keep_until, network, renewals, to_at }
+
+fn alpha(on_renew: [Action]) -> FakeNetwork {
+  network([granting("alpha", [60], on_renew: on_renew)])
+}
+
+test "a decline between two tries ends the lease when it comes"
+    with Transport = alpha([:delay(2500ms)]) {
+  sim.set_max_delay(0ms)
+  start = Clock.monotonic()
+  var lease = boot_lease()
+  with Transport = Refusing { numbers: [2, 3, 4, 5, 6] } { expect lease.keep() fails :declined }
+  expect Clock.monotonic() == start + 33_500ms and lease.ends() == start + 33_500ms
+
+  lease.give_back()
+  expect renewals(Transport.sent) == to_at("all", [31]) and Transport.sent.size == 3
+}
+
+test "a verdict is ignored once the next try has begun"
+    with Transport = alpha([:delay(3500ms), :drop]) {
+  sim.set_max_delay(0ms)
+  start = Clock.monotonic()
+  var lease = boot_lease()
+  with Transport = Refusing { numbers: each([2], []) } { expect lease.keep() fails :ran_out }
+  expect Clock.monotonic() == start + 61s
+  expect renewals(Transport.sent) == to_at("all", [31, 34, 38, 44, 54])
+}
+
+test "in a long delay, a verdict counts until its transaction expires" {
+  sim.set_max_delay(0ms)
+  start = Clock.monotonic()
+  (late, refused, reason, end, times): (
+    Duration,
+    List<Int>,
+    netboot.KeepError,
+    Duration,
+    List<Int>,
+  ) = each(
+    (9500ms, [2], :declined, 40_500ms, [31]),
+    (9500ms, [], :ran_out, 91s, [31, 61, 83]),
+    (10_500ms, [2], :ran_out, 61s, [31, 53]),
+    (10_500ms, [], :ran_out, 61s, [31, 53]),
+  )
+
+  with Transport = alpha([:delay(late), :drop]) {
+    var lease = boot_lease(config(Timing { first_delay: 20s }))
+    with Transport = Refusing { numbers: refused } {
+      expect (lease.keep() catch e { e }) == reason
+    }
+
+    expect Clock.monotonic() == start + end and lease.ends() == start + end
+    expect renewals(Transport.sent) == to_at("all", times)
+  }
+}
+
+test "a server that always confirms between two tries keeps the lease going"
+    with Transport = alpha([:delay(2500ms)]) {
+  sim.set_max_delay(0ms)
+  start = Clock.monotonic()
+  var lease = boot_lease()
+  expect keep_until(edit lease, start + 100s) == :canceled
+  expect lease.is_held() and lease.ends() == start + 151s
+  expect renewals(Transport.sent) == to_at("all", [31, 61, 91])
+}
+
+test "a confirmation between two tries can shorten the lease"
+    with Transport = network([granting("alpha", [3600, 10], on_renew: [:delay(2500ms), :drop])]) {
+  sim.set_max_delay(0ms)
+  start = Clock.monotonic()
+  var lease = boot_lease()
+  expect lease.keep() fails :ran_out
+  expect Clock.monotonic() == start + 1811s
+  expect renewals(Transport.sent) == to_at("all", [1801, 1806, 1809])
+}
+
+// The first receive that's waiting at this time, or that starts after it, has this outcome.
+type Hiccup { time: MonotonicTime?, outcome: Transport.receive }
+
+Hiccup is Transport {
+  fn receive(edit self) -> Transport.receive {
+    time = @time else return Transport.receive()
+    outcome = tasks.limit_waits(time - Clock.monotonic(), () => Transport.receive())
+    if outcome is :received(_) or Clock.monotonic() < time { return outcome }
+    @time = none
+    @outcome
+  }
+
+  forward send
+}
+
+test "other messages and failed calls in a delay don't move the next try"
+    with Transport = alpha([:drop]) {
+  sim.set_max_delay(0ms)
+  start = Clock.monotonic()
+  var lease = boot_lease()
+  transaction = TransactionId { attempt: "other", number: 2 }
+  Transport.inject(Reply { transaction, kind: :decline, offer: lease.offer }, 32_500ms)
+  with Transport = Hiccup { time: start + 33_500ms, outcome: each(:unreadable, :malformed) } {
+    expect lease.keep() fails :ran_out
+  }
+
+  expect Clock.monotonic() == start + 61s
+  expect renewals(Transport.sent) == to_at("all", [31, 34, 38, 44, 54])
+}
+
+test "a decline counts after a failed call, in the wait or in the delay" {
+  sim.set_max_delay(0ms)
+  start = Clock.monotonic()
+  with Transport = alpha([:delay(2500ms)]) {
+    var lease = boot_lease()
+    with Transport = Refusing { numbers: [2] } {
+      with Transport = Hiccup { time: start + each(32_750ms, 33_250ms), outcome: :malformed } {
+        expect keep_until(edit lease, start + 100s) == :declined
+      }
+    }
+
+    expect Clock.monotonic() == start + 33_500ms
+  }
+}
+
+test "a transport that closes in a delay is reported at once" with Transport = alpha([:drop]) {
+  sim.set_max_delay(0ms)
+  start = Clock.monotonic()
+  var lease = boot_lease()
+  with Transport = Hiccup { time: start + 33_500ms, outcome: :closed } {
+    expect lease.keep() fails :transport_closed
+  }
+
+  expect Clock.monotonic() == start + 33_500ms and lease.is_held()
+}
