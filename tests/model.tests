@@ -20,6 +20,16 @@ data ModelLease {
   at: Address,
   transactions: Int,
   cut: (KeepError, MonotonicTime)? = none,
+  tries: List<ModelTry> = [],  // of the renewal that's under way
+}
+
+data ModelTry {
+  transaction: TransactionId,
+  to: Address,
+  starts: MonotonicTime,
+  expires: MonotonicTime,
+  delay: Duration,
+  next_due: MonotonicTime,
 }
 
 data GaveUp { tries: List<FailedTry> }
@@ -28,12 +38,18 @@ data GaveUp { tries: List<FailedTry> }
 // allowed delay that's nearest to the client's. With no spread, only one is allowed.
 data Luck { opened: Map<Int, MonotonicTime> }
 
-fn Luck.delay(self, timing: Timing, number: Int, earlier: [Duration]) -> Duration {
+fn Luck.delay(
+  self,
+  timing: Timing,
+  number: Int,
+  earlier: [Duration],
+  from: MonotonicTime,
+) -> Duration {
   plain = min(timing.first_delay * Int(2).pow(earlier.size), timing.max_delay)
   shortest = max(plain * (100 - timing.spread) / 100, earlier.last() else 0s)
   longest = min(plain * (100 + timing.spread) / 100, timing.max_delay)
   opened = @opened.get(number) else return longest
-  (opened - Clock.monotonic()).clamp(shortest, longest)
+  (opened - from).clamp(shortest, longest)
 }
 
 fn model_boot(given: Config, plans: [ServerPlan], luck: Luck) -> ModelLease {
@@ -42,7 +58,7 @@ fn model_boot(given: Config, plans: [ServerPlan], luck: Luck) -> ModelLease {
   for to in [given.broadcast] + given.fallback_servers {
     for turn in 1..=timing.tries {
       if not failed.is_empty() {
-        delay = luck.delay(timing, failed.size + 1, delays)
+        delay = luck.delay(timing, failed.size + 1, delays, Clock.monotonic())
         delays.push(delay)
         _ = tasks.sleep(delay)
       }
@@ -122,40 +138,55 @@ fn ModelLease.send(edit self, given: Config, to: Address, kind: QueryKind) -> Tr
 // It's told when the cancel will come, and never waits past that.
 fn ModelLease.keep(edit self, given: Config, cancel_time: MonotonicTime, luck: Luck) -> KeepError {
   timing = given.timing
-  var delays = List<Duration>(), next_try = @starts + (@length else forever) / 2
+  @tries.clear()
   loop {
     stop = min(cancel_time, @ends() else cancel_time)
-    _ = tasks.sleep(max(min(next_try, stop) - Clock.monotonic(), 0s))
+    due = @tries.last()?.next_due else (@starts + (@length else forever) / 2)
+    if @is_held() and @tries.last() is some(latest) and latest.answer(stop) is some(reply) {
+      length = reply.lease_seconds.map(seconds => 1s * seconds)
+      renewed = ModelLease { ..self, starts: latest.starts, length, at: latest.to, tries: [] }
+      if reply.kind == :confirm and renewed.is_held() {
+        self = renewed
+      } else {
+        @cut = (:declined, Clock.monotonic())
+      }
+
+      continue
+    }
+
+    _ = tasks.sleep(max(min(due, stop) - Clock.monotonic(), 0s))
     if not @is_held() { return @cut?.0 else :ran_out }
     if Clock.monotonic() >= cancel_time { return :canceled }
 
     others = ([given.broadcast] + given.fallback_servers).filter(each => each != @at)
     turns = ([@at] + others).flat_map(each => List.filled(timing.tries, each))
-    to = turns[delays.size % turns.size]
+    to = turns[@tries.size % turns.size]
     starts = Clock.monotonic()
     transaction = @send(given, to, :renew(@offer))
-    wait_end = min(starts + min(timing.confirmation_wait, timing.lifetime), stop)
-    var answer: Reply? = none
-    while answer is none and listen(wait_end) is some(reply) {
-      if reply.transaction == transaction and reply.kind != :offer { answer = reply }
-    }
-
-    if answer is some(reply) {
-      length = reply.lease_seconds.map(seconds => 1s * seconds)
-      renewed = ModelLease { ..self, starts, length, at: to }
-      if reply.kind == :confirm and renewed.is_held() {
-        self = renewed
-        delays.clear()
-        next_try = starts + (length else forever) / 2
-      } else {
-        @cut = (:declined, Clock.monotonic())
-      }
-    } else {
-      delay = luck.delay(timing, @transactions + 1, delays)
-      delays.push(delay)
-      next_try = wait_end + delay
-    }
+    expires = starts + timing.lifetime
+    wait_end = min(starts + timing.confirmation_wait, expires)
+    delay = luck.delay(timing, @transactions + 1, @tries.map(each => each.delay), wait_end)
+    @tries.push(ModelTry { transaction, to, starts, expires, delay, next_due: wait_end + delay })
   }
+}
+
+// An answer counts until the transaction expires or the next try begins. One that has arrived by
+// then is read first.
+fn ModelTry.answer(self, stop: MonotonicTime) -> Reply? {
+  closes = min(@expires, stop)
+  while Clock.monotonic() < closes {
+    reply = listen(min(@next_due, closes))
+      else (if Clock.monotonic() < closes { arrived() } else { none })
+      else return none
+    if reply.transaction == @transaction and reply.kind != :offer { return reply }
+  }
+
+  none
+}
+
+fn arrived() -> Reply? {
+  (outcome, _) = tasks.race(() => Transport.receive(), () => tasks.sleep(0s))
+  if outcome is :received(reply) { reply } else { none }
 }
 
 fn ModelLease.give_back(edit self, given: Config) {
