@@ -1,7 +1,7 @@
 # Notes
 
 ## Open questions
-- **May a spread make a delay shorter than the one before, or longer than my cap?** The ticket's ranges would allow both, but it doesn't lift rule 3, so rule 3 wins where they clash. That's near the cap, and at any delay with a spread above 33. The cost is that delays at the cap creep up to it, so after a few of those, machines stay about as far apart as they are and drift no further.
+- **Should a transport that closes late in a long delay be reported at once?** The ticket says so, but it doesn't lift rule 8, so the client stops listening when the try's transaction expires. A transport that closes between then and the next try is reported at that try.
 
 ## Rules that must always hold
 1. My machine never accepts an offer after its transaction has expired.
@@ -20,6 +20,7 @@
 14. Once a lease is over, for any reason, keeping it fails at once and giving it back sends nothing.
 15. Each retry delay that the client waits out is within my spread of its plain delay, which is the first delay, doubled for each earlier retry, up to my cap.
 16. With no spread, every delay is the plain one, so nothing about when or what the client sends is left to chance but its ids.
+17. While I keep a lease, no confirmation or decline that comes in time for the current try is lost.
 
 ## Other rules
 - Every retry of a boot is a new transaction, with a new discover. Late replies to the earlier ones are ignored.
@@ -42,6 +43,7 @@
 - The spread is a whole percentage from 0 to 50, and 0 unless I set it. It moves the retry delays of a boot and of a renewal, and nothing else.
 - Each delay has its own draw, from around its plain delay and not around the last draw. Machines draw differently, even with the same config.
 - The draw is even over the part of the range that rule 3 allows, so machines don't pile up on the cap or on their last delay at the first clash. Each renewal starts afresh, so its first delay may be shorter than an earlier renewal's or the boot's.
+- Rule 3 wins over the spread, so delays at the cap creep up to it.
 - Draws go in steps of a millisecond, as the timer does, and stay inside the range. So a delay isn't spread if my percentage of it is less than a millisecond.
 
 ### Granting a lease
@@ -55,7 +57,9 @@
 - It tries the address where the lease was last confirmed, then my other configured addresses in their order, with the broadcast address first, and then goes round again. Each gets the configured number of tries in a round, even if I listed it twice.
 - After silence or a failed call to the transport, it retries with the same growing delays as a boot. Each renewal starts from the first delay and the first address, and so does keeping a lease again.
 - A confirmation of my offer replaces the lease, even with a shorter or an endless one. It has to be read before the old lease ends.
-- A decline ends the lease at once. As in a boot, it counts until its transaction expires, and not once the next try has begun.
+- A decline ends the lease at once.
+- A try's confirmation or decline counts until its transaction expires or the next try begins, so the client listens in the delay too. Other messages and failed calls there don't move the next try. After a failed receive there, it listens again a millisecond later.
+- Just before a retry, the client reads what the transport can hand over without waiting, for a millisecond at most. So a reply that came while it couldn't listen still counts, and so does one that comes at the very instant that the retry is due.
 - No wait or delay runs past the lease's end. I'm told then that it ran out, even if some addresses are untried.
 - A cancel or a closed transport stops the keeping, and leaves me the lease as last renewed. The transport isn't called between renewals, so one that closes then is noticed at the next renewal.
 

@@ -9,6 +9,7 @@ pub unique type Lease {
   config: Config,
   confirmed_at: Address,     // where the query went that was last confirmed
   last_id: TransactionId,    // of the latest transaction, whether the boot's or a later one
+  latest_try: Try? = none,   // of the renewal that's under way
   ended_by: Ending? = none,  // set if it was cut short
 }
   claim @config.is_configured(@confirmed_at)
@@ -24,6 +25,15 @@ pub unique type Lease {
   }
 
 type Ending = declined | given_back
+
+// One try of a renewal. It has a wait and then a delay, and its verdict counts in both.
+type Try {
+  exchange: Exchange,
+  count: Int,            // of the renewal's tries, with this one
+  asked: MonotonicTime,  // just before its query was sent
+  wait_ends: MonotonicTime,
+  delay: Delay,
+}
 
 pub table KeepError | description: Str {
   declined          | "the lease was declined"
@@ -99,7 +109,7 @@ pub fn Lease.keep(edit self) -> never fails KeepError uses Clock, Random, Transp
 
   // Only these functions wait, and the claims on `renew` limit them.
   claim never uses Transport except [Exchange.send, next_reply]
-  claim never uses tasks.Tasks.sleep except [pause, Transport]
+  claim never uses tasks.Tasks.sleep except [pause, Try.catch_up, Transport]
   claim never uses Transport except [Lease.renew]
   claim never uses pause except [Lease.renew]
 
@@ -189,10 +199,10 @@ spec fn Lease.was_just_renewed(self, before: Term) -> Bool {
 // Whether the term is from the latest confirmed renewal, or is `first` if there was none.
 spec fn Lease.has_latest_term(self, first: Term) -> Bool {
   (@term == first or was_renewed())
-    and after Exchange.renew returned some(:confirmed(term)) { @term == term or was_renewed() }
+    and after Lease.await_verdict returned some(:confirmed(term)) { @term == term or was_renewed() }
 }
 
-spec fn was_renewed() -> Bool { Exchange.renew returned some(:confirmed(_)) }
+spec fn was_renewed() -> Bool { Lease.await_verdict returned some(:confirmed(_)) }
 
 // Whether `last_id` is at or past this id and every query's since.
 spec fn Lease.has_counted_from(self, first: TransactionId) -> Bool {
@@ -252,8 +262,8 @@ fn Lease.renew(edit self) {
   }
 
   claim succeeds or @confirmed_at == old @confirmed_at
-  claim @ended_by == old @ended_by or Exchange.renew returned some(:declined)
-  claim if Exchange.renew returned some(:declined) {
+  claim @ended_by == old @ended_by or Lease.await_verdict returned some(:declined)
+  claim if Lease.await_verdict returned some(:declined) {
     fails KeepError.declined and @ended_by == :declined
   }
 
@@ -279,26 +289,10 @@ fn Lease.renew(edit self) {
     if (old @term).ends is some(end) { last now returned time and delay <= end - time }
   }
 
-  // Every retry has a delay before it. Each is within the spread of a plain delay, and those start
-  // at the first and double. Delays never shrink, or exceed the cap.
-  claim before Lease.try_to_renew(_, _) {
-    Lease.back_off.calls.size == Lease.try_to_renew.calls.size
-  }
-
-  claim before Lease.back_off(_, delay) {
-    plain = delays.plain_delay(old @config.timing, Lease.back_off.calls.size)
-    delays.is_within(delay, old @config.timing.spread, plain)
-  }
-
-  claim before Lease.back_off(_, delay) {
-    delay <= old @config.timing.max_delay
-      and every Lease.back_off(_, earlier) returned _ { earlier <= delay }
-  }
-
   // The claims in `keep` rely on these.
   claim @has_counted_from(old @last_id)
   claim if succeeds {
-    last Exchange.renew returned some(:confirmed(term)) and term == @term
+    last Lease.await_verdict returned some(:confirmed(term)) and term == @term
   } else {
     not was_renewed()
   }
@@ -311,46 +305,99 @@ fn Lease.renew(edit self) {
 
   @wait_for_halfway()
 
-  timing = @config.timing
-  round = @config.addresses_from(@confirmed_at)
-  var failed_tries = 0, last_delay: Delay? = none
-  while not @try_to_renew(round[(failed_tries / timing.tries) % round.size]) {
-    invariant @term == old @term and @ended_by is none
-    invariant @has_counted_from(old @last_id) and not was_renewed()
-    invariant delays.is_latest(last_delay, timing, Lease.back_off.calls.size)
-
-    // This keeps the proof about delays short.
-    invariant every Lease.back_off(_, earlier) returned _ {
-      last_delay is some(longest) and earlier <= longest.drawn
+  @latest_try = none
+  loop {
+    if copy @latest_try is some(latest) and @await_verdict(latest) is some(verdict) {
+      return @accept(verdict, latest.exchange.to)
     }
 
-    failed_tries += 1
-    delay = delays.draw(timing, last_delay)
-    @back_off(delay.drawn)
-    last_delay = delay
+    @send_try()
   }
 }
 
-fn Lease.back_off(self, delay: Duration) { @wait_until(now() + delay) }
-
-// Returns false after silence, a failed call or the transaction's expiry.
-fn Lease.try_to_renew(edit self, to: Address) -> Bool {
-  proved require @config.is_configured(to) and @ended_by is none
-  claim if succeeds and result { @was_just_renewed(old @term) }
-
-  exchange = @open_exchange(to)
-  verdict = exchange.renew(@offer) catch Setback(_) { none }
-  match verdict else return false {
+fn Lease.accept(edit self, verdict: Verdict, from: Address) {
+  @latest_try = none
+  match verdict {
     :confirmed(term) => {
       @term = term
-      @confirmed_at = to
-      true
+      @confirmed_at = from
     }
     :declined => {
       @cut_short(:declined)
       fail KeepError.declined
     }
   }
+}
+
+// A send that fails is a try too, with no wait before its delay.
+fn Lease.send_try(edit self) {
+  // Each delay is within the spread of a plain delay, and those start at the first and double.
+  // Delays never shrink, or exceed the cap.
+  claim if succeeds {
+    @latest_try is some(latest)
+      and latest.count == ((old @latest_try)?.count else 0) + 1
+      and delays.is_latest(latest.delay, @config.timing, latest.count)
+      and if old @latest_try is some(previous) { previous.delay.drawn <= latest.delay.drawn }
+  }
+
+  stop_if_canceled()
+  timing = @config.timing
+  earlier = @latest_try?.count else 0
+  round = @config.addresses_from(@confirmed_at)
+  exchange = @open_exchange(round[(earlier / timing.tries) % round.size])
+  asked = now()
+  wait_ends = {
+    _ = exchange.send(:renew(@offer))
+    max(exchange.deadline_in(timing.confirmation_wait), now())
+  } catch Setback(_) {
+    now()
+  }
+
+  delay = delays.draw(timing, @latest_try?.delay)
+  @latest_try = Try { exchange, count: earlier + 1, asked, wait_ends, delay }
+}
+
+// How long to leave the transport alone after a failed receive, so that a broken one can't spin.
+const rest_after_failure = 1ms
+
+// Goes through the try's wait and its delay. Returns none once the next try is due.
+fn Lease.await_verdict(edit self, take latest: Try) -> Verdict? {
+  if now() < latest.wait_ends {
+    if latest.listen(@offer, latest.wait_ends) is some(verdict) { return verdict }
+
+    // A failed call ends the wait early, and a slow one ends it late.
+    latest.wait_ends = now()
+    @latest_try = latest
+  }
+
+  due = latest.wait_ends + latest.delay.drawn
+  closes = min(due, latest.exchange.transaction.expires)
+  while now() < closes {
+    if latest.listen(@offer, closes) is some(verdict) { return verdict }
+    @wait_until(min(now() + rest_after_failure, closes))
+  }
+
+  @wait_until(due)
+  latest.catch_up(@offer)
+}
+
+// Returns none at the deadline or the transaction's expiry, or as soon as a call fails.
+fn Try.listen(self, offer: Offer, deadline: MonotonicTime) -> Verdict? {
+  transaction = @exchange.transaction
+  loop {
+    reply = try (next_reply(min(deadline, transaction.expires)) catch Setback(_) { none })
+    if transaction.verdict_in(reply, offer, @asked, now()) is some(verdict) { return verdict }
+  }
+}
+
+// Reads what the transport already has, in case the verdict came while the client couldn't listen.
+// The second task ends this at its first wait, and the deadline ends it if messages never let up.
+fn Try.catch_up(self, offer: Offer) -> Verdict? {
+  deadline = now() + 1ms
+  tasks.cancel_when(
+    () => @listen(offer, deadline) catch Interruption(:canceled) { none },
+    () => { _ = tasks.sleep(0s) },
+  )
 }
 
 // The transaction expires by the lease's end. So no wait runs past that, and no reply counts after.
@@ -365,17 +412,4 @@ fn Lease.open_exchange(edit self, to: Address) -> Exchange {
 fn Lease.cut_short(edit self, ending: Ending) {
   @term.ends = @term.cap(now())
   @ended_by = ending
-}
-
-// Returns none if the server says nothing in time.
-fn Exchange.renew(self, offer: Offer) -> Verdict? {
-  claim if succeeds {
-    last Exchange.await_verdict(exchange, awaited, _) returned verdict
-      and exchange == self
-      and awaited == offer
-      and result == verdict
-  }
-
-  asked = @send(:renew(offer)).started
-  @await_verdict(offer, asked)
 }

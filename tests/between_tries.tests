@@ -134,3 +134,40 @@ test "a transport that closes in a delay is reported at once" with Transport = a
 
   expect Clock.monotonic() == start + 33_500ms and lease.is_held()
 }
+
+test "a verdict counts even if other work held up the client until the next try was due"
+    with Transport = alpha([:delay(2500ms), :drop]) {
+  sim.set_max_delay(0ms)
+  start = Clock.monotonic()
+  var lease = boot_lease()
+  with Transport = Refusing { numbers: [2] } {
+    expect tasks.cancel_when(
+      () => lease.keep(),
+      () => {
+        _ = tasks.sleep(32_250ms)
+        sim.block_core(3s)
+        _ = tasks.sleep(1h)
+      },
+    ) fails :declined
+  }
+
+  expect lease.ends() == start + 36_250ms and renewals(Transport.sent) == to_at("all", [31])
+}
+
+type Deaf {}
+
+Deaf is Transport {
+  fn receive(self) -> Transport.receive { :malformed }
+
+  forward send
+}
+
+test "if every receive fails at once, the tries are just their delays apart"
+    with Transport = alpha([:answer]) {
+  sim.set_max_delay(0ms)
+  start = Clock.monotonic()
+  var lease = boot_lease()
+  with Transport = Deaf {} { expect lease.keep() fails :ran_out }
+  expect Clock.monotonic() == start + 61s
+  expect renewals(Transport.sent) == to_at("all", [31, 32, 34, 38, 46])
+}

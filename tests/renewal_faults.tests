@@ -109,18 +109,32 @@ test "a renewed lease runs from before a slow send" with Transport = alpha([:ans
   expect lease.ends() == start + 91s
 }
 
-test "a call that fails is retried after the first delay" with Transport = alpha([:answer]) {
+test "a call that fails is retried after the first delay" {
+  sim.set_max_delay(0ms)
+  start = Clock.monotonic()
+  is_send = each(true, false)
+
+  // The server only hears the first try if its send works.
+  with Transport = alpha(if is_send { [:answer] } else { [:drop, :answer] }) {
+    var lease = boot_lease()
+    if is_send {
+      Transport.send.answer_next(each(:failed, :malformed))
+    } else {
+      Transport.receive.answer_next(:malformed)
+    }
+
+    expect keep_until(edit lease, start + 40s) == :canceled
+    expect lease.ends() == start + 92s
+  }
+}
+
+test "a try whose receive failed can still be confirmed" with Transport = alpha([:answer]) {
   sim.set_max_delay(0ms)
   start = Clock.monotonic()
   var lease = boot_lease()
-  if each(true, false) {
-    Transport.send.answer_next(each(:failed, :malformed))
-  } else {
-    Transport.receive.answer_next(:malformed)
-  }
-
+  Transport.receive.answer_next(:malformed)
   expect keep_until(edit lease, start + 40s) == :canceled
-  expect lease.ends() == start + 92s
+  expect lease.ends() == start + 91s and renewals(Transport.sent) == to_at("all", [31])
 }
 
 test "a closed transport stops the keeping, and the lease can be kept again"
