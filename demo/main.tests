@@ -12,3 +12,19 @@ test "a socket whose sends say that it's closed ends the attempt at the first on
   expect Udp.receive never called
   expect Clock.monotonic() == start
 }
+
+test "the demo fails if its lease runs out while its work is held up" with fake_net {
+  sim.set_max_delay(0ms)
+  server_socket = net.listen_udp(loopback, 6700)
+  socket = net.listen_udp(loopback, 0)
+  tasks.cancel_when(
+    () => {
+      expect tasks.limit_waits(5s, () => run_machine(socket, 6700)) fails netboot.KeepError.ran_out
+    },
+    () => {
+      tasks.limit_waits(4s, () => serve(server_socket))
+      sim.block_core(10s)
+      _ = tasks.sleep(1h)
+    },
+  )
+}

@@ -5,12 +5,8 @@ import netboot { Query, Reply, SentQuery, Timing, TransactionId, Transport }
 import sim
 import tasks
 import ./lab {
-  SlowSender, address, boot_lease, config, granting, keep_until, network, offer_from, renewals,
-  to_at,
-}
-
-fn releases(sent: [SentQuery]) -> List<SentQuery> {
-  sent.filter(each => each.query.kind is :release(_))
+  SlowSender, address, boot_lease, config, granting, keep_until, network, offer_from, releases,
+  renewals, to_at,
 }
 
 test "a lease is given back by one release, and is then over"

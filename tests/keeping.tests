@@ -114,28 +114,3 @@ test "the longest lease is renewed halfway through too"
   expect lease.keep() fails :declined
   expect renewals(Transport.sent) == [(address("all"), 1s + 2_147_483_647_500ms)]
 }
-
-// The program in README.md, with work that takes 100s unless it's canceled.
-fn run_machine() {
-  var lease = boot_lease()
-  tasks.cancel_when(() => lease.keep() catch :canceled {}, () => { _ = tasks.sleep(100s) })
-  lease.give_back()
-}
-
-test "a program works while it keeps its lease, and then gives it back"
-    with Transport = network([granting("alpha", [60])]) {
-  sim.set_max_delay(0ms)
-  start = Clock.monotonic()
-  run_machine()
-  expect renewals(Transport.sent) == to_at("all", [31, 61, 91])
-  expect Transport.sent.last()?.query.kind == :release(offer_from("alpha"))
-  expect Clock.monotonic() == start + 101s
-}
-
-test "a program's work stops when its lease is lost"
-    with Transport = network([granting("alpha", [60], on_renew: [:answer, :drop])]) {
-  sim.set_max_delay(0ms)
-  start = Clock.monotonic()
-  expect run_machine() fails netboot.KeepError.ran_out
-  expect Clock.monotonic() == start + 91s
-}

@@ -65,6 +65,10 @@ pub fn renewals(sent: [netboot.SentQuery]) -> List<(Address, Duration)> {
   sent.filter(each => each.query.kind is :renew(_)).map(each => (each.to, each.time - sent[0].time))
 }
 
+pub fn releases(sent: [netboot.SentQuery]) -> List<netboot.SentQuery> {
+  sent.filter(each => each.query.kind is :release(_))
+}
+
 // Queries to this address at each of these seconds.
 pub fn to_at(name: Str, seconds: [Int]) -> List<(Address, Duration)> {
   seconds.map(second => (address(name), 1s * second))

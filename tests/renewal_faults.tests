@@ -220,3 +220,16 @@ test "each reason has a message" {
   expect netboot.GiveBackError.all.map(reason => "{reason}").join("; ")
     == "the release may not have been sent; the transport was closed"
 }
+
+test "a cancel that's noticed after the lease's end is reported as the lease running out"
+    with Transport = alpha([:drop]) {
+  sim.set_max_delay(0ms)
+  var lease = boot_lease()
+  expect tasks.cancel_when(
+    () => lease.keep(),
+    () => {
+      _ = tasks.sleep(each(1s, 31s, 32_500ms, 55s))
+      sim.block_core(60s)
+    },
+  ) fails :ran_out
+}

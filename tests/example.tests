@@ -1,0 +1,71 @@
+// The program in README.md, with other work. Unless a test says otherwise, its lease is from 1s to
+// 61s after `start`.
+
+import netboot { KeepError, Offer, Transport }
+import sim
+import tasks
+import ./lab { boot_lease, granting, network, offer_from, releases, renewals, to_at }
+
+fn run_machine(work: concurrent fn(Offer)) {
+  var lease = boot_lease()
+  offer = copy lease.offer
+
+  // The end of the work cancels the keeping, and the end of the keeping cancels the work.
+  tasks.cancel_when(() => lease.keep() catch :canceled {}, () => work(offer))
+  lease.give_back()
+}
+
+// Waits for a second, and ends with a step that doesn't wait.
+fn end_without_waiting(step: Duration) {
+  _ = tasks.sleep(1s)
+  sim.block_core(step)
+}
+
+// Works until it's canceled, and can't be interrupted while it stops.
+fn stop_slowly(time: Duration) {
+  _ = tasks.sleep(1h)
+  _ = tasks.uncanceled(forever, () => tasks.sleep(time))
+}
+
+test "a program works while it keeps its lease, and then gives it back"
+    with Transport = network([granting("alpha", [60])]) {
+  sim.set_max_delay(0ms)
+  start = Clock.monotonic()
+  run_machine(_ => { _ = tasks.sleep(100s) })
+  expect renewals(Transport.sent) == to_at("all", [31, 61, 91])
+  expect Transport.sent.last()?.query.kind == :release(offer_from("alpha"))
+  expect Clock.monotonic() == start + 101s
+}
+
+test "a program's work stops when its lease is lost"
+    with Transport = network([granting("alpha", [60], on_renew: [:answer, :drop])]) {
+  sim.set_max_delay(0ms)
+  start = Clock.monotonic()
+  expect run_machine(_ => { _ = tasks.sleep(100s) }) fails netboot.KeepError.ran_out
+  expect Clock.monotonic() == start + 91s
+}
+
+test "a program fails if its work's last step outlasts the lease"
+    with Transport = network([granting("alpha", [60])]) {
+  sim.set_max_delay(0ms)
+  start = Clock.monotonic()
+  expect run_machine(_ => end_without_waiting(100s)) fails KeepError.ran_out
+  expect Clock.monotonic() == start + 102s and Transport.sent.size == 2
+}
+
+test "a program succeeds if its work's last step only holds up a renewal"
+    with Transport = network([granting("alpha", [60])]) {
+  sim.set_max_delay(0ms)
+  start = Clock.monotonic()
+  run_machine(_ => end_without_waiting(50s))
+  expect releases(Transport.sent).map(each => each.time) == [start + 52s]
+  expect Transport.sent.size == 3
+}
+
+test "a program fails if its canceled work takes until after the lease's end to stop"
+    with Transport = network([granting("alpha", [60])]) {
+  sim.set_max_delay(0ms)
+  start = Clock.monotonic()
+  expect tasks.limit_waits(3s, () => run_machine(_ => stop_slowly(72s))) fails KeepError.ran_out
+  expect Clock.monotonic() == start + 75s and Transport.sent.size == 2
+}
