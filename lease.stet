@@ -80,6 +80,13 @@ pub fn Lease.keep(edit self) -> never fails KeepError uses Clock, Random, Transp
   // What it says of the lease is so.
   claim (fails :declined) == (@ended_by == :declined)
   claim if fails :ran_out { last now returned time and not is_before_end(time, @term) }
+  claim if fails :canceled {
+    @ended_by is none
+      and last now returned time
+      and is_before_end(time, @term)
+      and after pause failed _ { now called }
+      and after Transport.receive returned _ { now called }
+  }
 
   // The term is the one from the latest renewal that was confirmed, unless a decline cut it short.
   claim @ended_by is not none or @has_latest_term(old @term)

@@ -66,7 +66,7 @@ fn run_machine(socket: net.Socket, port: net.Port) {
     var lease = netboot.boot(config, offer => preferences.rank(offer))
     offer = copy lease.offer
 
-    // The end of the work cancels the keeping, and the loss of the lease cancels the work.
+    // The end of the work cancels the keeping, and the end of the keeping cancels the work.
     tasks.cancel_when(() => lease.keep() catch :canceled {}, () => work(offer))
     lease.give_back()
   }

@@ -1,5 +1,5 @@
 // The program in README.md, with other work. Unless a test says otherwise, its lease is from 1s to
-// 61s after `start`.
+// 61s after `start`. test/example.sh checks that README.md and the demo do what this one does.
 
 import netboot { KeepError, Offer, Transport }
 import sim
@@ -68,4 +68,66 @@ test "a program fails if its canceled work takes until after the lease's end to 
   start = Clock.monotonic()
   expect tasks.limit_waits(3s, () => run_machine(_ => stop_slowly(72s))) fails KeepError.ran_out
   expect Clock.monotonic() == start + 75s and Transport.sent.size == 2
+}
+
+type Seconds = Int where 0 <= it <= 90
+type Renewals = confirmed | dropped | declined | closed
+
+// Work that waits, has a step that doesn't wait, and then waits where it can't be interrupted.
+data Work { waiting: Seconds, step: Seconds, stopping: Seconds }
+
+fn Work.run(self) {
+  _ = tasks.sleep(1s * @waiting)
+  sim.block_core(1s * @step)
+  _ = tasks.uncanceled(forever, () => tasks.sleep(1s * @stopping))
+}
+
+// Passes calls on to the enclosing transport, but may say that it's closed after a renewal.
+data Closing { is_closing: Bool }
+
+Closing is Transport {
+  fn send(self, to: netboot.Address, query: netboot.Query) -> Transport.send {
+    outcome = Transport.send(to, query)
+    if @is_closing and query.kind is :renew(_) { :closed } else { outcome }
+  }
+
+  forward receive
+}
+
+test "whatever its work and deadline, a program says so if it lost its lease before the work ended" (
+  work: Work,
+  deadline: Seconds?,
+  fate: Renewals,
+) {
+  sim.set_max_delay(0ms)
+  start = Clock.monotonic()
+  action: netboot.Action = match fate {
+    :confirmed => :answer
+    :dropped | :closed => :drop
+    :declined => :decline
+  }
+
+  with Transport = network([granting("alpha", [60], on_renew: [action])]) {
+    limit = deadline.map(seconds => 1500ms + 1s * seconds) else forever
+    told: Text = with Transport = Closing { is_closing: fate == :closed } {
+      {
+        tasks.limit_waits(limit, () => run_machine(_ => work.run()))
+        "done"
+      } catch e {
+        "{e}"
+      }
+    }
+
+    tries = renewals(Transport.sent).map(each => each.1)
+    ends = 60s + if fate == :confirmed { tries.last() else 1s } else { 1s }
+    if fate == :declined and not tries.is_empty() {
+      expect told == "the lease was declined"
+    } else if Clock.monotonic() - start >= ends {
+      expect told == "the lease ran out"
+    } else if fate == :closed and not tries.is_empty() {
+      expect told == "the transport was closed"
+    } else {
+      expect not told.starts_with("the lease")
+    }
+  }
 }
