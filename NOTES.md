@@ -2,6 +2,7 @@
 
 ## Open questions
 - **Should a transport that closes late in a long delay be reported at once?** The ticket says so, but it doesn't lift rule 8, so the client stops listening when the try's transaction expires. A transport that closes between then and the next try is reported at that try.
+- **What does the keeping say if my transport closes and the lease is over too?** The ticket asks for why the lease is over, but it doesn't lift rule 10, so I'm told that the transport is closed. Keeping it again says why it's over, and so do README's example and the demo.
 
 ## Rules that must always hold
 1. My machine never accepts an offer after its transaction has expired.
@@ -21,6 +22,7 @@
 15. Each retry delay that the client waits out is within my spread of its plain delay, which is the first delay, doubled for each earlier retry, up to my cap.
 16. With no spread, every delay is the plain one, so nothing about when or what the client sends is left to chance but its ids.
 17. While I keep a lease, no confirmation or decline that comes in time for the current try is lost.
+18. Keeping never tells me that it was canceled when the lease is over. It tells me why it's over.
 
 ## Other rules
 - Every retry of a boot is a new transaction, with a new discover. Late replies to the earlier ones are ignored.

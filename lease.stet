@@ -128,13 +128,14 @@ pub fn Lease.keep(edit self) -> never fails KeepError uses Clock, Random, Transp
       or (@term == old @term and Transport.send never called and pause never called)
     invariant @ended_by == old @ended_by
 
-    @renew() catch Interruption(why) { fail why.keep_error() }
+    @renew() catch Interruption(why) {
+      match why {
+        // Other work can hold this task up, so a cancel may be noticed long after the lease's end.
+        :canceled => fail @why_over(now()) else KeepError.canceled
+        :transport_closed => fail KeepError.transport_closed
+      }
+    }
   }
-}
-
-table Interruption.keep_error(self) -> KeepError {
-  :canceled         => :canceled
-  :transport_closed => :transport_closed
 }
 
 // Ends the lease and sends one release. The lease is over even if this fails. If it was over

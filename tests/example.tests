@@ -11,7 +11,11 @@ fn run_machine(work: concurrent fn(Offer)) {
   offer = copy lease.offer
 
   // The end of the work cancels the keeping, and the end of the keeping cancels the work.
-  tasks.cancel_when(() => lease.keep() catch :canceled {}, () => work(offer))
+  stopped = tasks.cancel_when(() => lease.keep() catch why { why }, () => work(offer))
+
+  // The work may have outlasted the lease. Keeping it then fails at once, and says why.
+  if not lease.is_held() { lease.keep() }
+  if stopped != :canceled { fail stopped }
   lease.give_back()
 }
 
