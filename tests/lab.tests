@@ -60,6 +60,14 @@ pub fn keep_until(edit lease: Lease, time: MonotonicTime) -> KeepError {
   )
 }
 
+// Does the same, but cancels the keeping and keeps the lease again after every `turn`.
+pub fn keep_in_turns(edit lease: Lease, turn: Duration, time: MonotonicTime) -> KeepError {
+  loop {
+    reason = keep_until(edit lease, min(Clock.monotonic() + turn, time))
+    if reason != :canceled or Clock.monotonic() >= time { return reason }
+  }
+}
+
 // Where each renewal went, and how long after the first query.
 pub fn renewals(sent: [netboot.SentQuery]) -> List<(Address, Duration)> {
   sent.filter(each => each.query.kind is :renew(_)).map(each => (each.to, each.time - sent[0].time))
