@@ -1,9 +1,10 @@
 // Keeps a lease against a server that answers each renewal in any way, at any time. The client is
 // judged from the server's side, by when its queries went out and when the answers arrived.
 
-import netboot { Action, KeepError, Timing, Transport }
+import netboot { Action, KeepError, Lease, Timing, Transport }
 import sim
-import ./lab { Refusing, boot_lease, config, granting, network, renewals }
+import tasks
+import ./lab { Refusing, boot_lease, config, granting, keep_until, network, renewals }
 import ./plans { ShortLease, Ticks, TimingPlan }
 
 // What the server says to one renewal, and how late. It says nothing once its answers run out.
@@ -20,11 +21,30 @@ fn Answer.lateness(self) -> Duration? {
   }
 }
 
+// The caller keeps the lease for a while, cancels that, and leaves a gap before its next turn.
+data Turn { length: Duration, gap: Duration = 0s }
+
+// Goes round the turns until the lease is lost. With none, it never cancels.
+fn keep(edit lease: Lease, turns: [Turn]) -> KeepError {
+  if turns.is_empty() {
+    return lease.keep() catch reason { reason }
+  }
+
+  loop {
+    for turn in turns {
+      reason = keep_until(edit lease, Clock.monotonic() + turn.length)
+      expect (reason == :canceled) == lease.is_held()
+      if reason != :canceled { return reason }
+      _ = tasks.sleep(turn.gap)
+    }
+  }
+}
+
 // Times count from the start of the boot.
 data Life { granted: Duration, tries: List<Duration>, ends: Duration?, told: KeepError }
 
 // Boots, and then keeps the lease until it's lost.
-fn live(answers: [Answer], timing: Timing) -> Life {
+fn live(answers: [Answer], timing: Timing, turns: [Turn] = []) -> Life {
   var on_renew = List<Action>(), refused = List<Int>()
   var lengths: List<netboot.LeaseSeconds?> = [40]
   for at, answer in answers {
@@ -43,9 +63,7 @@ fn live(answers: [Answer], timing: Timing) -> Life {
   start = Clock.monotonic()
   with Transport = network([granting("alpha", lengths, on_renew: on_renew + [Action.drop])]) {
     var lease = boot_lease(config(timing))
-    told = with Transport = Refusing { numbers: refused } {
-      lease.keep() catch reason { reason }
-    }
+    told = with Transport = Refusing { numbers: refused } { keep(edit lease, turns) }
 
     tries = renewals(Transport.sent).map(each => each.1)
     Life { granted: timing.offer_window, tries, ends: lease.ends().map(end => end - start), told }
@@ -77,4 +95,30 @@ test "no confirmation or decline that comes in time for the current try is lost"
   (end, reason) = rightful_end(life, answers, plan.timing())
   expect life.ends == end and life.told == reason
   expect life.tries.all(sent => sent < end)
+}
+
+test "canceling and keeping again at once changes nothing" (
+  answers: Answers,
+  plan: TimingPlan,
+  lengths: (Ticks, Ticks),
+) {
+  turns = [Turn { length: 100ms * lengths.0 }, Turn { length: 250ms * lengths.1 }]
+  expect live(answers, plan.timing(), turns) == live(answers, plan.timing())
+}
+
+test "however the keeping is broken up, no retry goes out before the last try's wait and delay" (
+  plan: TimingPlan,
+  spread: netboot.Spread,
+  drawn: List<(Ticks, Ticks)>,
+) {
+  timing = Timing { ..plan.timing(), spread }
+  turns = drawn.map(((length, gap)) => Turn { length: 100ms * length, gap: 250ms * (gap - 1) })
+  tries = live([], timing, turns).tries
+  wait = min(timing.confirmation_wait, timing.lifetime)
+  var plain = timing.first_delay
+  for at in 1..tries.size {
+    plain = min(plain, timing.max_delay)
+    expect tries[at] - tries[at - 1] >= wait + plain * (100 - spread) / 100
+    plain *= 2
+  }
 }

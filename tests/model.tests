@@ -138,7 +138,6 @@ fn ModelLease.send(edit self, given: Config, to: Address, kind: QueryKind) -> Tr
 // It's told when the cancel will come, and never waits past that.
 fn ModelLease.keep(edit self, given: Config, cancel_time: MonotonicTime, luck: Luck) -> KeepError {
   timing = given.timing
-  @tries.clear()
   loop {
     stop = min(cancel_time, @ends() else cancel_time)
     due = @tries.last()?.next_due else (@starts + (@length else forever) / 2)
