@@ -23,6 +23,7 @@
 16. With no spread, every delay is the plain one, so nothing about when or what the client sends is left to chance but its ids.
 17. While I keep a lease, no confirmation or decline that comes in time for the current try is lost.
 18. Keeping never tells me that it was canceled when the lease is over. It tells me why it's over.
+19. However often I cancel and keep again, no retry goes out before the last try's wait and delay have passed.
 
 ## Other rules
 - Every retry of a boot is a new transaction, with a new discover. Late replies to the earlier ones are ignored.
@@ -57,13 +58,16 @@
 - A renewal starts when half of the latest lease has gone, or at once if that's past. Keeping an endless lease just waits.
 - Each try is a new transaction. It sends one renew query, which names my offer, and waits the confirmation wait. It expires after the configured lifetime, or at the lease's end if that's sooner.
 - It tries the address where the lease was last confirmed, then my other configured addresses in their order, with the broadcast address first, and then goes round again. Each gets the configured number of tries in a round, even if I listed it twice.
-- After silence or a failed call to the transport, it retries with the same growing delays as a boot. Each renewal starts from the first delay and the first address, and so does keeping a lease again.
+- After silence or a failed call to the transport, it retries with the same growing delays as a boot. A failed call ends its try's wait there. Each renewal starts from the first delay and the first address.
 - A confirmation of my offer replaces the lease, even with a shorter or an endless one. It has to be read before the old lease ends.
 - A decline ends the lease at once.
 - A try's confirmation or decline counts until its transaction expires or the next try begins, so the client listens in the delay too. Other messages and failed calls there don't move the next try. After a failed receive there, it listens again a millisecond later.
 - Just before a retry, the client reads what the transport can hand over without waiting, for a millisecond at most. So a reply that came while it couldn't listen still counts, and so does one that comes at the very instant that the retry is due.
 - No wait or delay runs past the lease's end. I'm told then that it ran out, even if some addresses are untried.
 - A cancel or a closed transport stops the keeping, and leaves me the lease as last renewed. The transport isn't called between renewals, so one that closes then is noticed at the next renewal.
+- Keeping again after a cancel carries on the renewal that was under way, with its latest try, its addresses and its delays. After a closed transport, the renewal starts afresh.
+- Time between keepings counts towards a wait or a delay. A try that's overdue goes out at once, and none is skipped or made up for. A send that a cancel interrupts is a try, since its query may have gone out.
+- A reply that comes between keepings takes effect when it's read, if its try still counts then.
 
 ### Giving a lease back
 - One release query, which names my offer, goes to the address where the lease was last confirmed. It's a new transaction, with no reply and no retry, and expires as a renewal's does.

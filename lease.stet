@@ -9,7 +9,7 @@ pub unique type Lease {
   config: Config,
   confirmed_at: Address,     // where the query went that was last confirmed
   last_id: TransactionId,    // of the latest transaction, whether the boot's or a later one
-  latest_try: Try? = none,   // of the renewal that's under way
+  latest_try: Try? = none,   // of the renewal that's under way, which outlasts a cancel
   ended_by: Ending? = none,  // set if it was cut short
 }
   claim @config.is_configured(@confirmed_at)
@@ -66,7 +66,8 @@ pub fn Lease.is_held(self) -> Bool uses Clock {
 }
 
 // Renews the lease again and again, and fails when it's lost. After `:canceled` or
-// `:transport_closed` it stands as last renewed, and nothing is renewing it.
+// `:transport_closed` it stands as last renewed, and nothing is renewing it. Keeping it again after
+// a cancel carries on the renewal that was under way.
 pub fn Lease.keep(edit self) -> never fails KeepError uses Clock, Random, Transport, tasks {
   // A lease that's over stays as it is, with no query and no wait.
   claim (old self).was_held()
@@ -132,7 +133,11 @@ pub fn Lease.keep(edit self) -> never fails KeepError uses Clock, Random, Transp
       match why {
         // Other work can hold this task up, so a cancel may be noticed long after the lease's end.
         :canceled => fail @why_over(now()) else KeepError.canceled
-        :transport_closed => fail KeepError.transport_closed
+        // No reply can come now, so the renewal starts afresh on any other transport.
+        :transport_closed => {
+          @latest_try = none
+          fail KeepError.transport_closed
+        }
       }
     }
   }
@@ -312,8 +317,6 @@ fn Lease.renew(edit self) {
       and pause never called)
 
   @wait_for_halfway()
-
-  @latest_try = none
   loop {
     if copy @latest_try is some(latest) and @await_verdict(latest) is some(verdict) {
       return @accept(verdict, latest.exchange.to)
@@ -324,9 +327,9 @@ fn Lease.renew(edit self) {
 }
 
 fn Lease.accept(edit self, verdict: Verdict, from: Address) {
-  @latest_try = none
   match verdict {
     :confirmed(term) => {
+      @latest_try = none
       @term = term
       @confirmed_at = from
     }
@@ -418,6 +421,7 @@ fn Lease.open_exchange(edit self, to: Address) -> Exchange {
 }
 
 fn Lease.cut_short(edit self, ending: Ending) {
+  @latest_try = none
   @term.ends = @term.cap(now())
   @ended_by = ending
 }
