@@ -1,13 +1,15 @@
 // The program in README.md, with other work. Unless a test says otherwise, its lease is from 1s to
 // 61s after `start`. test/example.sh checks that README.md and the demo do what this one does.
 
-import netboot { KeepError, Offer, Transport }
+import netboot { KeepError, Offer, Timing, Transport }
 import sim
 import tasks
-import ./lab { boot_lease, granting, network, offer_from, releases, renewals, to_at }
+import ./lab {
+  SlowSender, boot_lease, config, granting, network, offer_from, releases, renewals, to_at,
+}
 
-fn run_machine(work: concurrent fn(Offer)) {
-  var lease = boot_lease()
+fn run_machine(work: concurrent fn(Offer), timing: Timing = Timing {}) {
+  var lease = boot_lease(config(timing))
   offer = copy lease.offer
 
   // The end of the work cancels the keeping, and the end of the keeping cancels the work.
@@ -72,6 +74,27 @@ test "a program fails if its canceled work takes until after the lease's end to 
   start = Clock.monotonic()
   expect tasks.limit_waits(3s, () => run_machine(_ => stop_slowly(72s))) fails KeepError.ran_out
   expect Clock.monotonic() == start + 75s and Transport.sent.size == 2
+}
+
+test "a program gives its lease back when its canceled work has taken long to stop"
+    with Transport = network([granting("alpha", [60])]) {
+  sim.set_max_delay(0ms)
+  start = Clock.monotonic()
+  expect tasks.limit_waits(3s, () => run_machine(_ => stop_slowly(6s))) succeeds
+  expect releases(Transport.sent).map(each => each.time) == [start + 9s]
+}
+
+test "a program's stuck release is cut short after ten seconds, whatever its lifetime"
+    with Transport = network([granting("alpha", [none])]) {
+  sim.set_max_delay(0ms)
+  start = Clock.monotonic()
+  with Transport = SlowSender { kind: :release(offer_from("alpha")), time: forever } {
+    expect tasks.limit_waits(3s, () => run_machine(_ => stop_slowly(6s), Timing {
+      lifetime: each(10s, forever),
+    })) fails netboot.GiveBackError.send_failed
+  }
+
+  expect Clock.monotonic() == start + 19s
 }
 
 type Seconds = Int where 0 <= it <= 90
