@@ -121,7 +121,7 @@ Closing is Transport {
   forward receive
 }
 
-test "whatever its work and deadline, a program says so if it lost its lease before the work ended" (
+test "whatever its work and deadline, a program gives its lease back or says why it couldn't" (
   work: Work,
   deadline: Seconds?,
   fate: Renewals,
@@ -154,7 +154,10 @@ test "whatever its work and deadline, a program says so if it lost its lease bef
     } else if fate == :closed and not tries.is_empty() {
       expect told == "the transport was closed"
     } else {
-      expect not told.starts_with("the lease")
+      expect told == "done"
     }
+
+    expect releases(Transport.sent).map(each => each.time)
+      == if told == "done" { [Clock.monotonic()][..] } else { [] }
   }
 }
