@@ -72,5 +72,5 @@
 ### Giving a lease back
 - One release query, which names my offer, goes to the address where the lease was last confirmed. It's a new transaction, with no reply and no retry, and expires as a renewal's does.
 - The lease is over even if the send fails, and I'm told if it did. A send that times out counts as failed.
-- The release goes out even from a task that has been canceled, and may then take until 5 s after the cancel.
+- The release goes out from a task that was canceled less than 5 s ago, and may then take until 5 s after the cancel. The package can't send any later by itself. So a program has to give the lease back inside `tasks.uncanceled`, as README's example and the demo do, or a late release isn't sent and is reported as failed.
 - A lease that's declined or given back has that moment as its end. A lease that's over keeps its first reason.

@@ -32,7 +32,9 @@ pub fn run_machine() {
   // The work may have outlasted the lease. Keeping it then fails at once, and says why.
   if not lease.is_held() { lease.keep() }
   if stopped != :canceled { fail stopped }
-  lease.give_back()
+
+  // This task may have been canceled long ago, and the package can't send after that by itself.
+  tasks.uncanceled(5s, () => lease.give_back())
 }
 
 fn work(offer: Offer) {
@@ -80,9 +82,10 @@ A confirmation may have `lease_seconds`, from 1 to 4,294,967,295. Without it, th
 | `lease.ends()` | When it ends, on the monotonic clock, or none if it's endless |
 | `lease.is_held()` | Whether you still hold it |
 | `lease.keep()` | Renews it halfway through, again and again, with the boot's config. It fails with `:declined` or `:ran_out` when the lease is lost, and at once if it's already over, which adds `:given_back`. After `:canceled` or `:transport_closed` you have the lease as last renewed, to keep again or give back |
-| `lease.give_back()` | Ends it and sends one release, even from a canceled task. It fails with `:send_failed` or `:transport_closed`, and the lease is over all the same. If it was already over, this does nothing |
+| `lease.give_back()` | Ends it and sends one release. It fails with `:send_failed` or `:transport_closed`, and the lease is over all the same. If it was already over, this does nothing |
 
 - **Stopping is up to your work.** A cancel only interrupts a wait, so the work has to look at how each wait ended. Work that computes without waiting also holds up the renewals, so put it in `cores.compute`.
+- **Give the lease back inside `tasks.uncanceled`,** as above. Stet lets a package wait for only 5s after its task's cancel or deadline, so a bare `give_back` that's later than that sends nothing, and fails with `:send_failed`. A stuck send is still cut short, at its transaction's expiry or 5s after the limit that you give, whichever is first.
 - **A lease can't be copied,** and other tasks can't look at it while it's being kept. Give them the offer, and stop them when `keep` ends, as above.
 - **Give each lease its own transport,** or at least don't receive on it while a lease is being kept.
 - **A machine that's suspended** may not count that time on its monotonic clock. Boot again when it resumes.

@@ -144,7 +144,8 @@ pub fn Lease.keep(edit self) -> never fails KeepError uses Clock, Random, Transp
 }
 
 // Ends the lease and sends one release. The lease is over even if this fails. If it was over
-// already, this does nothing, since the address may be another machine's.
+// already, this does nothing, since the address may be another machine's. Call it inside
+// `tasks.uncanceled`, since a package can't send once its task has been canceled for 5 s.
 pub fn Lease.give_back(edit self) fails GiveBackError uses Clock, Transport, tasks {
   // The lease is over however this ends, and no later than it would have been.
   claim @ended_by is not none or (last now returned time and not is_before_end(time, @term))

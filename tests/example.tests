@@ -18,7 +18,9 @@ fn run_machine(work: concurrent fn(Offer), timing: Timing = Timing {}) {
   // The work may have outlasted the lease. Keeping it then fails at once, and says why.
   if not lease.is_held() { lease.keep() }
   if stopped != :canceled { fail stopped }
-  lease.give_back()
+
+  // This task may have been canceled long ago, and the package can't send after that by itself.
+  tasks.uncanceled(5s, () => lease.give_back())
 }
 
 // Waits for a second, and ends with a step that doesn't wait.
