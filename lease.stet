@@ -26,15 +26,6 @@ pub unique type Lease {
 
 type Ending = declined | given_back
 
-// One try of a renewal. It has a wait and then a delay, and its verdict counts in both.
-type Try {
-  exchange: Exchange,
-  count: Int,            // of the renewal's tries, with this one
-  asked: MonotonicTime,  // just before its query was sent
-  wait_ends: MonotonicTime,
-  delay: Delay,
-}
-
 pub table KeepError | description: Str {
   declined          | "the lease was declined"
   ran_out           | "the lease ran out"
@@ -213,10 +204,10 @@ spec fn Lease.was_just_renewed(self, before: Term) -> Bool {
 // Whether the term is from the latest confirmed renewal, or is `first` if there was none.
 spec fn Lease.has_latest_term(self, first: Term) -> Bool {
   (@term == first or was_renewed())
-    and after Lease.await_verdict returned some(:confirmed(term)) { @term == term or was_renewed() }
+    and after Try.await_verdict returned some(:confirmed(term)) { @term == term or was_renewed() }
 }
 
-spec fn was_renewed() -> Bool { Lease.await_verdict returned some(:confirmed(_)) }
+spec fn was_renewed() -> Bool { Try.await_verdict returned some(:confirmed(_)) }
 
 // Whether `last_id` is at or past this id and every query's since.
 spec fn Lease.has_counted_from(self, first: TransactionId) -> Bool {
@@ -276,8 +267,8 @@ fn Lease.renew(edit self) {
   }
 
   claim succeeds or @confirmed_at == old @confirmed_at
-  claim @ended_by == old @ended_by or Lease.await_verdict returned some(:declined)
-  claim if Lease.await_verdict returned some(:declined) {
+  claim @ended_by == old @ended_by or Try.await_verdict returned some(:declined)
+  claim if Try.await_verdict returned some(:declined) {
     fails KeepError.declined and @ended_by == :declined
   }
 
@@ -306,7 +297,7 @@ fn Lease.renew(edit self) {
   // The claims in `keep` rely on these.
   claim @has_counted_from(old @last_id)
   claim if succeeds {
-    last Lease.await_verdict returned some(:confirmed(term)) and term == @term
+    last Try.await_verdict returned some(:confirmed(term)) and term == @term
   } else {
     not was_renewed()
   }
@@ -319,8 +310,8 @@ fn Lease.renew(edit self) {
 
   @wait_for_halfway()
   loop {
-    if copy @latest_try is some(latest) and @await_verdict(latest) is some(verdict) {
-      return @accept(verdict, latest.exchange.to)
+    if edit @latest_try is some(latest) and latest.await_verdict(@offer) is some(verdict) {
+      return @accept(verdict, copy latest.exchange.to)
     }
 
     @send_try()
@@ -341,7 +332,7 @@ fn Lease.accept(edit self, verdict: Verdict, from: Address) {
   }
 }
 
-// A send that fails is a try too, with no wait before its delay.
+// Sends the next try once it's due. A send that fails is a try too, with no wait before its delay.
 fn Lease.send_try(edit self) {
   // Each delay is within the spread of a plain delay, and those start at the first and double.
   // Delays never shrink, or exceed the cap.
@@ -352,7 +343,9 @@ fn Lease.send_try(edit self) {
       and if old @latest_try is some(previous) { previous.delay.drawn <= latest.delay.drawn }
   }
 
+  if @latest_try is some(previous) { @wait_until(previous.next_due()) }
   stop_if_canceled()
+
   timing = @config.timing
   earlier = @latest_try?.count else 0
   round = @config.addresses_from(@confirmed_at)
@@ -367,49 +360,6 @@ fn Lease.send_try(edit self) {
 
   delay = delays.draw(timing, @latest_try?.delay)
   @latest_try = Try { exchange, count: earlier + 1, asked, wait_ends, delay }
-}
-
-// How long to leave the transport alone after a failed receive, so that a broken one can't spin.
-const rest_after_failure = 1ms
-
-// Goes through the try's wait and its delay. Returns none once the next try is due.
-fn Lease.await_verdict(edit self, take latest: Try) -> Verdict? {
-  if now() < latest.wait_ends {
-    if latest.listen(@offer, latest.wait_ends) is some(verdict) { return verdict }
-
-    // A failed call ends the wait early, and a slow one ends it late.
-    latest.wait_ends = now()
-    @latest_try = latest
-  }
-
-  due = latest.wait_ends + latest.delay.drawn
-  closes = min(due, latest.exchange.transaction.expires)
-  while now() < closes {
-    if latest.listen(@offer, closes) is some(verdict) { return verdict }
-    @wait_until(min(now() + rest_after_failure, closes))
-  }
-
-  @wait_until(due)
-  latest.catch_up(@offer)
-}
-
-// Returns none at the deadline or the transaction's expiry, or as soon as a call fails.
-fn Try.listen(self, offer: Offer, deadline: MonotonicTime) -> Verdict? {
-  transaction = @exchange.transaction
-  loop {
-    reply = try (next_reply(min(deadline, transaction.expires)) catch Setback(_) { none })
-    if transaction.verdict_in(reply, offer, @asked, now()) is some(verdict) { return verdict }
-  }
-}
-
-// Reads what the transport already has, in case the verdict came while the client couldn't listen.
-// The second task ends this at its first wait, and the deadline ends it if messages never let up.
-fn Try.catch_up(self, offer: Offer) -> Verdict? {
-  deadline = now() + 1ms
-  tasks.cancel_when(
-    () => @listen(offer, deadline) catch Interruption(:canceled) { none },
-    () => { _ = tasks.sleep(0s) },
-  )
 }
 
 // The transaction expires by the lease's end. So no wait runs past that, and no reply counts after.

@@ -11,7 +11,7 @@ import ./ranking
 import ./term { Term }
 import ./transaction { Transaction, Verdict }
 
-part lease
+part lease, tries
 
 pub type PositiveDuration = configuration.PositiveDuration
 
