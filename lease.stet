@@ -14,6 +14,7 @@ pub unique type Lease {
 }
   claim @config.is_configured(@confirmed_at)
   claim @ended_by is none or @term.ends is not none
+  claim if @latest_try is some(latest) { @ended_by is none and latest.fits(@config, @term) }
   claim every method {
     // The address and the image never change, and nor does the way to the servers.
     @offer == old @offer and @config == old @config
@@ -83,6 +84,12 @@ pub fn Lease.keep(edit self) -> never fails KeepError uses Clock, Random, Transp
   // The term is the one from the latest renewal that was confirmed, unless a decline cut it short.
   claim @ended_by is not none or @has_latest_term(old @term)
 
+  // It takes up the renewal as it finds it, and a cancel leaves the renewal where it got to.
+  claim before Lease.renew(lease) { lease.latest_try == old @latest_try or was_renewed() }
+  claim if fails :canceled {
+    every Lease.renew(lease) failed _ { @latest_try == lease.latest_try }
+  }
+
   // Every query renews this offer, names the machine and goes to a configured address.
   claim before Transport.send(to, query) {
     query.kind == :renew(old @offer)
@@ -119,6 +126,8 @@ pub fn Lease.keep(edit self) -> never fails KeepError uses Clock, Random, Transp
     invariant (old self).was_held()
       or (@term == old @term and Transport.send never called and pause never called)
     invariant @ended_by == old @ended_by
+    invariant @latest_try == old @latest_try or was_renewed()
+    invariant Lease.renew never failed _
 
     @renew() catch Interruption(why) {
       match why {
@@ -188,17 +197,14 @@ spec fn Lease.was_held(self) -> Bool {
   @ended_by is none and (@term.ends is none or any now returned time { is_before_end(time, @term) })
 }
 
-// Whether the latest reply confirmed this offer for the latest transaction, and granted this term.
-// A look at the clock after it was read showed that neither the transaction nor the old term had
-// ended.
+// Whether the latest reply confirmed this offer for the latest try, and granted this term. A look
+// at the clock after it was read showed that neither the transaction nor the old term had ended.
 spec fn Lease.was_just_renewed(self, before: Term) -> Bool {
-  last Lease.open_exchange returned exchange
-    and exchange.has_confirmation(@offer)
+  last Try.await_verdict(latest, _) returned _
+    and latest.was_just_confirmed(@offer, @term)
     and last now returned time
     and is_before_end(time, before)
-    and was_just_granted(@term)
-    and last Transport.send(to, _) returned _
-    and to == @confirmed_at
+    and latest.exchange.to == @confirmed_at
 }
 
 // Whether the term is from the latest confirmed renewal, or is `first` if there was none.
@@ -208,6 +214,15 @@ spec fn Lease.has_latest_term(self, first: Term) -> Bool {
 }
 
 spec fn was_renewed() -> Bool { Try.await_verdict returned some(:confirmed(_)) }
+
+// Whether it holds the latest try, or `first` if there has been none since.
+spec fn Lease.has_latest_try(self, first: Try?) -> Bool {
+  if @latest_try is some(latest) {
+    latest.is_latest(first)
+  } else {
+    first is none and Transport.send never called
+  }
+}
 
 // Whether `last_id` is at or past this id and every query's since.
 spec fn Lease.has_counted_from(self, first: TransactionId) -> Bool {
@@ -286,9 +301,22 @@ fn Lease.renew(edit self) {
 
   // No wait outlasts its transaction or the lease, and no sleep outlasts the lease.
   claim before Exchange.send(exchange, _) { (old self).is_new_exchange(exchange) }
-  claim before next_reply(deadline) {
-    last Lease.open_exchange returned exchange and deadline <= exchange.transaction.expires
+  claim never uses next_reply except [Try.await_verdict]
+  claim before Try.await_verdict(latest, offer) {
+    offer == old @offer and latest.fits(old @config, old @term)
   }
+
+  // The try that's heard out is the latest, whether this call sent it or an earlier one.
+  claim before Try.await_verdict(latest, _) { latest.is_latest(old @latest_try) }
+  claim before Lease.send_try(_) {
+    (old @latest_try is none or Try.await_verdict called)
+      and after Lease.send_try returned _ { Try.await_verdict called }
+  }
+
+  // A cancel leaves that try to be carried on, and a confirmation has the next renewal start
+  // afresh.
+  claim if fails Interruption.canceled { @has_latest_try(old @latest_try) }
+  claim if succeeds { @latest_try is none }
 
   claim before pause(delay) {
     if (old @term).ends is some(end) { last now returned time and delay <= end - time }
@@ -296,6 +324,7 @@ fn Lease.renew(edit self) {
 
   // The claims in `keep` rely on these.
   claim @has_counted_from(old @last_id)
+  claim was_closed() == (fails Interruption.transport_closed)
   claim if succeeds {
     last Try.await_verdict returned some(:confirmed(term)) and term == @term
   } else {
@@ -310,6 +339,10 @@ fn Lease.renew(edit self) {
 
   @wait_for_halfway()
   loop {
+    invariant @term == old @term and @confirmed_at == old @confirmed_at and @ended_by is none
+    invariant @has_counted_from(old @last_id) and not was_renewed() and not was_closed()
+    invariant @has_latest_try(old @latest_try)
+
     if edit @latest_try is some(latest) and latest.await_verdict(@offer) is some(verdict) {
       return @accept(verdict, copy latest.exchange.to)
     }
@@ -319,6 +352,8 @@ fn Lease.renew(edit self) {
 }
 
 fn Lease.accept(edit self, verdict: Verdict, from: Address) {
+  proved require @config.is_configured(from) and @ended_by is none
+
   match verdict {
     :confirmed(term) => {
       @latest_try = none
@@ -332,8 +367,26 @@ fn Lease.accept(edit self, verdict: Verdict, from: Address) {
   }
 }
 
-// Sends the next try once it's due. A send that fails is a try too, with no wait before its delay.
+// Sends the next try once it's due.
 fn Lease.send_try(edit self) {
+  proved require @ended_by is none and @term.ends is not none
+
+  // No retry goes out before the last try's wait and delay have passed.
+  claim before Transport.send(_, _) {
+    if old @latest_try is some(previous) {
+      any now returned time { time >= previous.wait_ends + previous.delay.drawn }
+    }
+  }
+
+  // The lease holds the try that was sent, which dates from a look at the clock before the send.
+  claim before Try.send(next, _) { last now returned time and next.asked == time }
+  claim if succeeds { last Try.send(sent, _) returned _ and @latest_try == sent }
+
+  // A cancel either comes before the send and changes nothing, or leaves this as the latest try.
+  claim if fails Interruption.canceled {
+    @latest_try == old @latest_try and Transport.send never called
+  }
+
   // Each delay is within the spread of a plain delay, and those start at the first and double.
   // Delays never shrink, or exceed the cap.
   claim if succeeds {
@@ -350,16 +403,11 @@ fn Lease.send_try(edit self) {
   earlier = @latest_try?.count else 0
   round = @config.addresses_from(@confirmed_at)
   exchange = @open_exchange(round[(earlier / timing.tries) % round.size])
-  asked = now()
-  wait_ends = {
-    _ = exchange.send(:renew(@offer))
-    max(exchange.deadline_in(timing.confirmation_wait), now())
-  } catch Setback(_) {
-    now()
-  }
-
   delay = delays.draw(timing, @latest_try?.delay)
-  @latest_try = Try { exchange, count: earlier + 1, asked, wait_ends, delay }
+  asked = now()
+  var next = Try { exchange, count: earlier + 1, asked, wait_ends: asked, delay }
+  next.send(@offer)
+  @latest_try = next
 }
 
 // The transaction expires by the lease's end. So no wait runs past that, and no reply counts after.

@@ -327,10 +327,14 @@ spec fn confirms(reply: Reply, id: TransactionId, offer: Offer) -> Bool {
 // Whether this term runs from just before the latest send, for as long as the latest reply says,
 // and hadn't ended at the last look at the clock.
 spec fn was_just_granted(term: Term) -> Bool {
-  last Exchange.send returned sending
-    and last Transport.receive returned :received(reply)
+  last Exchange.send returned sending and is_granted_from(sending.started, term)
+}
+
+// The same, for a term that runs from this time.
+spec fn is_granted_from(start: MonotonicTime, term: Term) -> Bool {
+  last Transport.receive returned :received(reply)
     and last now returned time
-    and term.starts == sending.started
+    and term.starts == start
     and if reply.lease_seconds is some(seconds) {
       term.ends is some(end) and end == term.starts + 1s * seconds and time < end
     } else {

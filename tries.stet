@@ -1,4 +1,4 @@
-// Listens for the verdict on one try of a renewal.
+// One try of a renewal, from its query to its verdict.
 
 part of netboot
 
@@ -13,12 +13,99 @@ type Try {
 
 fn Try.next_due(self) -> MonotonicTime { @wait_ends + @delay.drawn }
 
+// Whether it goes to a configured address, expires by the lease's end and has its turn's delay.
+spec fn Try.fits(self, config: Config, term: Term) -> Bool {
+  config.is_configured(@exchange.to)
+    and @exchange.timing == config.timing
+    and term.ends is some(end)
+    and @exchange.transaction.expires <= end
+    and delays.is_latest(@delay, config.timing, @count)
+}
+
+// Whether this try has been sent and no query is later, or is `first` and there has been no query.
+spec fn Try.is_latest(self, first: Try?) -> Bool {
+  (Transport.send never called and first is some(carried) and @is_same_as(carried))
+    or (any Try.send(sent, _) returned _ { @is_same_as(sent) }
+      and every Transport.send(_, query) returned _ {
+        query.transaction.number <= @exchange.transaction.id.number
+      })
+}
+
+// Only the end of a try's wait ever moves.
+spec fn Try.is_same_as(self, other: Try) -> Bool { self == Try { ..other, wait_ends: @wait_ends } }
+
+// Whether the latest reply confirmed this offer in time, and granted this term, which hadn't ended.
+spec fn Try.was_just_confirmed(self, offer: Offer, term: Term) -> Bool {
+  @exchange.has_confirmation(offer) and is_granted_from(@asked, term)
+}
+
+// Whether a look at the clock has shown this time, or the transaction's expiry.
+spec fn Try.has_reached(self, deadline: MonotonicTime) -> Bool {
+  any now returned time { time >= deadline or time >= @exchange.transaction.expires }
+}
+
+// Whether every verdict that was read for it came too late.
+spec fn Try.has_no_verdict(self, offer: Offer) -> Bool {
+  not @exchange.has_read_verdict(offer) or @exchange.has_seen_expiry()
+}
+
+// Sends the query and starts the wait. After a send that fails, the delay starts at once.
+fn Try.send(edit self, offer: Offer) {
+  claim @is_same_as(old self)
+  claim if succeeds {
+    after Exchange.send returned _ {
+      last Exchange.deadline_in(_, wait) returned deadline
+        and wait == @exchange.timing.confirmation_wait
+        and @wait_ends >= deadline
+    }
+  }
+
+  claim if succeeds {
+    last now returned time and @wait_ends >= time and after Transport.send returned _ { now called }
+  }
+
+  _ = @exchange.send(:renew(offer)) catch Setback(_) {
+    @wait_ends = now()
+    return
+  }
+
+  // A send that blocks can outlast the expiry, and the delay mustn't start before it ends.
+  @wait_ends = max(@exchange.deadline_in(@exchange.timing.confirmation_wait), now())
+}
+
 // How long to leave the transport alone after a failed receive, so that a broken one can't spin.
 const rest_after_failure = 1ms
 
 // Goes through what's left of the wait and the delay. Returns none once the next try is due or the
 // transaction has expired.
 fn Try.await_verdict(edit self, offer: Offer) -> Verdict? {
+  claim if succeeds and result is some(:confirmed(term)) { @was_just_confirmed(offer, term) }
+  claim if succeeds and result is not none {
+    @exchange.has_read_verdict(offer)
+  } else {
+    @has_no_verdict(offer)
+  }
+
+  claim was_closed() == (fails Interruption.transport_closed)
+  claim before Transport.receive() { not was_closed() and (old self).has_no_verdict(offer) }
+  claim before pause(_) { not was_closed() }
+
+  // It listens until the next try is due or the transaction expires, but for short rests.
+  claim if succeeds and result is none { @has_reached(@wait_ends + @delay.drawn) }
+  claim before pause(delay) { delay <= 1ms and last Try.listen returned none }
+
+  // Nothing waits past the expiry.
+  claim before next_reply(deadline) { deadline <= old @exchange.transaction.expires }
+  claim before pause(delay) {
+    last now returned time and delay <= old @exchange.transaction.expires - time
+  }
+
+  // Only a failed call makes the wait shorter.
+  claim @is_same_as(old self)
+  claim @wait_ends == old @wait_ends
+    or @has_reached(old @wait_ends)
+    or Transport.receive returned :malformed
+
   if now() < @wait_ends {
     if @listen(offer, @wait_ends) is some(verdict) { return verdict }
     @wait_ends = now()  // A failed call ends the wait early, and a slow one ends it late.
@@ -26,6 +113,8 @@ fn Try.await_verdict(edit self, offer: Offer) -> Verdict? {
 
   closes = min(@next_due(), @exchange.transaction.expires)
   loop {
+    invariant @has_no_verdict(offer) and not was_closed()
+
     if @listen(offer, closes) is some(verdict) { return verdict }
     time_left = closes - now()
     if time_left <= 0s { return @catch_up(offer) }
@@ -35,8 +124,24 @@ fn Try.await_verdict(edit self, offer: Offer) -> Verdict? {
 
 // Returns none at the deadline or the transaction's expiry, or as soon as a call fails.
 fn Try.listen(self, offer: Offer, deadline: MonotonicTime) -> Verdict? {
+  claim if succeeds and result is some(:confirmed(term)) { @was_just_confirmed(offer, term) }
+  claim if succeeds and result is not none {
+    @exchange.has_read_verdict(offer)
+  } else {
+    @has_no_verdict(offer)
+  }
+
+  claim was_closed() == (fails Interruption.transport_closed)
+  claim before Transport.receive() { not was_closed() and @has_no_verdict(offer) }
+  claim if succeeds and result is none {
+    last Transport.receive returned :malformed
+      or (last now returned time and time >= min(deadline, @exchange.transaction.expires))
+  }
+
   transaction = @exchange.transaction
   loop {
+    invariant @has_no_verdict(offer) and not was_closed()
+
     reply = try (next_reply(min(deadline, transaction.expires)) catch Setback(_) { none })
     if transaction.verdict_in(reply, offer, @asked, now()) is some(verdict) { return verdict }
   }
@@ -45,6 +150,8 @@ fn Try.listen(self, offer: Offer, deadline: MonotonicTime) -> Verdict? {
 // Reads what the transport already has, in case the verdict came while the client couldn't listen.
 // The second task ends this at its first wait, and the deadline ends it if messages never let up.
 fn Try.catch_up(self, offer: Offer) -> Verdict? {
+  claim before tasks.Tasks.sleep(_, amount) { amount == 0 } except [Transport]
+
   deadline = now() + 1ms
   tasks.cancel_when(
     () => @listen(offer, deadline) catch Interruption(:canceled) { none },
