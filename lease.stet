@@ -113,7 +113,7 @@ pub fn Lease.keep(edit self) -> never fails KeepError uses Clock, Random, Transp
   claim before Transport.receive() { not was_closed() }
   claim before pause(_) { not was_closed() }
 
-  // Only these functions wait, and the claims on `renew` limit them.
+  // Only these functions wait, and the claims on `renew` and on a Try limit them.
   claim never uses Transport except [Exchange.send, next_reply]
   claim never uses tasks.Tasks.sleep except [pause, Try.catch_up, Transport]
   claim never uses Transport except [Lease.renew]
@@ -306,6 +306,10 @@ fn Lease.renew(edit self) {
     offer == old @offer and latest.fits(old @config, old @term)
   }
 
+  claim before pause(delay) {
+    if (old @term).ends is some(end) { last now returned time and delay <= end - time }
+  }
+
   // The try that's heard out is the latest, whether this call sent it or an earlier one.
   claim before Try.await_verdict(latest, _) { latest.is_latest(old @latest_try) }
   claim before Lease.send_try(_) {
@@ -313,14 +317,9 @@ fn Lease.renew(edit self) {
       and after Lease.send_try returned _ { Try.await_verdict called }
   }
 
-  // A cancel leaves that try to be carried on, and a confirmation has the next renewal start
-  // afresh.
+  // A cancel leaves that try to be carried on. After a confirmation, the next renewal is afresh.
   claim if fails Interruption.canceled { @has_latest_try(old @latest_try) }
   claim if succeeds { @latest_try is none }
-
-  claim before pause(delay) {
-    if (old @term).ends is some(end) { last now returned time and delay <= end - time }
-  }
 
   // The claims in `keep` rely on these.
   claim @has_counted_from(old @last_id)

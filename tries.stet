@@ -51,6 +51,11 @@ spec fn Try.has_no_verdict(self, offer: Offer) -> Bool {
 
 // Sends the query and starts the wait. After a send that fails, the delay starts at once.
 fn Try.send(edit self, offer: Offer) {
+  claim before Transport.send(to, query) {
+    to == old @exchange.to and query.transaction == old @exchange.transaction.id
+  }
+
+  // The wait is a whole one from the send's end, unless the transaction expires first.
   claim @is_same_as(old self)
   claim if succeeds {
     after Exchange.send returned _ {
@@ -79,6 +84,7 @@ const rest_after_failure = 1ms
 // Goes through what's left of the wait and the delay. Returns none once the next try is due or the
 // transaction has expired.
 fn Try.await_verdict(edit self, offer: Offer) -> Verdict? {
+  // A verdict that's read in time is returned, even if the task has been canceled.
   claim if succeeds and result is some(:confirmed(term)) { @was_just_confirmed(offer, term) }
   claim if succeeds and result is not none {
     @exchange.has_read_verdict(offer)

@@ -171,3 +171,49 @@ test "if every receive fails at once, the tries are just their delays apart"
   expect Clock.monotonic() == start + 61s
   expect renewals(Transport.sent) == to_at("all", [31, 32, 34, 38, 46])
 }
+
+test "the client doesn't listen past a try's expiry, even for a closed transport"
+    with Transport = alpha([:drop]) {
+  sim.set_max_delay(0ms)
+  start = Clock.monotonic()
+  var lease = boot_lease(config(Timing { first_delay: 20s }))
+  with Transport = Hiccup { time: start + 45s, outcome: :closed } {
+    expect lease.keep() fails :transport_closed
+  }
+
+  expect Clock.monotonic() == start + 53s
+}
+
+// Each receive takes this long, whatever its time limit, and then has this outcome.
+data Blocking { time: Duration, outcome: Transport.receive }
+
+Blocking is Transport {
+  fn receive(self) -> Transport.receive {
+    _ = tasks.uncanceled(forever, () => tasks.sleep(@time))
+    @outcome
+  }
+
+  forward send
+}
+
+test "a flood that never lets up holds a retry back by a millisecond at most"
+    with Transport = alpha([:drop]) {
+  sim.set_max_delay(0ms)
+  var lease = boot_lease()
+  with Transport = Blocking { time: 1ms, outcome: :unreadable } {
+    expect lease.keep() fails :ran_out
+  }
+
+  // The fourth try expires as the fifth falls due, so nothing more is read for it.
+  expect renewals(Transport.sent).map(each => each.1)
+    == [31s, 34_001ms, 38_002ms, 44_003ms, 54_003ms]
+}
+
+test "a closed transport is reported even if the lease has run out by then"
+    with Transport = alpha([:drop]) {
+  var lease = boot_lease()
+  with Transport = Blocking { time: 60s, outcome: :closed } {
+    expect lease.keep() fails :transport_closed
+    expect lease.keep() fails :ran_out
+  }
+}
