@@ -81,13 +81,16 @@ A confirmation may have `lease_seconds`, from 1 to 4,294,967,295. Without it, th
 | `lease.offer` | Your address and image, which never change |
 | `lease.ends()` | When it ends, on the monotonic clock, or none if it's endless |
 | `lease.is_held()` | Whether you still hold it |
-| `lease.keep()` | Renews it halfway through, again and again, with the boot's config. It fails with `:declined` or `:ran_out` when the lease is lost, and at once if it's already over, which adds `:given_back`. After `:canceled` or `:transport_closed` you have the lease as last renewed, to keep again or give back |
+| `lease.keep()` | Renews it halfway through, again and again, with the boot's config. It fails with `:declined` or `:ran_out` when the lease is lost, and at once if it's already over, which adds `:given_back`. After `:canceled` or `:transport_closed` you have the lease as last renewed, to keep again or give back. It never fails with `:canceled` if the lease is over |
 | `lease.give_back()` | Ends it and sends one release. It fails with `:send_failed` or `:transport_closed`, and the lease is over all the same. If it was already over, this does nothing |
 
 - **Stopping is up to your work.** A cancel only interrupts a wait, so the work has to look at how each wait ended. Work that computes without waiting also holds up the renewals, so put it in `cores.compute`.
+- **Look at the lease once your work has ended,** as above. Work that's slow to stop can outlast the lease, and `give_back` then does nothing and succeeds.
+- **You can keep a lease once for each job.** Keeping it again after a cancel carries on the renewal that was under way, and the time in between counts towards its wait or delay. Nothing is sent or read in between.
+- **A decline only counts once the client has read it,** and it has to be read before its transaction expires. So one that comes during your work's last step, if that doesn't wait, or after your last `keep`, can go unnoticed. The lease is then still held, and `run_machine` gives it back and succeeds.
 - **Give the lease back inside `tasks.uncanceled`,** as above. Stet lets a package wait for only 5s after its task's cancel or deadline, so a bare `give_back` that's later than that sends nothing, and fails with `:send_failed`. A stuck send is still cut short, at its transaction's expiry or 5s after the limit that you give, whichever is first.
 - **A lease can't be copied,** and other tasks can't look at it while it's being kept. Give them the offer, and stop them when `keep` ends, as above.
-- **Give each lease its own transport,** or at least don't receive on it while a lease is being kept.
+- **Give each lease its own transport,** or at least don't receive on it while a lease is being kept, or between two keepings.
 - **A machine that's suspended** may not count that time on its monotonic clock. Boot again when it resumes.
 
 ### Programs from before leases
@@ -153,12 +156,13 @@ Of a boot:
 Of a lease:
 - **Granting.** A lease runs from a look at the clock just before the confirmed query was sent, for exactly the length in the confirmation, and hadn't ended when the clock was read after that. `is_held` is true exactly when it hasn't been declined or given back and the clock is before its end.
 - **Renewing.** Only a confirmation of your own offer renews a lease, and only if it carries the current transaction's id and the clock then shows that neither that transaction nor the old lease has ended. The lease is always the one from the latest confirmation that the client accepted, until it's declined or given back. Your offer never changes. No renewal goes out before halfway, or for an endless lease.
-- **Declines.** Once the client takes a reply as a decline, the lease is over. That it notices a decline is only tested, and today it misses one that comes in the delay before the next try (see REVIEWS.md).
+- **Verdicts.** The client never passes over a confirmation or a decline of the latest try that it has read before the transaction's expiry, in the wait or in the delay, even if its task is canceled. It renews the lease or ends it, and a decline always ends it. That it's listening whenever one comes is only tested.
+- **Cancels.** Keeping fails with `:canceled` only if the lease hasn't been declined or given back, and a look at the clock after its last wait shows that it hasn't ended. A cancel leaves the latest try to the next keeping, with its transaction, its address and its place among the delays.
 - **Over is over.** Keeping a lease that's over fails, and giving it back succeeds, with no query, no sleep and no change to why it's over. After `give_back` it's always over. No renewal or release is started once the clock shows the lease's end.
-- **Giving back.** At most one release is sent, to the address where the lease was last confirmed. For a lease that's held, `give_back` succeeds exactly when the transport says `:sent`. That it sends a release at all is only tested, and today it sends none if its task was canceled more than 5s earlier (see REVIEWS.md).
+- **Giving back.** At most one release is sent, to the address where the lease was last confirmed. For a lease that's held, `give_back` succeeds exactly when the transport says `:sent`. That it sends a release at all is only tested.
 - **Queries.** Every renewal and release names your machine and your offer, and goes to an address in your config. Its id has a higher number than any before it, from the boot on.
 - **Waits.** No time limit outlasts its transaction or the lease, and no sleep outlasts the lease, except that the runtime may add a millisecond or so. A transport that blocks can still delay the news that a lease ran out.
-- **Delays.** The client picks a delay before every retry, by the same rules as in a boot, and each renewal starts again from `first_delay`. That it then waits for that long, no more and no less, is only tested.
+- **Delays.** The client picks a delay before every retry, by the same rules as in a boot, and each renewal starts again from `first_delay`. No retry goes out before the clock shows the end of the wait and the delay that it noted for the last try, in this keeping or an earlier one. That those times stay right from one keeping to the next, and that the retry then goes out promptly, is only tested.
 - **A closed transport** is always reported, and that call makes no further use of it.
 
 Of the rest:
@@ -173,6 +177,7 @@ The proofs rely on Stet's runtime for its clock, sleeps and time limits. They mo
 - **Its timing:** the window and the confirmation wait last as long as you set, a renewal starts on time, and a cancel is noticed at once.
 - **A spread's draws** are even, independent and different on each machine.
 - **What it tells you:** the time that `lease.ends()` returns, and the reasons in `:gave_up`.
+- **`run_machine` and the demo** fail with the reason if the lease was lost before their work ended, and otherwise give it back, unless the transport fails.
 - **The JSON format and the fakes.**
 
 The tests use scripted servers, a faulty transport, and generated servers with several images each. Against those, the client has to send the same queries at the same times as a simple model of it, in tests/model.tests, and hold the same leases. With a spread, the model uses the delays that the client drew, so long as they're in range.
