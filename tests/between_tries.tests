@@ -217,3 +217,39 @@ test "a closed transport is reported even if the lease has run out by then"
     expect lease.keep() fails :ran_out
   }
 }
+
+test "a failed receive in a delay doesn't hold up a decline that comes just after it"
+    with Transport = alpha([:delay(2500ms)]) {
+  sim.set_max_delay(0ms)
+  start = Clock.monotonic()
+  var lease = boot_lease()
+  with Transport = Refusing { numbers: [2] } {
+    with Transport = Hiccup { time: start + 33_498ms, outcome: :malformed } {
+      expect lease.keep() fails :declined
+    }
+  }
+
+  expect Clock.monotonic() == start + 33_500ms
+}
+
+test "after a closed transport, a renewal starts from its first address and its first delay"
+    with Transport = alpha([:drop]) {
+  sim.set_max_delay(0ms)
+  start = Clock.monotonic()
+  var lease = boot_lease(config(Timing { tries: 1 }, ["beta", "gamma"]))
+  with Transport = Hiccup { time: start + 35s, outcome: :closed } {
+    expect lease.keep() fails :transport_closed
+  }
+
+  expect Clock.monotonic() == start + 35s
+  expect renewals(Transport.sent) == to_at("all", [31]) + to_at("beta", [34])
+
+  expect lease.keep() fails :ran_out
+  expect Clock.monotonic() == start + 61s
+  expect renewals(Transport.sent)[2..]
+    == to_at("all", [35])
+      + to_at("beta", [38])
+      + to_at("gamma", [42])
+      + to_at("all", [48])
+      + to_at("beta", [58])
+}

@@ -144,3 +144,29 @@ test "a stuck release holds up a canceled task for five seconds"
 
   expect Clock.monotonic() - booted == 6s
 }
+
+test "transactions are numbered on through many renewals and the release"
+    with Transport = network([granting("alpha", [60])]) {
+  sim.set_max_delay(0ms)
+  start = Clock.monotonic()
+  var lease = boot_lease()
+  expect keep_until(edit lease, start + 1510s) == :canceled
+  lease.give_back()
+
+  expect renewals(Transport.sent) == to_at("all", List.filled_by(50, at => 31 + 30 * at))
+  expect Transport.sent[2..].map(each => each.query.transaction.number)
+    == List.filled_by(51, at => 2 + at)
+  expect releases(Transport.sent).map(each => each.query.transaction.number) == [52]
+}
+
+test "an offer that was confirmed too late isn't released"
+    with Transport = network([granting("alpha", [60], [:delay(2500ms)]), granting("beta", [60])]) {
+  sim.set_max_delay(0ms)
+  start = Clock.monotonic()
+  var lease = boot_lease()
+  expect lease.offer == offer_from("beta") and Clock.monotonic() == start + 12s
+  expect keep_until(edit lease, start + 20s) == :canceled
+  lease.give_back()
+  expect releases(Transport.sent).map(each => (each.time, each.query.kind))
+    == [(start + 20s, netboot.QueryKind.release(offer_from("beta")))]
+}

@@ -108,3 +108,14 @@ test "a cancel that interrupts the policy on the last try isn't reported as givi
     if tasks.sleep(1s) == :woke { 0 } else { none }
   })) fails :canceled
 }
+
+test "a boot that's canceled while its confirmation is on the way sends nothing more"
+    with Transport = network([lab.granting("alpha", [60], [:delay(1s)])]) {
+  sim.set_max_delay(0ms)
+  start = Clock.monotonic()
+  expect tasks.cancel_when(() => boot(), () => { _ = tasks.sleep(1500ms) }) fails :canceled
+  expect Clock.monotonic() == start + 1500ms
+
+  _ = tasks.sleep(1m)
+  expect Transport.sent.map(each => each.time - start) == [0s, 1s]
+}

@@ -8,6 +8,7 @@ import ./lab {
   HoldingBack, SlowSender, boot_lease, config, granting, keep_until, network, offer_from, renewals,
   to_at,
 }
+import ./transports { FaultySender }
 
 fn alpha(on_renew: [Action]) -> FakeNetwork {
   network([granting("alpha", [60], on_renew: on_renew)])
@@ -232,4 +233,17 @@ test "a cancel that's noticed after the lease's end is reported as the lease run
       sim.block_core(60s)
     },
   ) fails :ran_out
+}
+
+test "the delay doesn't start until a send that outlasts its transaction has ended"
+    with Transport = alpha([:drop]) {
+  sim.set_max_delay(0ms)
+  start = Clock.monotonic()
+  var lease = boot_lease()
+  with Transport = FaultySender { kinds: [:renew(lease.offer)], fault: :blocking(12s), count: 1 } {
+    expect lease.keep() fails :ran_out
+  }
+
+  expect renewals(Transport.sent) == to_at("all", [31, 44, 48, 54])
+  expect Clock.monotonic() == start + 61s
 }

@@ -2,6 +2,7 @@ import netboot { Reply, SentQuery, Timing, Transport }
 import sim
 import tasks
 import ./lab { address, boot, config, discovers, network, offer_from, requested, server, setbacks }
+import ./transports { FaultySender }
 
 // The delays between discovers that got no offer within the default window.
 fn delays(sent: [SentQuery]) -> List<Duration> {
@@ -131,4 +132,19 @@ test "giving up says what went wrong at each address"
 test "the caller's deadline cuts a delay short" with Transport = network([]) {
   expect tasks.limit_waits(1500ms, () => boot()) fails :canceled
   expect Transport.sent.size == 1
+}
+
+test "a best offer whose request can't be sent ends every broadcast try, until a fallback's"
+    with Transport = network([server("alpha"), server("beta")]) {
+  sim.set_max_delay(0ms)
+  with Transport = FaultySender { kinds: [:request(offer_from("alpha"))], fault: :failed } {
+    start = Clock.monotonic()
+    expect setbacks(config(), offer => if offer.server == "alpha" { 0 } else { 1 })
+      == [:transport_failed, :transport_failed, :transport_failed]
+    expect Clock.monotonic() == start + 6s
+
+    again = Clock.monotonic()
+    expect boot(config(fallbacks: ["beta"])) == offer_from("beta")
+    expect Clock.monotonic() == again + 11s
+  }
 }

@@ -174,3 +174,10 @@ test "the longest delays can be spread"
   expect lease.keep() fails :ran_out
   expect Clock.monotonic() == start + 61s and renewals(Transport.sent).size == 1
 }
+
+test "a long delay is spread over its whole range" {
+  timing = Timing { tries: 2, first_delay: 200s, max_delay: 1000s, spread: 50 }
+  retries = List.filled_by(200, _ => unanswered(timing)[1])
+  expect retries.all(time => 101s <= time <= 301s)
+  expect retries.any(time => time < 121s) and retries.any(time => time > 281s)
+}
