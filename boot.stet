@@ -33,17 +33,8 @@ table Interruption.boot_error(self) -> BootError {
 // none.
 pub fn boot(config: Config, policy: readonly fn(Offer) -> Int?) -> Lease fails BootError
     uses Clock, Random, Transport, tasks {
-  // The offer was confirmed for the latest transaction, which hadn't expired at the last look at
-  // the clock.
-  claim if succeeds {
-    last open_transaction returned current
-      and last Transport.receive returned :received(reply)
-      and confirms(reply, current.id, result.offer)
-      and last now returned time
-      and time < current.expires
-  }
-
-  // It's the offer that was last requested, and the confirmation was read after that request.
+  // Confirmations. The offer is the one that was last requested, and its confirmation was read
+  // after that request.
   claim if succeeds {
     last Transport.send(_, query) returned _ and query.kind == :request(result.offer)
   }
@@ -52,14 +43,17 @@ pub fn boot(config: Config, policy: readonly fn(Offer) -> Int?) -> Lease fails B
     after Transport.send returned _ { Transport.receive called }
   }
 
-  // The lease is the one that this confirmation grants, and it carries on from this boot.
-  claim if succeeds { was_just_granted(result.term) and result.ended_by is none }
-  claim if succeeds {
-    result.config == config and last Transport.send(to, _) returned _ and to == result.confirmed_at
-  }
+  // Expiry. A transaction lasts for the configured lifetime.
+  claim before open_transaction(_, lifetime) { lifetime == config.timing.lifetime }
 
+  // The offer was confirmed for the latest transaction, which hadn't expired at the last look at
+  // the clock.
   claim if succeeds {
-    every Transport.send(_, query) returned _ { query.transaction.number <= result.last_id.number }
+    last open_transaction returned current
+      and last Transport.receive returned :received(reply)
+      and confirms(reply, current.id, result.offer)
+      and last now returned time
+      and time < current.expires
   }
 
   // Every query is for the latest transaction, and none is sent once that has expired.
@@ -79,7 +73,30 @@ pub fn boot(config: Config, policy: readonly fn(Offer) -> Int?) -> Lease fails B
     after ranking.best_first returned _ { now called }
   }
 
-  // Only an offer that was made in this transaction is requested.
+  // No wait on the transport outlasts its transaction. These two functions set the time limits.
+  claim never uses Transport except [Exchange.send, next_reply]
+  claim before Exchange.send(exchange, _) {
+    last open_transaction returned current and exchange.transaction == current
+  }
+
+  claim before next_reply(deadline) {
+    last open_transaction returned current and deadline <= current.expires
+  }
+
+  // Queries. Every query names the machine.
+  claim before Transport.send(_, query) { query.client == config.client }
+
+  // No transaction id is reused, and each transaction has one discover.
+  claim before Transport.send(_, query) {
+    query.kind != :discover
+      or every Transport.send(_, earlier) returned _ { earlier.transaction != query.transaction }
+  }
+
+  claim before open_transaction(id, _) {
+    every open_transaction(earlier, _) returned _ { earlier != id }
+  }
+
+  // The policy. Only an offer that was made in this transaction is requested.
   claim before Transport.send(_, query) {
     if query.kind is :request(offer) { was_offered(query.transaction, offer) }
   }
@@ -102,7 +119,8 @@ pub fn boot(config: Config, policy: readonly fn(Offer) -> Int?) -> Lease fails B
     }
   }
 
-  // A silent server isn't asked again while another has an allowed offer that's still unasked.
+  // Silence. A silent server isn't asked again while another has an allowed offer that's still
+  // unasked.
   claim before Transport.send(_, query) {
     if query.kind is :request(offer) and is_silent(query.transaction, offer.server) {
       last Exchange.collect_offers returned offers and every other in offers {
@@ -122,33 +140,7 @@ pub fn boot(config: Config, policy: readonly fn(Offer) -> Int?) -> Lease fails B
     is_last_try == (open_transaction.calls.size % config.timing.tries == 0)
   }
 
-  // Every query names the machine.
-  claim before Transport.send(_, query) { query.client == config.client }
-
-  // A transaction lasts for the configured lifetime.
-  claim before open_transaction(_, lifetime) { lifetime == config.timing.lifetime }
-
-  // No wait on the transport outlasts its transaction. These two functions set the time limits.
-  claim never uses Transport except [Exchange.send, next_reply]
-  claim before Exchange.send(exchange, _) {
-    last open_transaction returned current and exchange.transaction == current
-  }
-
-  claim before next_reply(deadline) {
-    last open_transaction returned current and deadline <= current.expires
-  }
-
-  // No transaction id is reused, and each transaction has one discover.
-  claim before Transport.send(_, query) {
-    query.kind != :discover
-      or every Transport.send(_, earlier) returned _ { earlier.transaction != query.transaction }
-  }
-
-  claim before open_transaction(id, _) {
-    every open_transaction(earlier, _) returned _ { earlier != id }
-  }
-
-  // Every retry has a delay before it. Delays never shrink, or exceed the cap.
+  // Delays. Every retry has a delay before it. Delays never shrink, or exceed the cap.
   claim before open_transaction(_, _) { pause.calls.size == open_transaction.calls.size }
   claim before pause(delay) {
     0s < delay <= config.timing.max_delay and every pause(earlier) returned _ { earlier <= delay }
@@ -166,7 +158,7 @@ pub fn boot(config: Config, policy: readonly fn(Offer) -> Int?) -> Lease fails B
   // Nothing else adds to them.
   claim never uses tasks.Tasks.sleep except [pause, policy, Transport]
 
-  // Only configured addresses are sent to.
+  // Addresses. Only configured addresses are sent to.
   claim before Transport.send(to, _) { to == config.broadcast or config.fallback_servers.has(to) }
 
   // The addresses get their tries in order, and it gives up only after all of them.
@@ -183,7 +175,7 @@ pub fn boot(config: Config, policy: readonly fn(Offer) -> Int?) -> Lease fails B
   claim before pause(_) { has_sent_discover() }
   claim if fails :gave_up(_) { has_sent_discover() }
 
-  // It only ends early if the task is canceled or the transport is closed.
+  // Ending early. That only happens if the task is canceled or the transport is closed.
   claim if fails :canceled { stop_if_canceled failed _ or pause failed _ }
   claim if fails :transport_closed { was_closed() }
 
@@ -192,6 +184,16 @@ pub fn boot(config: Config, policy: readonly fn(Offer) -> Int?) -> Lease fails B
   claim before Transport.send(_, _) { not was_closed() }
   claim before Transport.receive() { not was_closed() }
   claim before pause(_) { not was_closed() }
+
+  // The lease. It's the one that the confirmation grants, and it carries on from this boot.
+  claim if succeeds { was_just_granted(result.term) and result.ended_by is none }
+  claim if succeeds {
+    result.config == config and last Transport.send(to, _) returned _ and to == result.confirmed_at
+  }
+
+  claim if succeeds {
+    every Transport.send(_, query) returned _ { query.transaction.number <= result.last_id.number }
+  }
 
   attempt = clock.random_id(Int.max_value()).hex(16)
   timing = config.timing
