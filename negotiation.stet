@@ -2,6 +2,7 @@
 
 part of netboot
 
+// Collects offers, and requests them in turn until one is confirmed.
 fn Exchange.negotiate(
   self,
   is_last_try: Bool,
@@ -35,71 +36,74 @@ fn Exchange.negotiate(
   offers = @collect_offers()
   if offers.is_empty() { fail Setback.no_offers }
 
-  // A silent server's offers are postponed, so that they can't use up the transaction while another
-  // server's are waiting. Both lists have the best first.
-  var setback = Setback.offers_rejected
-  var silent_servers = Set<Text>(), postponed = List<Offer>()
-  ranked = ranking.best_first(offers, policy)
-  for at, offer in ranked {
-    invariant every earlier in 0..at {
-      was_requested(@transaction.id, ranked[earlier])
-        or (postponed.has(ranked[earlier]) and is_silent(@transaction.id, ranked[earlier].server))
-    }
-
-    invariant every server: Text {
-      silent_servers.has(server) == is_silent(@transaction.id, server)
-    }
-
-    invariant every each in postponed { silent_servers.has(each.server) and ranked[..at].has(each) }
-    invariant every later in 0..postponed.size {
+  // The first pass postpones a silent server's offers, so that they can't use up the transaction
+  // while another server's are waiting. The second requests them. Both lists have the best first.
+  var setback = Setback.offers_rejected, silent_servers = Set<Text>()
+  var queue = ranking.best_first(offers, policy)
+  spec ranked = queue
+  for pass in 0..2 {
+    invariant every each in ranked { was_requested(@transaction.id, each) or queue.has(each) }
+    invariant every each in queue { ranked.has(each) }
+    invariant every later in 0..queue.size {
       every earlier in 0..later {
-        policy(postponed[earlier]) is some(a) and policy(postponed[later]) is some(b) and a <= b
+        policy(queue[earlier]) is some(a) and policy(queue[later]) is some(b) and a <= b
       }
     }
 
-    invariant is_last_try or not has_silence(@transaction.id)
+    invariant pass == 0 or every each in queue { is_silent(@transaction.id, each.server) }
+    invariant pass < 2 or queue.is_empty()
+    invariant @has_noted_silence(silent_servers, is_last_try)
     invariant @has_awaited_verdict() and not was_closed()
 
-    if silent_servers.has(offer.server) {
-      postponed.push(offer)
-      continue
-    }
+    var postponed = List<Offer>()
+    for at, offer in queue {
+      invariant every each in ranked {
+        was_requested(@transaction.id, each) or postponed.has(each) or queue[at..].has(each)
+      }
 
-    prove every other in ranked {
-      if policy(other) is some(other_rank) and policy(offer) is some(rank) and other_rank < rank {
-        was_requested(@transaction.id, other) or is_silent(@transaction.id, other.server)
+      invariant every each in postponed {
+        silent_servers.has(each.server) and queue[..at].has(each)
+      }
+
+      invariant every later in 0..postponed.size {
+        every earlier in 0..later {
+          policy(postponed[earlier]) is some(a) and policy(postponed[later]) is some(b) and a <= b
+        }
+      }
+
+      invariant pass == 0 or postponed.is_empty()
+      invariant pass == 0 or every each in queue { is_silent(@transaction.id, each.server) }
+      invariant @has_noted_silence(silent_servers, is_last_try)
+      invariant @has_awaited_verdict() and not was_closed()
+
+      if pass == 0 and silent_servers.has(offer.server) {
+        postponed.push(offer)
+        continue
+      }
+
+      prove every other in ranked {
+        if policy(other) is some(other_rank) and policy(offer) is some(rank) and other_rank < rank {
+          was_requested(@transaction.id, other) or postponed.has(other)
+        }
+      }
+
+      match @request(offer) {
+        some(:confirmed(term)) => return (offer, term)
+        some(:declined) => setback = :declined
+        none => {
+          setback = :unconfirmed
+
+          // Silence may be one lost message, so the better offer gets its retries first.
+          if not is_last_try { fail setback }
+          silent_servers.add(offer.server)
+        }
       }
     }
 
-    verdict = @request(offer)
-    if verdict is some(:confirmed(term)) { return (offer, term) }
-    setback = setback_after(verdict)
-    if setback == :unconfirmed {
-      // Silence may be one lost message, so the better offer gets its retries first.
-      if not is_last_try { fail setback }
-      silent_servers.add(offer.server)
-    }
-  }
-
-  for at, offer in postponed {
-    invariant every each in ranked {
-      was_requested(@transaction.id, each) or postponed[at..].has(each)
-    }
-
-    invariant every each in postponed { is_silent(@transaction.id, each.server) }
-    invariant @has_awaited_verdict() and not was_closed()
-
-    verdict = @request(offer)
-    if verdict is some(:confirmed(term)) { return (offer, term) }
-    setback = setback_after(verdict)
+    queue = postponed
   }
 
   fail setback
-}
-
-// Why a request that wasn't confirmed came to nothing.
-fn setback_after(verdict: Verdict?) -> Setback {
-  if verdict is none { :unconfirmed } else { :declined }
 }
 
 spec fn was_requested(id: TransactionId, offer: Offer) -> Bool {
@@ -117,6 +121,12 @@ spec fn is_silent(id: TransactionId, server: Str) -> Bool {
 
 spec fn has_silence(id: TransactionId) -> Bool {
   any Exchange.await_verdict(exchange, _, _) returned none { exchange.transaction.id == id }
+}
+
+// Whether these are exactly the silent servers. Only a last try goes on once there's one.
+spec fn Exchange.has_noted_silence(self, servers: Set<Text>, is_last_try: Bool) -> Bool {
+  (is_last_try or not has_silence(@transaction.id))
+    and every server: Text { servers.has(server) == is_silent(@transaction.id, server) }
 }
 
 // Whether the client has waited for a verdict on its latest query, if that was a request.
