@@ -47,6 +47,36 @@ fn Exchange.deadline_in(self, wait: Duration) -> MonotonicTime {
   min(now() + wait, @transaction.expires)
 }
 
+// Reads replies until one is a verdict on the offer, which was asked about at `asked`. Returns none
+// at the deadline, or at the transaction's expiry if that's sooner.
+fn Exchange.listen(self, offer: Offer, asked: MonotonicTime, deadline: MonotonicTime) -> Verdict? {
+  claim if succeeds and result is some(:confirmed(term)) {
+    @has_confirmation(offer) and is_granted_from(asked, term)
+  }
+
+  claim if succeeds and result is not none {
+    @has_read_verdict(offer)
+  } else {
+    @has_no_verdict(offer)
+  }
+
+  // Only a cancel or a call that goes wrong ends it early.
+  claim if succeeds and result is none {
+    last now returned time and time >= min(deadline, @transaction.expires)
+  }
+
+  claim if fails Setback(_) { last Transport.receive returned :malformed }
+  claim was_closed() == (fails Interruption.transport_closed)
+  claim before Transport.receive() { not was_closed() and @has_no_verdict(offer) }
+
+  loop {
+    invariant @has_no_verdict(offer) and not was_closed()
+
+    reply = try next_reply(min(deadline, @transaction.expires))
+    if @transaction.verdict_in(reply, offer, asked, now()) is some(verdict) { return verdict }
+  }
+}
+
 // Returns none once the deadline has passed, however many messages are still waiting.
 fn next_reply(deadline: MonotonicTime) -> Reply? {
   claim before Transport.receive() { is_limited_to(deadline) } except [Transport]
@@ -124,6 +154,7 @@ spec fn Exchange.has_read_verdict(self, requested: Offer) -> Bool {
   }
 }
 
-spec fn Exchange.has_seen_expiry(self) -> Bool {
-  any now returned time { time >= @transaction.expires }
+// Whether every verdict that was read on this offer came too late.
+spec fn Exchange.has_no_verdict(self, requested: Offer) -> Bool {
+  not @has_read_verdict(requested) or any now returned time { time >= @transaction.expires }
 }

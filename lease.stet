@@ -200,7 +200,7 @@ spec fn Lease.was_held(self) -> Bool {
 // Whether the latest reply confirmed this offer for the latest try, and granted this term. A look
 // at the clock after it was read showed that neither the transaction nor the old term had ended.
 spec fn Lease.was_just_renewed(self, before: Term) -> Bool {
-  last Try.await_verdict(latest, _) returned _
+  last Try.hear_out(latest, _) returned _
     and latest.was_just_confirmed(@offer, @term)
     and last now returned time
     and is_before_end(time, before)
@@ -210,10 +210,10 @@ spec fn Lease.was_just_renewed(self, before: Term) -> Bool {
 // Whether the term is from the latest confirmed renewal, or is `first` if there was none.
 spec fn Lease.has_latest_term(self, first: Term) -> Bool {
   (@term == first or was_renewed())
-    and after Try.await_verdict returned some(:confirmed(term)) { @term == term or was_renewed() }
+    and after Try.hear_out returned some(:confirmed(term)) { @term == term or was_renewed() }
 }
 
-spec fn was_renewed() -> Bool { Try.await_verdict returned some(:confirmed(_)) }
+spec fn was_renewed() -> Bool { Try.hear_out returned some(:confirmed(_)) }
 
 // Whether it holds the latest try, or `first` if there has been none since.
 spec fn Lease.has_latest_try(self, first: Try?) -> Bool {
@@ -282,8 +282,8 @@ fn Lease.renew(edit self) {
   }
 
   claim succeeds or @confirmed_at == old @confirmed_at
-  claim @ended_by == old @ended_by or Try.await_verdict returned some(:declined)
-  claim if Try.await_verdict returned some(:declined) {
+  claim @ended_by == old @ended_by or Try.hear_out returned some(:declined)
+  claim if Try.hear_out returned some(:declined) {
     fails KeepError.declined and @ended_by == :declined
   }
 
@@ -301,8 +301,8 @@ fn Lease.renew(edit self) {
 
   // No wait outlasts its transaction or the lease, and no sleep outlasts the lease.
   claim before Exchange.send(exchange, _) { (old self).is_new_exchange(exchange) }
-  claim never uses next_reply except [Try.await_verdict]
-  claim before Try.await_verdict(latest, offer) {
+  claim never uses next_reply except [Try.hear_out]
+  claim before Try.hear_out(latest, offer) {
     offer == old @offer and latest.fits(old @config, old @term)
   }
 
@@ -311,10 +311,10 @@ fn Lease.renew(edit self) {
   }
 
   // The try that's heard out is the latest, whether this call sent it or an earlier one.
-  claim before Try.await_verdict(latest, _) { latest.is_latest(old @latest_try) }
+  claim before Try.hear_out(latest, _) { latest.is_latest(old @latest_try) }
   claim before Lease.send_try(_) {
-    (old @latest_try is none or Try.await_verdict called)
-      and after Lease.send_try returned _ { Try.await_verdict called }
+    (old @latest_try is none or Try.hear_out called)
+      and after Lease.send_try returned _ { Try.hear_out called }
   }
 
   // A cancel leaves that try to be carried on. After a confirmation, the next renewal is afresh.
@@ -325,7 +325,7 @@ fn Lease.renew(edit self) {
   claim @has_counted_from(old @last_id)
   claim was_closed() == (fails Interruption.transport_closed)
   claim if succeeds {
-    last Try.await_verdict returned some(:confirmed(term)) and term == @term
+    last Try.hear_out returned some(:confirmed(term)) and term == @term
   } else {
     not was_renewed()
   }
@@ -342,7 +342,7 @@ fn Lease.renew(edit self) {
     invariant @has_counted_from(old @last_id) and not was_renewed() and not was_closed()
     invariant @has_latest_try(old @latest_try)
 
-    if edit @latest_try is some(latest) and latest.await_verdict(@offer) is some(verdict) {
+    if edit @latest_try is some(latest) and latest.hear_out(@offer) is some(verdict) {
       return @accept(verdict, copy latest.exchange.to)
     }
 

@@ -225,10 +225,10 @@ spec fn was_just_granted(term: Term) -> Bool {
   last Exchange.send returned sending and is_granted_from(sending.started, term)
 }
 
-// Returns none if the server says nothing in time.
+// Goes through a request's confirmation wait. Returns none if the server is silent.
 fn Exchange.await_verdict(self, requested: Offer, asked: MonotonicTime) -> Verdict? {
   claim if succeeds and result is not none { @has_read_verdict(requested) }
-  claim if succeeds and result is none { not @has_read_verdict(requested) or @has_seen_expiry() }
+  claim if succeeds and result is none { @has_no_verdict(requested) }
   claim if succeeds and result is none {
     last Exchange.deadline_in(_, wait) returned deadline
       and wait == @timing.confirmation_wait
@@ -238,15 +238,9 @@ fn Exchange.await_verdict(self, requested: Offer, asked: MonotonicTime) -> Verdi
   claim was_closed() == (fails Interruption.transport_closed)
   claim before Transport.receive() { not was_closed() }
 
-  deadline = @deadline_in(@timing.confirmation_wait)
-  while next_reply(deadline) is some(reply) {
-    invariant not @has_read_verdict(requested) or @has_seen_expiry()
-
-    if @transaction.verdict_in(reply, requested, asked, now()) is some(verdict) { return verdict }
-  }
-
-  @stop_if_expired()
-  none
+  verdict = @listen(requested, asked, @deadline_in(@timing.confirmation_wait))
+  if verdict is none { @stop_if_expired() }
+  verdict
 }
 
 fn Exchange.stop_if_expired(self) {

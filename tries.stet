@@ -44,11 +44,6 @@ spec fn Try.has_reached(self, deadline: MonotonicTime) -> Bool {
   any now returned time { time >= deadline or time >= @exchange.transaction.expires }
 }
 
-// Whether every verdict that was read for it came too late.
-spec fn Try.has_no_verdict(self, offer: Offer) -> Bool {
-  not @exchange.has_read_verdict(offer) or @exchange.has_seen_expiry()
-}
-
 // Sends the query and starts the wait. After a send that fails, the delay starts at once.
 fn Try.send(edit self, offer: Offer) {
   claim before Transport.send(to, query) {
@@ -83,17 +78,17 @@ const rest_after_failure = 1ms
 
 // Goes through what's left of the wait and the delay. Returns none once the next try is due or the
 // transaction has expired.
-fn Try.await_verdict(edit self, offer: Offer) -> Verdict? {
+fn Try.hear_out(edit self, offer: Offer) -> Verdict? {
   // A verdict that's read in time is returned, even if the task has been canceled.
   claim if succeeds and result is some(:confirmed(term)) { @was_just_confirmed(offer, term) }
   claim if succeeds and result is not none {
     @exchange.has_read_verdict(offer)
   } else {
-    @has_no_verdict(offer)
+    @exchange.has_no_verdict(offer)
   }
 
   claim was_closed() == (fails Interruption.transport_closed)
-  claim before Transport.receive() { not was_closed() and (old self).has_no_verdict(offer) }
+  claim before Transport.receive() { not was_closed() and (old @exchange).has_no_verdict(offer) }
   claim before pause(_) { not was_closed() }
 
   // It listens until the next try is due or the transaction expires, but for short rests.
@@ -119,7 +114,7 @@ fn Try.await_verdict(edit self, offer: Offer) -> Verdict? {
 
   closes = min(@next_due(), @exchange.transaction.expires)
   loop {
-    invariant @has_no_verdict(offer) and not was_closed()
+    invariant @exchange.has_no_verdict(offer) and not was_closed()
 
     if @listen(offer, closes) is some(verdict) { return verdict }
     time_left = closes - now()
@@ -128,29 +123,9 @@ fn Try.await_verdict(edit self, offer: Offer) -> Verdict? {
   }
 }
 
-// Returns none at the deadline or the transaction's expiry, or as soon as a call fails.
+// A failed call only ends the listening, since the try's verdict may still come.
 fn Try.listen(self, offer: Offer, deadline: MonotonicTime) -> Verdict? {
-  claim if succeeds and result is some(:confirmed(term)) { @was_just_confirmed(offer, term) }
-  claim if succeeds and result is not none {
-    @exchange.has_read_verdict(offer)
-  } else {
-    @has_no_verdict(offer)
-  }
-
-  claim was_closed() == (fails Interruption.transport_closed)
-  claim before Transport.receive() { not was_closed() and @has_no_verdict(offer) }
-  claim if succeeds and result is none {
-    last Transport.receive returned :malformed
-      or (last now returned time and time >= min(deadline, @exchange.transaction.expires))
-  }
-
-  transaction = @exchange.transaction
-  loop {
-    invariant @has_no_verdict(offer) and not was_closed()
-
-    reply = try (next_reply(min(deadline, transaction.expires)) catch Setback(_) { none })
-    if transaction.verdict_in(reply, offer, @asked, now()) is some(verdict) { return verdict }
-  }
+  @exchange.listen(offer, @asked, deadline) catch Setback(_) { none }
 }
 
 // Reads what the transport already has, in case the verdict came while the client couldn't listen.
