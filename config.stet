@@ -39,7 +39,7 @@ pub type Spread = Int where 0 <= it <= 50
 // A transaction has to outlast its window, or no offer could ever be requested.
 pub data Timing {
   offer_window: PositiveDuration = 1s,       // how long to collect offers
-  confirmation_wait: PositiveDuration = 2s,  // how long to wait after each request
+  confirmation_wait: PositiveDuration = 2s,  // how long to wait after each request or renewal
   lifetime: PositiveDuration = 10s,          // from opening a transaction to its expiry
   tries: Tries = 3,                          // transactions for each address
   first_delay: PositiveDuration = 1s,        // before the first retry

@@ -12,12 +12,16 @@ pub table Setback  | description: Str {
   expired          | "the transaction expired"
 }
 
-// One transaction's traffic. A request goes where the discover went, and names its server in the
-// offer. So a forged reply can't make the client send anywhere new.
+// The traffic of one transaction, which is a try of a boot or a renewal, or a release. All of its
+// queries go to one configured address, so a forged reply can't make the client send anywhere new.
 type Exchange { transaction: Transaction, client: Text, to: Address, timing: Timing }
 
-// `started` is the time just before the send.
-data Sending { started: MonotonicTime, was_interrupted: Bool }
+// After an interrupted send, the query may have gone out. A wait for its reply notices the cancel
+// or the expiry.
+type SendOutcome = sent | interrupted | failed(Setback)
+
+// `started` is the time just before the send. A lease that's granted in reply runs from then.
+data Sending { started: MonotonicTime, outcome: SendOutcome }
 
 fn Exchange.send(self, take kind: QueryKind) -> Sending {
   claim before Transport.send(_, _) { is_limited_to(@transaction.expires) } except [Transport]
@@ -28,17 +32,19 @@ fn Exchange.send(self, take kind: QueryKind) -> Sending {
   claim if succeeds { last now returned time and result.started == time }
 
   stop_if_canceled()
-  time = now()
-  if @transaction.has_expired(time) { fail Setback.expired }
+  started = now()
+  if @transaction.has_expired(started) { return Sending { started, outcome: :failed(:expired) } }
 
   query = Query { transaction: @transaction.id, client: @client, kind }
-  match tasks.limit_waits(@transaction.expires - time, () => Transport.send(@to, query)) {
-    :sent => Sending { started: time, was_interrupted: false }
-    :failed | :malformed => fail Setback.transport_failed
+  time_left = @transaction.expires - started
+  outcome: SendOutcome = match tasks.limit_waits(time_left, () => Transport.send(@to, query)) {
+    :sent => :sent
+    :timed_out | :canceled => :interrupted
+    :failed | :malformed => :failed(:transport_failed)
     :closed => fail Interruption.transport_closed
-    // The query may have gone out, and a wait for its reply notices a cancel or the expiry.
-    :timed_out | :canceled => Sending { started: time, was_interrupted: true }
   }
+
+  Sending { started, outcome }
 }
 
 fn Exchange.deadline_in(self, wait: Duration) -> MonotonicTime {

@@ -48,6 +48,11 @@ GiveBackError is Shown {
   fn text(self) -> Text { @description }
 }
 
+table Interruption.give_back_error(self) -> GiveBackError {
+  :canceled         => :send_failed
+  :transport_closed => :transport_closed
+}
+
 // Returns none if the lease is endless. For one that was cut short, it's when that happened.
 pub fn Lease.ends(self) -> MonotonicTime? { @term.ends }
 
@@ -178,14 +183,11 @@ pub fn Lease.give_back(edit self) fails GiveBackError uses Clock, Transport, tas
   @cut_short(:given_back)
 
   // A machine that's shutting down has often canceled this task, and there's no second chance.
-  sending = as_cleanup(() => exchange.send(:release(@offer))) catch problem {
-    fail match problem {
-      Interruption(:transport_closed) => GiveBackError.transport_closed
-      Interruption(:canceled) | Setback(_) => GiveBackError.send_failed
-    }
+  sending = as_cleanup(() => exchange.send(:release(@offer))) catch Interruption(why) {
+    fail why.give_back_error()
   }
 
-  if sending.was_interrupted { fail GiveBackError.send_failed }
+  if sending.outcome != :sent { fail GiveBackError.send_failed }
 }
 
 spec fn is_before_end(time: MonotonicTime, term: Term) -> Bool {
@@ -377,9 +379,8 @@ fn Lease.send_try(edit self) {
     }
   }
 
-  // The lease holds the try that was sent, which dates from a look at the clock before the send.
-  claim before Try.send(next, _) { last now returned time and next.asked == time }
-  claim if succeeds { last Try.send(sent, _) returned _ and @latest_try == sent }
+  // The lease holds the try that was sent.
+  claim if succeeds { last Try.send returned sent and @latest_try == sent }
 
   // A cancel either comes before the send and changes nothing, or leaves this as the latest try.
   claim if fails Interruption.canceled {
@@ -403,10 +404,7 @@ fn Lease.send_try(edit self) {
   round = @config.addresses_from(@confirmed_at)
   exchange = @open_exchange(round[(earlier / timing.tries) % round.size])
   delay = delays.draw(timing, @latest_try?.delay)
-  asked = now()
-  var next = Try { exchange, count: earlier + 1, asked, wait_ends: asked, delay }
-  next.send(@offer)
-  @latest_try = next
+  @latest_try = Try.send(exchange, @offer, earlier + 1, delay)
 }
 
 // The transaction expires by the lease's end. So no wait runs past that, and no reply counts after.

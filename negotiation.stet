@@ -32,7 +32,7 @@ fn Exchange.negotiate(
     }
   }
 
-  _ = @send(:discover)
+  _ = @send_or_fail(:discover)
   offers = @collect_offers()
   if offers.is_empty() { fail Setback.no_offers }
 
@@ -216,8 +216,15 @@ fn Exchange.request(self, offer: Offer) -> Verdict? {
     @has_confirmation(offer) and was_just_granted(term)
   }
 
-  asked = @send(:request(offer)).started
+  asked = @send_or_fail(:request(offer)).started
   @await_verdict(offer, asked)
+}
+
+// A query that can't be sent ends a boot's try.
+fn Exchange.send_or_fail(self, take kind: QueryKind) -> Sending {
+  sending = @send(kind)
+  if sending.outcome is :failed(setback) { fail setback }
+  sending
 }
 
 // Whether the latest reply granted this term, from just before the latest send.

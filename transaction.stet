@@ -3,7 +3,8 @@
 import ./messages { Offer, Reply, TransactionId }
 import ./term { Term }
 
-// One pass through the handshake, from a discover to a confirmation.
+// One try of a boot or a renewal, or one release. A reply counts only if it carries the id, and is
+// read before the expiry.
 pub data Transaction { id: TransactionId, expires: MonotonicTime }
 
 pub type Verdict = confirmed(Term) | declined

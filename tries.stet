@@ -25,7 +25,7 @@ spec fn Try.fits(self, config: Config, term: Term) -> Bool {
 // Whether this try has been sent and no query is later, or is `first` and there has been no query.
 spec fn Try.is_latest(self, first: Try?) -> Bool {
   (Transport.send never called and first is some(carried) and @is_same_as(carried))
-    or (any Try.send(sent, _) returned _ { @is_same_as(sent) }
+    or (any Try.send returned sent { @is_same_as(sent) }
       and every Transport.send(_, query) returned _ {
         query.transaction.number <= @exchange.transaction.id.number
       })
@@ -44,33 +44,45 @@ spec fn Try.has_reached(self, deadline: MonotonicTime) -> Bool {
   any now returned time { time >= deadline or time >= @exchange.transaction.expires }
 }
 
-// Sends the query and starts the wait. After a send that fails, the delay starts at once.
-fn Try.send(edit self, offer: Offer) {
+// Sends a try's query and starts its wait.
+fn Try.send(take exchange: Exchange, offer: Offer, count: Int, delay: Delay) -> Try {
   claim before Transport.send(to, query) {
-    to == old @exchange.to and query.transaction == old @exchange.transaction.id
+    to == old exchange.to and query.transaction == old exchange.transaction.id
+  }
+
+  // The try is the one that was asked for, and dates from just before the send.
+  claim if succeeds {
+    result.exchange == old exchange
+      and result.count == count
+      and result.delay == delay
+      and last Exchange.send returned sending
+      and result.asked == sending.started
   }
 
   // The wait is a whole one from the send's end, unless the transaction expires first.
-  claim @is_same_as(old self)
   claim if succeeds {
-    after Exchange.send returned _ {
-      last Exchange.deadline_in(_, wait) returned deadline
-        and wait == @exchange.timing.confirmation_wait
-        and @wait_ends >= deadline
+    after Exchange.send returned sending {
+      sending.outcome is :failed(_)
+        or (last Exchange.deadline_in(_, wait) returned deadline
+          and wait == result.exchange.timing.confirmation_wait
+          and result.wait_ends >= deadline)
     }
   }
 
   claim if succeeds {
-    last now returned time and @wait_ends >= time and after Transport.send returned _ { now called }
+    last now returned time
+      and result.wait_ends >= time
+      and after Transport.send returned _ { now called }
   }
 
-  _ = @exchange.send(:renew(offer)) catch Setback(_) {
-    @wait_ends = now()
-    return
+  sending = exchange.send(:renew(offer))
+  wait_ends = match sending.outcome {
+    // A send that blocks can outlast the expiry, and the delay mustn't start before it ends.
+    :sent | :interrupted => max(exchange.deadline_in(exchange.timing.confirmation_wait), now())
+    :failed(_) => now()
   }
 
-  // A send that blocks can outlast the expiry, and the delay mustn't start before it ends.
-  @wait_ends = max(@exchange.deadline_in(@exchange.timing.confirmation_wait), now())
+  Try { exchange, count, asked: sending.started, wait_ends, delay }
 }
 
 // How long to leave the transport alone after a failed receive, so that a broken one can't spin.
