@@ -25,8 +25,6 @@ pub unique type Lease {
     old @ended_by is none or (@ended_by == old @ended_by and @term == old @term)
   }
 
-type Ending = declined | given_back
-
 pub table KeepError | description: Str {
   declined          | "the lease was declined"
   ran_out           | "the lease ran out"
@@ -38,6 +36,9 @@ pub table KeepError | description: Str {
 KeepError is Shown {
   fn text(self) -> Text { @description }
 }
+
+// The ways in which a lease can be over before its time.
+type Ending = KeepError where it is :declined | :given_back
 
 pub table GiveBackError | description: Str {
   send_failed           | "the release may not have been sent"
@@ -240,11 +241,8 @@ spec fn Lease.is_new_exchange(self, exchange: Exchange) -> Bool {
 }
 
 fn Lease.why_over(self, time: MonotonicTime) -> KeepError? {
-  match @ended_by {
-    some(:declined) => :declined
-    some(:given_back) => :given_back
-    none => if @term.has_ended(time) { :ran_out } else { none }
-  }
+  if @ended_by is some(ending) { return ending }
+  if @term.has_ended(time) { :ran_out } else { none }
 }
 
 fn Lease.wait_for_halfway(self) {
