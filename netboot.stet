@@ -12,9 +12,9 @@ import ./ranking
 import ./term { Term }
 import ./transaction { Transaction, Verdict }
 
-part boot, negotiation  // getting a lease
-part lease, tries       // keeping it and giving it back
-part exchange, waiting  // what both of those use
+part boot, negotiation      // getting a lease
+part lease, renewal, tries  // keeping it and giving it back
+part exchange, waiting      // what both of those use
 
 pub type PositiveDuration = configuration.PositiveDuration
 
