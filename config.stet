@@ -20,8 +20,14 @@ internal spec fn Config.is_configured(self, address: Address) -> Bool {
   address == @broadcast or @fallback_servers.has(address)
 }
 
+// Where a renewal's try goes, after this many earlier ones. Each address has its tries in turn.
+internal fn Config.renewal_address(self, first: Address, earlier: Int) -> Address {
+  round = @addresses_from(first)
+  round[(earlier / @timing.tries) % round.size]
+}
+
 // One round of a renewal: `first`, and then the other addresses in order, each of them once.
-internal fn Config.addresses_from(self, first: Address) -> List<Address> {
+fn Config.addresses_from(self, first: Address) -> List<Address> {
   claim result.first() == first
   claim every each in result { each == first or @is_configured(each) }
   claim result.has(@broadcast) and every each in @fallback_servers { result.has(each) }

@@ -9,12 +9,12 @@ pub unique type Lease {
   config: Config,
   confirmed_at: Address,     // where the query went that was last confirmed
   last_id: TransactionId,    // of the latest transaction, whether the boot's or a later one
-  latest_try: Try? = none,   // of the renewal that's under way, which outlasts a cancel
+  paused_try: Try? = none,   // left by a cancel, for `renew` to carry on from
   ended_by: Ending? = none,  // set if it was cut short
 }
   claim @config.is_configured(@confirmed_at)
   claim @ended_by is none or @term.ends is not none
-  claim if @latest_try is some(latest) { @ended_by is none and latest.fits(@config, @term) }
+  claim if @ended_by is none and @paused_try is some(paused) { paused.fits(@config, @term) }
   claim every method {
     // The address and the image never change, and nor does the way to the servers.
     @offer == old @offer and @config == old @config
@@ -91,9 +91,9 @@ pub fn Lease.keep(edit self) -> never fails KeepError uses Clock, Random, Transp
   claim @ended_by is not none or @has_latest_term(old @term)
 
   // It takes up the renewal as it finds it, and a cancel leaves the renewal where it got to.
-  claim before Lease.renew(lease) { lease.latest_try == old @latest_try or was_renewed() }
+  claim before Lease.renew(lease) { lease.paused_try == old @paused_try or was_renewed() }
   claim if fails :canceled {
-    every Lease.renew(lease) failed _ { @latest_try == lease.latest_try }
+    every Lease.renew(lease) failed _ { @paused_try == lease.paused_try }
   }
 
   // Every query renews this offer, names the machine and goes to a configured address.
@@ -132,18 +132,14 @@ pub fn Lease.keep(edit self) -> never fails KeepError uses Clock, Random, Transp
     invariant (old self).was_held()
       or (@term == old @term and Transport.send never called and pause never called)
     invariant @ended_by == old @ended_by
-    invariant @latest_try == old @latest_try or was_renewed()
+    invariant @paused_try == old @paused_try or was_renewed()
     invariant Lease.renew never failed _
 
     @renew() catch Interruption(why) {
-      match why {
+      fail match why {
         // Other work can hold this task up, so a cancel may be noticed long after the lease's end.
-        :canceled => fail @why_over(now()) else KeepError.canceled
-        // No reply can come now, so the renewal starts afresh on any other transport.
-        :transport_closed => {
-          @latest_try = none
-          fail KeepError.transport_closed
-        }
+        :canceled => @why_over(now()) else KeepError.canceled
+        :transport_closed => KeepError.transport_closed
       }
     }
   }
@@ -234,7 +230,6 @@ fn Lease.open_exchange(edit self, to: Address) -> Exchange {
 }
 
 fn Lease.cut_short(edit self, ending: Ending) {
-  @latest_try = none
   @term.ends = @term.cap(now())
   @ended_by = ending
 }

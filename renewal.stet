@@ -38,7 +38,7 @@ fn Lease.renew(edit self) {
   claim before Exchange.send(exchange, _) { (old self).is_new_exchange(exchange) }
   claim never uses next_reply except [Try.hear_out]
   claim before Try.hear_out(latest, offer) {
-    offer == old @offer and latest.fits(old @config, old @term)
+    offer == old @offer and old @ended_by is none and latest.fits(old @config, old @term)
   }
 
   claim before pause(delay) {
@@ -46,15 +46,24 @@ fn Lease.renew(edit self) {
   }
 
   // The try that's heard out is the latest, whether this call sent it or an earlier one.
-  claim before Try.hear_out(latest, _) { latest.is_latest(old @latest_try) }
-  claim before Lease.send_try(_) {
-    (old @latest_try is none or Try.hear_out called)
-      and after Lease.send_try returned _ { Try.hear_out called }
+  claim before Try.hear_out(latest, _) { latest.is_latest(old @paused_try) }
+  claim before Lease.next_try(_, _) {
+    (old @paused_try is none or Try.hear_out called)
+      and after Lease.next_try returned _ { Try.hear_out called }
   }
 
-  // A cancel leaves that try to be carried on. After a confirmation, the next renewal is afresh.
-  claim if fails Interruption.canceled { @has_latest_try(old @latest_try) }
-  claim if succeeds { @latest_try is none }
+  // No retry goes out before that try's wait and delay have passed.
+  claim never uses Exchange.send except [Lease.next_try]
+  claim before Lease.next_try(_, previous) {
+    is_latest_try(previous, old @paused_try)
+      and if previous is some(latest) {
+        any now returned time { time >= latest.wait_ends + latest.delay.drawn }
+      }
+  }
+
+  // A cancel leaves that try to be carried on. Otherwise the next renewal is afresh.
+  claim if fails Interruption.canceled { is_latest_try(@paused_try, old @paused_try) }
+  claim if succeeds or fails Interruption.transport_closed { @paused_try is none }
 
   // The claims in `keep` rely on these.
   claim @has_counted_from(old @last_id)
@@ -72,16 +81,24 @@ fn Lease.renew(edit self) {
       and pause never called)
 
   @wait_for_halfway()
-  loop {
-    invariant @term == old @term and @confirmed_at == old @confirmed_at and @ended_by is none
-    invariant @has_counted_from(old @last_id) and not was_renewed() and not was_closed()
-    invariant @has_latest_try(old @latest_try)
 
-    if edit @latest_try is some(latest) and latest.hear_out(@offer) is some(verdict) {
-      return @accept(verdict, copy latest.exchange.to)
+  // Only a cancel hands the try back to the lease. After a verdict or a closed transport, no reply
+  // to it can count, so the next renewal starts afresh.
+  var latest = @paused_try.take()
+  (verdict, from) = @seek_verdict(edit latest) catch Interruption(:canceled) {
+    @paused_try = latest
+    fail Interruption.canceled
+  }
+
+  match verdict {
+    :confirmed(term) => {
+      @term = term
+      @confirmed_at = from
     }
-
-    @send_try()
+    :declined => {
+      @cut_short(:declined)
+      fail KeepError.declined
+    }
   }
 }
 
@@ -97,68 +114,52 @@ spec fn Lease.was_just_renewed(self, before: Term) -> Bool {
 
 spec fn was_renewed() -> Bool { Try.hear_out returned some(:confirmed(_)) }
 
-// Whether it holds the latest try, or `first` if there has been none since.
-spec fn Lease.has_latest_try(self, first: Try?) -> Bool {
-  if @latest_try is some(latest) {
+// Whether this is the latest try, or is `first` if there has been none since.
+spec fn is_latest_try(given: Try?, first: Try?) -> Bool {
+  if given is some(latest) {
     latest.is_latest(first)
   } else {
     first is none and Transport.send never called
   }
 }
 
-fn Lease.accept(edit self, verdict: Verdict, from: Address) {
-  proved require @config.is_configured(from) and @ended_by is none
+// Hears out the latest try and sends the next, until one gets a verdict. Returns that, and the
+// address that the try went to.
+fn Lease.seek_verdict(edit self, edit latest: Try?) -> (Verdict, Address) {
+  loop {
+    invariant @has_counted_from(old @last_id) and not was_renewed() and not was_closed()
+    invariant is_latest_try(latest, old latest)
+    invariant if latest is some(current) { current.fits(@config, @term) }
 
-  match verdict {
-    :confirmed(term) => {
-      @latest_try = none
-      @term = term
-      @confirmed_at = from
+    if edit latest is some(current) {
+      if current.hear_out(@offer) is some(verdict) { return (verdict, current.exchange.to) }
+      @wait_until(current.next_due())
     }
-    :declined => {
-      @cut_short(:declined)
-      fail KeepError.declined
-    }
+
+    latest = @next_try(latest)
   }
 }
 
-// Sends the next try once it's due.
-fn Lease.send_try(edit self) {
-  proved require @ended_by is none and @term.ends is not none
+// Starts the try that follows this one, or a renewal's first.
+fn Lease.next_try(edit self, previous: Try?) -> Try {
+  proved require if previous is some(latest) { latest.fits(@config, @term) }
 
-  // No retry goes out before the last try's wait and delay have passed.
-  claim before Transport.send(_, _) {
-    if old @latest_try is some(previous) {
-      any now returned time { time >= previous.wait_ends + previous.delay.drawn }
-    }
-  }
-
-  // The lease holds the try that was sent.
-  claim if succeeds { last Try.send returned sent and @latest_try == sent }
-
-  // A cancel either comes before the send and changes nothing, or leaves this as the latest try.
-  claim if fails Interruption.canceled {
-    @latest_try == old @latest_try and Transport.send never called
-  }
+  // It returns the try that was sent. A cancel either comes before the send, or leaves a try.
+  claim if succeeds { last Try.send returned sent and result == sent }
+  claim if fails Interruption.canceled { Transport.send never called }
 
   // Each delay is within the spread of a plain delay, and those start at the first and double.
   // Delays never shrink, or exceed the cap.
   claim if succeeds {
-    @latest_try is some(latest)
-      and latest.count == ((old @latest_try)?.count else 0) + 1
-      and delays.is_latest(latest.delay, @config.timing, latest.count)
-      and if old @latest_try is some(previous) { previous.delay.drawn <= latest.delay.drawn }
+    result.count == (previous?.count else 0) + 1
+      and delays.is_latest(result.delay, @config.timing, result.count)
+      and if previous is some(latest) { latest.delay.drawn <= result.delay.drawn }
   }
 
-  if @latest_try is some(previous) { @wait_until(previous.next_due()) }
-  stop_if_canceled()
-
-  timing = @config.timing
-  earlier = @latest_try?.count else 0
-  round = @config.addresses_from(@confirmed_at)
-  exchange = @open_exchange(round[(earlier / timing.tries) % round.size])
-  delay = delays.draw(timing, @latest_try?.delay)
-  @latest_try = Try.send(exchange, @offer, earlier + 1, delay)
+  stop_if_canceled()  // This comes first, so that a cancel doesn't use up an id.
+  earlier = previous?.count else 0
+  exchange = @open_exchange(@config.renewal_address(@confirmed_at, earlier))
+  Try.send(exchange, @offer, earlier + 1, delays.draw(@config.timing, previous?.delay))
 }
 
 fn Lease.wait_for_halfway(self) {
