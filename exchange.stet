@@ -17,8 +17,8 @@ pub table Setback  | description: Str {
 type Exchange { transaction: Transaction, client: Text, to: Address, timing: Timing }
 
 // After an interrupted send, the query may have gone out. A wait for its reply notices the cancel
-// or the expiry.
-type SendOutcome = sent | interrupted | failed(Setback)
+// or the expiry. If the transaction had already expired, the transport wasn't called.
+type SendOutcome = sent | interrupted | failed | expired
 
 // `started` is the time just before the send. A lease that's granted in reply runs from then.
 data Sending { started: MonotonicTime, outcome: SendOutcome }
@@ -33,14 +33,14 @@ fn Exchange.send(self, take kind: QueryKind) -> Sending {
 
   stop_if_canceled()
   started = now()
-  if @transaction.has_expired(started) { return Sending { started, outcome: :failed(:expired) } }
+  if @transaction.has_expired(started) { return Sending { started, outcome: :expired } }
 
   query = Query { transaction: @transaction.id, client: @client, kind }
   time_left = @transaction.expires - started
   outcome: SendOutcome = match tasks.limit_waits(time_left, () => Transport.send(@to, query)) {
     :sent => :sent
     :timed_out | :canceled => :interrupted
-    :failed | :malformed => :failed(:transport_failed)
+    :failed | :malformed => :failed
     :closed => fail Interruption.transport_closed
   }
 
@@ -71,7 +71,10 @@ fn Exchange.listen(self, offer: Offer, asked: MonotonicTime, deadline: Monotonic
     last now returned time and time >= min(deadline, @transaction.expires)
   }
 
-  claim if fails Setback(_) { last Transport.receive returned :malformed }
+  claim if fails Setback(_) {
+    fails Setback.transport_failed and last Transport.receive returned :malformed
+  }
+
   claim was_closed() == (fails Interruption.transport_closed)
   claim before Transport.receive() { not was_closed() and @has_no_verdict(offer) }
 

@@ -216,6 +216,8 @@ fn Exchange.request(self, offer: Offer) -> Verdict? {
     @has_confirmation(offer) and was_just_granted(term)
   }
 
+  claim if fails Setback(_) { fails Setback.expired or fails Setback.transport_failed }
+
   asked = @send_or_fail(:request(offer)).started
   @await_verdict(offer, asked)
 }
@@ -223,8 +225,11 @@ fn Exchange.request(self, offer: Offer) -> Verdict? {
 // A query that can't be sent ends a boot's try.
 fn Exchange.send_or_fail(self, take kind: QueryKind) -> Sending {
   sending = @send(kind)
-  if sending.outcome is :failed(setback) { fail setback }
-  sending
+  match sending.outcome {
+    :sent | :interrupted => sending
+    :failed => fail Setback.transport_failed
+    :expired => fail Setback.expired
+  }
 }
 
 // Whether the latest reply granted this term, from just before the latest send.

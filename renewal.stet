@@ -126,8 +126,19 @@ spec fn is_latest_try(given: Try?, first: Try?) -> Bool {
 // Hears out the latest try and sends the next, until one gets a verdict. Returns that, and the
 // address that the try went to.
 fn Lease.seek_verdict(edit self, edit latest: Try?) -> (Verdict, Address) {
+  proved require @ended_by is none and @term.ends is not none
+  proved require if latest is some(current) { current.fits(@config, @term) }
+
+  // The claims in `keep` rely on these.
+  claim @has_counted_from(old @last_id)
+  claim was_closed() == (fails Interruption.transport_closed)
+  claim before Transport.send(_, _) { not was_closed() }
+  claim before Transport.receive() { not was_closed() }
+
   loop {
-    invariant @has_counted_from(old @last_id) and not was_renewed() and not was_closed()
+    invariant @has_counted_from(old @last_id)
+    invariant not was_closed()
+    invariant not was_renewed()
     invariant is_latest_try(latest, old latest)
     invariant if latest is some(current) { current.fits(@config, @term) }
 
@@ -142,11 +153,16 @@ fn Lease.seek_verdict(edit self, edit latest: Try?) -> (Verdict, Address) {
 
 // Starts the try that follows this one, or a renewal's first.
 fn Lease.next_try(edit self, previous: Try?) -> Try {
+  proved require @ended_by is none and @term.ends is not none
   proved require if previous is some(latest) { latest.fits(@config, @term) }
 
   // It returns the try that was sent. A cancel either comes before the send, or leaves a try.
   claim if succeeds { last Try.send returned sent and result == sent }
   claim if fails Interruption.canceled { Transport.send never called }
+
+  // The claims in `keep` rely on these.
+  claim @has_counted_from(old @last_id)
+  claim was_closed() == (fails Interruption.transport_closed)
 
   // Each delay is within the spread of a plain delay, and those start at the first and double.
   // Delays never shrink, or exceed the cap.

@@ -62,7 +62,7 @@ fn Try.send(take exchange: Exchange, offer: Offer, count: Int, delay: Delay) -> 
   // The wait is a whole one from the send's end, unless the transaction expires first.
   claim if succeeds {
     after Exchange.send returned sending {
-      sending.outcome is :failed(_)
+      sending.outcome is :failed | :expired
         or (last Exchange.deadline_in(_, wait) returned deadline
           and wait == result.exchange.timing.confirmation_wait
           and result.wait_ends >= deadline)
@@ -79,7 +79,7 @@ fn Try.send(take exchange: Exchange, offer: Offer, count: Int, delay: Delay) -> 
   wait_ends = match sending.outcome {
     // A send that blocks can outlast the expiry, and the delay mustn't start before it ends.
     :sent | :interrupted => max(exchange.deadline_in(exchange.timing.confirmation_wait), now())
-    :failed(_) => now()
+    :failed | :expired => now()
   }
 
   Try { exchange, count, asked: sending.started, wait_ends, delay }
