@@ -4,7 +4,7 @@
 import netboot { Action, KeepError, Lease, Timing, Transport }
 import sim
 import tasks
-import ./lab { Refusing, boot_lease, config, granting, keep_until, network, renewals }
+import ./lab { Refusing, boot_lease, config, keep_until, network, renewals, server }
 import ./plans { ShortLease, Ticks, TimingPlan }
 
 // What the server says to one renewal, and how late. It says nothing once its answers run out.
@@ -61,7 +61,7 @@ fn live(answers: [Answer], timing: Timing, turns: [Turn] = []) -> Life {
 
   sim.set_max_delay(0ms)
   start = Clock.monotonic()
-  with Transport = network([granting("alpha", lengths, on_renew: on_renew + [Action.drop])]) {
+  with Transport = network([server("alpha", leases: lengths, on_renew: on_renew + [Action.drop])]) {
     var lease = boot_lease(config(timing))
     told = with Transport = Refusing { numbers: refused } { keep(edit lease, turns) }
 

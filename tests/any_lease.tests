@@ -1,9 +1,9 @@
 // Keeps a lease under simulated faults, and judges the client only by what crossed the transport.
 
-import netboot { Address, KeepError, Lease, Query, Reply, Timing, Transport }
+import netboot { Address, Query, Reply, Timing, Transport }
 import sim
-import tasks
-import ./lab { boot_lease, config, granting, keep_until, network, offer_from }
+import ../samples { offer_from }
+import ./lab { boot_lease, config, keep_until, network, server }
 
 data Asked { time: MonotonicTime, to: Address, query: Query }
 
@@ -49,8 +49,9 @@ fn Witness.reserved_until(self, time: MonotonicTime, at_boot: MonotonicTime) -> 
 }
 
 test "whatever fails, the machine is on its address only while the server has set it aside"
-    with Transport =
-      network([granting("alpha", [20, 8, 30, 12], on_renew: [:repeat(5s), :delay(3s), :answer])]) {
+    with Transport = network([
+      server("alpha", leases: [20, 8, 30, 12], on_renew: [:repeat(5s), :delay(3s), :answer]),
+    ]) {
   given = config(Timing { tries: 1, spread: each(0, 50) }, ["alpha"])
   var lease = boot_lease(given)
   at_boot = lease.ends() else panic("alpha always gives a length")

@@ -2,7 +2,8 @@
 
 import netboot { Config, Offer, Query, Reply, SentQuery, Timing, Transport }
 import sim
-import ./lab { Overrunning, config, discovers, network, offer_from, server }
+import ../samples { offer_from }
+import ./lab { Overrunning, config, discovers, network, server, setbacks }
 import ./plans {
   ImageRanks, Rank, ServerPlan, ServerPlans, Ticks, TimingPlan, config_for, rank_of, servers,
 }
@@ -179,7 +180,10 @@ test "if every request is declined, each allowed image is requested, best first"
 }
 
 test "the rules hold when the transport itself loses and holds up calls"
-    with Transport = network([server("alpha", [:repeat(3s)], [:repeat(3s)]), server("beta")]) {
+    with Transport = network([
+      server("alpha", on_discover: [:repeat(3s)], on_request: [:repeat(3s)]),
+      server("beta"),
+    ]) {
   given = config(fallbacks: ["beta"])
   simulate(() => {
     booted = try_to_boot(given, _ => 0)
@@ -265,7 +269,7 @@ test "a flood of other traffic doesn't hold the window open" {
 
   start = Clock.monotonic()
   with Transport = Flood { noise: each(:received(stray), :unreadable) } {
-    expect lab.setbacks(config(Timing { tries: 1 }), _ => 0) == [:no_offers]
+    expect setbacks(config(Timing { tries: 1 }), _ => 0) == [:no_offers]
   }
 
   expect Clock.monotonic() - start < 1010ms

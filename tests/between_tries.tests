@@ -1,17 +1,15 @@
 // What comes in the delay between two tries of a renewal. Unless a test says otherwise, the lease
 // is from 1s to 61s after `start`, and the first renewal is at 31s, in transaction 2.
 
-import netboot { Action, FakeNetwork, Reply, Timing, TransactionId, Transport }
+import netboot { Reply, Timing, TransactionId, Transport }
 import sim
 import tasks
-import ./lab { Refusing, boot_lease, config, granting, keep_until, network, renewals, to_at }
-
-fn alpha(on_renew: [Action]) -> FakeNetwork {
-  network([granting("alpha", [60], on_renew: on_renew)])
+import ./lab {
+  Refusing, boot_lease, config, keep_until, network, only_alpha, renewals, server, to_at,
 }
 
 test "a decline between two tries ends the lease when it comes"
-    with Transport = alpha([:delay(2500ms)]) {
+    with Transport = only_alpha([:delay(2500ms)]) {
   sim.set_max_delay(0ms)
   start = Clock.monotonic()
   var lease = boot_lease()
@@ -23,7 +21,7 @@ test "a decline between two tries ends the lease when it comes"
 }
 
 test "a verdict is ignored once the next try has begun"
-    with Transport = alpha([:delay(3500ms), :drop]) {
+    with Transport = only_alpha([:delay(3500ms), :drop]) {
   sim.set_max_delay(0ms)
   start = Clock.monotonic()
   var lease = boot_lease()
@@ -48,7 +46,7 @@ test "in a long delay, a verdict counts until its transaction expires" {
     (10_500ms, [], :ran_out, 61s, [31, 53]),
   )
 
-  with Transport = alpha([:delay(late), :drop]) {
+  with Transport = only_alpha([:delay(late), :drop]) {
     var lease = boot_lease(config(Timing { first_delay: 20s }))
     with Transport = Refusing { numbers: refused } {
       expect (lease.keep() catch e { e }) == reason
@@ -60,7 +58,7 @@ test "in a long delay, a verdict counts until its transaction expires" {
 }
 
 test "a server that always confirms between two tries keeps the lease going"
-    with Transport = alpha([:delay(2500ms)]) {
+    with Transport = only_alpha([:delay(2500ms)]) {
   sim.set_max_delay(0ms)
   start = Clock.monotonic()
   var lease = boot_lease()
@@ -70,7 +68,8 @@ test "a server that always confirms between two tries keeps the lease going"
 }
 
 test "a confirmation between two tries can shorten the lease"
-    with Transport = network([granting("alpha", [3600, 10], on_renew: [:delay(2500ms), :drop])]) {
+    with Transport =
+      network([server("alpha", leases: [3600, 10], on_renew: [:delay(2500ms), :drop])]) {
   sim.set_max_delay(0ms)
   start = Clock.monotonic()
   var lease = boot_lease()
@@ -95,7 +94,7 @@ Hiccup is Transport {
 }
 
 test "other messages and failed calls in a delay don't move the next try"
-    with Transport = alpha([:drop]) {
+    with Transport = only_alpha([:drop]) {
   sim.set_max_delay(0ms)
   start = Clock.monotonic()
   var lease = boot_lease()
@@ -112,7 +111,7 @@ test "other messages and failed calls in a delay don't move the next try"
 test "a decline counts after a failed call, in the wait or in the delay" {
   sim.set_max_delay(0ms)
   start = Clock.monotonic()
-  with Transport = alpha([:delay(2500ms)]) {
+  with Transport = only_alpha([:delay(2500ms)]) {
     var lease = boot_lease()
     with Transport = Refusing { numbers: [2] } {
       with Transport = Hiccup { time: start + each(32_750ms, 33_250ms), outcome: :malformed } {
@@ -124,7 +123,7 @@ test "a decline counts after a failed call, in the wait or in the delay" {
   }
 }
 
-test "a transport that closes in a delay is reported at once" with Transport = alpha([:drop]) {
+test "a transport that closes in a delay is reported at once" with Transport = only_alpha([:drop]) {
   sim.set_max_delay(0ms)
   start = Clock.monotonic()
   var lease = boot_lease()
@@ -136,7 +135,7 @@ test "a transport that closes in a delay is reported at once" with Transport = a
 }
 
 test "a verdict counts even if other work held up the client until the next try was due"
-    with Transport = alpha([:delay(2500ms), :drop]) {
+    with Transport = only_alpha([:delay(2500ms), :drop]) {
   sim.set_max_delay(0ms)
   start = Clock.monotonic()
   var lease = boot_lease()
@@ -163,7 +162,7 @@ Deaf is Transport {
 }
 
 test "if every receive fails at once, the tries are just their delays apart"
-    with Transport = alpha([:answer]) {
+    with Transport = only_alpha([:answer]) {
   sim.set_max_delay(0ms)
   start = Clock.monotonic()
   var lease = boot_lease()
@@ -173,7 +172,7 @@ test "if every receive fails at once, the tries are just their delays apart"
 }
 
 test "the client doesn't listen past a try's expiry, even for a closed transport"
-    with Transport = alpha([:drop]) {
+    with Transport = only_alpha([:drop]) {
   sim.set_max_delay(0ms)
   start = Clock.monotonic()
   var lease = boot_lease(config(Timing { first_delay: 20s }))
@@ -197,7 +196,7 @@ Blocking is Transport {
 }
 
 test "a flood that never lets up holds a retry back by a millisecond at most"
-    with Transport = alpha([:drop]) {
+    with Transport = only_alpha([:drop]) {
   sim.set_max_delay(0ms)
   var lease = boot_lease()
   with Transport = Blocking { time: 1ms, outcome: :unreadable } {
@@ -210,7 +209,7 @@ test "a flood that never lets up holds a retry back by a millisecond at most"
 }
 
 test "a closed transport is reported even if the lease has run out by then"
-    with Transport = alpha([:drop]) {
+    with Transport = only_alpha([:drop]) {
   var lease = boot_lease()
   with Transport = Blocking { time: 60s, outcome: :closed } {
     expect lease.keep() fails :transport_closed
@@ -219,7 +218,7 @@ test "a closed transport is reported even if the lease has run out by then"
 }
 
 test "a failed receive in a delay doesn't hold up a decline that comes just after it"
-    with Transport = alpha([:delay(2500ms)]) {
+    with Transport = only_alpha([:delay(2500ms)]) {
   sim.set_max_delay(0ms)
   start = Clock.monotonic()
   var lease = boot_lease()
@@ -233,7 +232,7 @@ test "a failed receive in a delay doesn't hold up a decline that comes just afte
 }
 
 test "after a closed transport, a renewal starts from its first address and its first delay"
-    with Transport = alpha([:drop]) {
+    with Transport = only_alpha([:drop]) {
   sim.set_max_delay(0ms)
   start = Clock.monotonic()
   var lease = boot_lease(config(Timing { tries: 1 }, ["beta", "gamma"]))

@@ -4,8 +4,9 @@
 import netboot { KeepError, Offer, Timing, Transport }
 import sim
 import tasks
+import ../samples { offer_from }
 import ./lab {
-  SlowSender, boot_lease, config, granting, network, offer_from, releases, renewals, to_at,
+  SlowSender, boot_lease, config, network, only_alpha, releases, renewals, server, to_at,
 }
 
 fn run_machine(work: concurrent fn(Offer), timing: Timing = Timing {}) {
@@ -36,7 +37,7 @@ fn stop_slowly(time: Duration) {
 }
 
 test "a program works while it keeps its lease, and then gives it back"
-    with Transport = network([granting("alpha", [60])]) {
+    with Transport = only_alpha([:answer]) {
   sim.set_max_delay(0ms)
   start = Clock.monotonic()
   run_machine(_ => { _ = tasks.sleep(100s) })
@@ -45,8 +46,7 @@ test "a program works while it keeps its lease, and then gives it back"
   expect Clock.monotonic() == start + 101s
 }
 
-test "a program's work stops when its lease is lost"
-    with Transport = network([granting("alpha", [60], on_renew: [:answer, :drop])]) {
+test "a program's work stops when its lease is lost" with Transport = only_alpha([:answer, :drop]) {
   sim.set_max_delay(0ms)
   start = Clock.monotonic()
   expect run_machine(_ => { _ = tasks.sleep(100s) }) fails netboot.KeepError.ran_out
@@ -54,7 +54,7 @@ test "a program's work stops when its lease is lost"
 }
 
 test "a program fails if its work's last step outlasts the lease"
-    with Transport = network([granting("alpha", [60])]) {
+    with Transport = only_alpha([:answer]) {
   sim.set_max_delay(0ms)
   start = Clock.monotonic()
   expect run_machine(_ => end_without_waiting(100s)) fails KeepError.ran_out
@@ -62,7 +62,7 @@ test "a program fails if its work's last step outlasts the lease"
 }
 
 test "a program succeeds if its work's last step only holds up a renewal"
-    with Transport = network([granting("alpha", [60])]) {
+    with Transport = only_alpha([:answer]) {
   sim.set_max_delay(0ms)
   start = Clock.monotonic()
   run_machine(_ => end_without_waiting(50s))
@@ -71,7 +71,7 @@ test "a program succeeds if its work's last step only holds up a renewal"
 }
 
 test "a program fails if its canceled work takes until after the lease's end to stop"
-    with Transport = network([granting("alpha", [60])]) {
+    with Transport = only_alpha([:answer]) {
   sim.set_max_delay(0ms)
   start = Clock.monotonic()
   expect tasks.limit_waits(3s, () => run_machine(_ => stop_slowly(72s))) fails KeepError.ran_out
@@ -79,7 +79,7 @@ test "a program fails if its canceled work takes until after the lease's end to 
 }
 
 test "a program gives its lease back when its canceled work has taken long to stop"
-    with Transport = network([granting("alpha", [60])]) {
+    with Transport = only_alpha([:answer]) {
   sim.set_max_delay(0ms)
   start = Clock.monotonic()
   expect tasks.limit_waits(3s, () => run_machine(_ => stop_slowly(6s))) succeeds
@@ -87,7 +87,7 @@ test "a program gives its lease back when its canceled work has taken long to st
 }
 
 test "a program's stuck release is cut short after ten seconds, whatever its lifetime"
-    with Transport = network([granting("alpha", [none])]) {
+    with Transport = network([server("alpha", leases: [none])]) {
   sim.set_max_delay(0ms)
   start = Clock.monotonic()
   with Transport = SlowSender { kind: :release(offer_from("alpha")), time: forever } {
@@ -136,7 +136,7 @@ test "whatever its work and deadline, a program gives its lease back or says why
     :declined => :decline
   }
 
-  with Transport = network([granting("alpha", [60], on_renew: [action])]) {
+  with Transport = only_alpha([action]) {
     limit = deadline.map(seconds => 1500ms + 1s * seconds) else forever
     told: Text = with Transport = Closing { is_closing: fate == :closed } {
       {

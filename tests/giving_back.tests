@@ -4,13 +4,14 @@ import json
 import netboot { Query, Reply, SentQuery, Timing, TransactionId, Transport }
 import sim
 import tasks
+import ../samples { offer_from }
 import ./lab {
-  SlowSender, address, boot_lease, config, granting, keep_until, network, offer_from, releases,
-  renewals, to_at,
+  SlowSender, address, boot_lease, config, keep_until, network, only_alpha, releases, renewals,
+  server, to_at,
 }
 
 test "a lease is given back by one release, and is then over"
-    with Transport = network([granting("alpha", [60], [:delay(1500ms)])]) {
+    with Transport = network([server("alpha", leases: [60], on_request: [:delay(1500ms)])]) {
   sim.set_max_delay(0ms)
   start = Clock.monotonic()
   var lease = boot_lease()
@@ -28,7 +29,7 @@ test "a lease is given back by one release, and is then over"
 }
 
 test "the release goes to the address where the lease was last confirmed"
-    with Transport = network([granting("alpha", [60], on_renew: [:drop, :answer, :drop])]) {
+    with Transport = only_alpha([:drop, :answer, :drop]) {
   sim.set_max_delay(0ms)
   start = Clock.monotonic()
   var lease = boot_lease(config(Timing { tries: 1 }, ["alpha", "beta"]))
@@ -43,7 +44,7 @@ test "the release goes to the address where the lease was last confirmed"
 test "a lease that was lost isn't given back, and keeps its reason" {
   (action, reason): (netboot.Action, netboot.KeepError) =
     each((:drop, :ran_out), (:decline, :declined))
-  with Transport = network([granting("alpha", [60], on_renew: [action])]) {
+  with Transport = only_alpha([action]) {
     var lease = boot_lease()
     expect (lease.keep() catch e { e }) == reason
     ends = lease.ends()
@@ -57,7 +58,7 @@ test "a lease that was lost isn't given back, and keeps its reason" {
 }
 
 test "a lease that nobody kept is given back only before the instant that it ends"
-    with Transport = network([granting("alpha", [60])]) {
+    with Transport = only_alpha([:answer]) {
   sim.set_max_delay(0ms)
   (idle, count) = each((59_999ms, 1), (60s, 0))
   var lease = boot_lease()
@@ -84,7 +85,7 @@ OldJson is Transport {
 }
 
 test "an old server's endless lease is over even if the transport is closed on its release"
-    with Transport = network([granting("alpha", [60])]) {
+    with Transport = only_alpha([:answer]) {
   sim.set_max_delay(0ms)
   start = Clock.monotonic()
   var lease = with Transport = OldJson {} { boot_lease() }
@@ -98,8 +99,7 @@ test "an old server's endless lease is over even if the transport is closed on i
   expect lease.keep() fails :given_back
 }
 
-test "a release that fails is reported and isn't retried"
-    with Transport = network([granting("alpha", [60])]) {
+test "a release that fails is reported and isn't retried" with Transport = only_alpha([:answer]) {
   var lease = boot_lease()
   Transport.send.answer_next(each(:failed, :malformed, :timed_out, :canceled))
   expect lease.give_back() fails :send_failed
@@ -111,7 +111,7 @@ test "a release that fails is reported and isn't retried"
 test "a release that's stuck is interrupted at the expiry or the lease's end, whichever is first" {
   sim.set_max_delay(0ms)
   (seconds, wait): (netboot.LeaseSeconds?, Duration) = each((none, 10s), (60, 10s), (4, 4s))
-  with Transport = network([granting("alpha", [seconds])]) {
+  with Transport = network([server("alpha", leases: [seconds])]) {
     var lease = boot_lease()
     booted = Clock.monotonic()
     with Transport = SlowSender { kind: :release(lease.offer), time: forever } {
@@ -123,7 +123,7 @@ test "a release that's stuck is interrupted at the expiry or the lease's end, wh
 }
 
 test "a task that has been canceled can still give its lease back"
-    with Transport = network([granting("alpha", [60])]) {
+    with Transport = only_alpha([:answer]) {
   var lease = boot_lease()
   tasks.limit_waits(5s, () => {
     expect lease.keep() fails :canceled
@@ -134,7 +134,7 @@ test "a task that has been canceled can still give its lease back"
 }
 
 test "a stuck release holds up a canceled task for five seconds"
-    with Transport = network([granting("alpha", [60])]) {
+    with Transport = only_alpha([:answer]) {
   sim.set_max_delay(0ms)
   var lease = boot_lease()
   booted = Clock.monotonic()
@@ -146,7 +146,7 @@ test "a stuck release holds up a canceled task for five seconds"
 }
 
 test "transactions are numbered on through many renewals and the release"
-    with Transport = network([granting("alpha", [60])]) {
+    with Transport = only_alpha([:answer]) {
   sim.set_max_delay(0ms)
   start = Clock.monotonic()
   var lease = boot_lease()
@@ -160,7 +160,10 @@ test "transactions are numbered on through many renewals and the release"
 }
 
 test "an offer that was confirmed too late isn't released"
-    with Transport = network([granting("alpha", [60], [:delay(2500ms)]), granting("beta", [60])]) {
+    with Transport = network([
+      server("alpha", leases: [60], on_request: [:delay(2500ms)]),
+      server("beta", leases: [60]),
+    ]) {
   sim.set_max_delay(0ms)
   start = Clock.monotonic()
   var lease = boot_lease()

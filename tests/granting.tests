@@ -1,12 +1,13 @@
 // The lease that a boot gives.
 
-import netboot { Action, ScriptedServer, Timing, Transport }
+import netboot { ScriptedServer, Timing, Transport }
 import sim
 import tasks
-import ./lab { SlowSender, boot_lease, config, granting, network, offer_from, requested, setbacks }
+import ../samples { offer_from }
+import ./lab { SlowSender, boot_lease, config, network, only_alpha, requested, server, setbacks }
 
 test "a lease runs from the request, and is over at the very instant that it ends"
-    with Transport = network([granting("alpha", [60], [:delay(1500ms)])]) {
+    with Transport = network([server("alpha", leases: [60], on_request: [:delay(1500ms)])]) {
   sim.set_max_delay(0ms)
   start = Clock.monotonic()
   lease = boot_lease()
@@ -20,8 +21,7 @@ test "a lease runs from the request, and is over at the very instant that it end
   expect not lease.is_held()
 }
 
-test "the time that a slow send takes is part of the lease"
-    with Transport = network([granting("alpha", [60])]) {
+test "the time that a slow send takes is part of the lease" with Transport = only_alpha([:answer]) {
   sim.set_max_delay(0ms)
   start = Clock.monotonic()
   with Transport = SlowSender { kind: :request(offer_from("alpha")), time: 5s } {
@@ -33,13 +33,13 @@ test "the shortest and the longest leases are granted in full" {
   sim.set_max_delay(0ms)
   start = Clock.monotonic()
   seconds: netboot.LeaseSeconds = each(1, 4_294_967_295)
-  with Transport = network([granting("alpha", [seconds])]) {
+  with Transport = network([server("alpha", leases: [seconds])]) {
     expect boot_lease().ends() == start + 1s + 1s * seconds
   }
 }
 
 test "a confirmation with no length grants an endless lease"
-    with Transport = network([granting("alpha", [none])]) {
+    with Transport = network([server("alpha", leases: [none])]) {
   lease = boot_lease()
   expect lease.ends() is none
   _ = tasks.sleep(100_000h)
@@ -47,7 +47,10 @@ test "a confirmation with no length grants an endless lease"
 }
 
 test "a lease that has ended when its confirmation is read gives way to the next offer"
-    with Transport = network([granting("alpha", [1], [:delay(1500ms)]), granting("beta", [60])]) {
+    with Transport = network([
+      server("alpha", leases: [1], on_request: [:delay(1500ms)]),
+      server("beta", leases: [60]),
+    ]) {
   sim.set_max_delay(0ms)
   start = Clock.monotonic()
   lease = boot_lease()
@@ -58,14 +61,18 @@ test "a lease that has ended when its confirmation is read gives way to the next
 }
 
 test "such a confirmation is reported as a decline"
-    with Transport = network([granting("alpha", [1], [:delay(1s)])]) {
+    with Transport = network([server("alpha", leases: [1], on_request: [:delay(1s)])]) {
   expect setbacks(config(), _ => 0) == [:declined, :declined, :declined]
 }
 
 test "such a confirmation doesn't make its server silent" {
   offers = [offer_from("alpha", "2.0"), offer_from("alpha", "1.0")]
-  alpha = ScriptedServer { ..granting("alpha", [1, 60], [:delay(1500ms), :answer]), offers }
-  with Transport = network([alpha, granting("beta", [60])]) {
+  alpha = ScriptedServer {
+    ..server("alpha", leases: [1, 60], on_request: [:delay(1500ms), :answer]),
+    offers,
+  }
+
+  with Transport = network([alpha, server("beta", leases: [60])]) {
     expect boot_lease(config(Timing { tries: 1 })).offer == offer_from("alpha", "1.0")
   }
 }
@@ -74,8 +81,9 @@ test "a postponed offer's lease runs from its own request" {
   sim.set_max_delay(0ms)
   start = Clock.monotonic()
   offers = [offer_from("alpha", "2.0"), offer_from("alpha", "1.0")]
-  with Transport =
-      network([ScriptedServer { ..granting("alpha", [60], [:drop, :answer]), offers }]) {
+  with Transport = network([
+    ScriptedServer { ..server("alpha", leases: [60], on_request: [:drop, :answer]), offers },
+  ]) {
     expect boot_lease(config(Timing { tries: 1 })).ends() == start + 63s
   }
 }

@@ -1,7 +1,8 @@
 import netboot { ScriptedServer, Timing, Transport }
 import sim
 import tasks
-import ./lab { address, boot, config, discovers, network, offer_from, requested, server, setbacks }
+import ../samples { offer_from }
+import ./lab { address, boot, config, discovers, network, requested, server, setbacks }
 
 test "the best offer is requested once the window closes"
     with Transport = network([server("beta"), server("alpha")]) {
@@ -110,7 +111,7 @@ test "a cancel that interrupts the policy on the last try isn't reported as givi
 }
 
 test "a boot that's canceled while its confirmation is on the way sends nothing more"
-    with Transport = network([lab.granting("alpha", [60], [:delay(1s)])]) {
+    with Transport = network([server("alpha", leases: [60], on_request: [:delay(1s)])]) {
   sim.set_max_delay(0ms)
   start = Clock.monotonic()
   expect tasks.cancel_when(() => boot(), () => { _ = tasks.sleep(1500ms) }) fails :canceled

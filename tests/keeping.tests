@@ -1,14 +1,15 @@
 // Keeping a lease. Each boot sends its first query at `start`.
 
-import netboot { Action, Config, Query, Transport }
+import netboot { Config, Query, Transport }
 import sim
 import tasks
+import ../samples { offer_from }
 import ./lab {
-  address, boot_lease, config, granting, keep_until, network, offer_from, renewals, to_at,
+  address, boot_lease, config, keep_until, network, only_alpha, renewals, server, to_at,
 }
 
 test "a lease is renewed halfway through, again and again"
-    with Transport = network([granting("alpha", [60], [:delay(1500ms)])]) {
+    with Transport = network([server("alpha", leases: [60], on_request: [:delay(1500ms)])]) {
   sim.set_max_delay(0ms)
   start = Clock.monotonic()
   var lease = boot_lease()
@@ -30,7 +31,7 @@ test "a lease is renewed halfway through, again and again"
 test "a lease runs out if every confirmation of a renewal is lost, or comes at its expiry" {
   sim.set_max_delay(0ms)
   start = Clock.monotonic()
-  with Transport = network([granting("alpha", [60], on_renew: [each(:drop, :delay(10s))])]) {
+  with Transport = only_alpha([each(:drop, :delay(10s))]) {
     var lease = boot_lease()
     expect lease.keep() fails :ran_out
     expect Clock.monotonic() == start + 61s
@@ -40,7 +41,8 @@ test "a lease runs out if every confirmation of a renewal is lost, or comes at i
 }
 
 test "a renewal starts where the lease was confirmed, and goes round the other addresses"
-    with Transport = network([granting("alpha", [600], on_renew: [:drop, :drop, :drop, :answer])]) {
+    with Transport =
+      network([server("alpha", leases: [600], on_renew: [:drop, :drop, :drop, :answer])]) {
   sim.set_max_delay(0ms)
   start = Clock.monotonic()
   var lease =
@@ -57,8 +59,7 @@ test "a renewal starts where the lease was confirmed, and goes round the other a
       + to_at("alpha", [480, 780])
 }
 
-test "a decline ends the lease at once"
-    with Transport = network([granting("alpha", [60], on_renew: [:decline, :answer])]) {
+test "a decline ends the lease at once" with Transport = only_alpha([:decline, :answer]) {
   sim.set_max_delay(0ms)
   start = Clock.monotonic()
   var lease = boot_lease()
@@ -72,7 +73,7 @@ test "a decline ends the lease at once"
 }
 
 test "a confirmation replaces the lease, even with a shorter or an endless one"
-    with Transport = network([granting("alpha", [60, 10, none])]) {
+    with Transport = network([server("alpha", leases: [60, 10, none])]) {
   sim.set_max_delay(0ms)
   start = Clock.monotonic()
   var lease = boot_lease()
@@ -82,7 +83,7 @@ test "a confirmation replaces the lease, even with a shorter or an endless one"
 }
 
 test "a confirmation that comes after the lease's end doesn't bring it back"
-    with Transport = network([granting("alpha", [2], on_renew: [:delay(1500ms)])]) {
+    with Transport = network([server("alpha", leases: [2], on_renew: [:delay(1500ms)])]) {
   sim.set_max_delay(0ms)
   start = Clock.monotonic()
   var lease = boot_lease()
@@ -96,7 +97,8 @@ test "a confirmation that comes after the lease's end doesn't bring it back"
   expect renewals(Transport.sent) == to_at("all", [2])
 }
 
-test "keeping an endless lease just waits" with Transport = network([granting("alpha", [none])]) {
+test "keeping an endless lease just waits"
+    with Transport = network([server("alpha", leases: [none])]) {
   sim.set_max_delay(0ms)
   start = Clock.monotonic()
   var lease = boot_lease()
@@ -108,7 +110,7 @@ test "keeping an endless lease just waits" with Transport = network([granting("a
 }
 
 test "the longest lease is renewed halfway through too"
-    with Transport = network([granting("alpha", [4_294_967_295], on_renew: [:decline])]) {
+    with Transport = network([server("alpha", leases: [4_294_967_295], on_renew: [:decline])]) {
   sim.set_max_delay(0ms)
   var lease = boot_lease()
   expect lease.keep() fails :declined

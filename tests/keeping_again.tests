@@ -1,20 +1,16 @@
 // Keeping a lease again after a cancel. Unless a test says otherwise, the lease is from 1s to 61s
 // after `start`, and the first renewal is at 31s, in transaction 2.
 
-import netboot { Action, FakeNetwork, Transport }
+import netboot { Transport }
 import sim
 import tasks
 import ./lab {
-  Refusing, SlowSender, boot_lease, config, granting, keep_in_turns, keep_until, network, renewals,
-  to_at,
-}
-
-fn alpha(on_renew: [Action]) -> FakeNetwork {
-  network([granting("alpha", [60], on_renew: on_renew)])
+  Refusing, SlowSender, boot_lease, config, keep_in_turns, keep_until, network, only_alpha,
+  renewals, server, to_at,
 }
 
 test "a lease that's kept for each short job is renewed by one query each time"
-    with Transport = alpha([:delay(50ms)]) {
+    with Transport = only_alpha([:delay(50ms)]) {
   sim.set_max_delay(0ms)
   start = Clock.monotonic()
   var lease = boot_lease()
@@ -24,7 +20,7 @@ test "a lease that's kept for each short job is renewed by one query each time"
 }
 
 test "a lease that's kept for each short job has its usual retries"
-    with Transport = alpha([:drop]) {
+    with Transport = only_alpha([:drop]) {
   sim.set_max_delay(0ms)
   start = Clock.monotonic()
   var lease = boot_lease()
@@ -38,7 +34,7 @@ test "time between keepings counts, and an overdue try goes out at once" {
   start = Clock.monotonic()
   (gap, times): (Duration, List<Int>) =
     each((13s, [31, 45, 49, 55]), (4s, [31, 36, 40, 46, 56]), (1500ms, [31, 34, 38, 44, 54]))
-  with Transport = alpha([:drop]) {
+  with Transport = only_alpha([:drop]) {
     var lease = boot_lease()
     expect keep_until(edit lease, start + 32s) == :canceled
     _ = tasks.sleep(gap)
@@ -48,7 +44,8 @@ test "time between keepings counts, and an overdue try goes out at once" {
 }
 
 test "the addresses go on in their order from one keeping to the next"
-    with Transport = network([granting("alpha", [600], on_renew: [:drop, :drop, :drop, :answer])]) {
+    with Transport =
+      network([server("alpha", leases: [600], on_renew: [:drop, :drop, :drop, :answer])]) {
   sim.set_max_delay(0ms)
   start = Clock.monotonic()
   var lease = boot_lease(config(fallbacks: ["alpha"]))
@@ -61,7 +58,7 @@ test "a confirmation that came between keepings counts until its transaction exp
   sim.set_max_delay(0ms)
   start = Clock.monotonic()
   (again, times): (Int, List<Int>) = each((33, [31]), (34, [31]), (40, [31]), (41, [31, 41]))
-  with Transport = alpha([:delay(1500ms), :answer]) {
+  with Transport = only_alpha([:delay(1500ms), :answer]) {
     var lease = boot_lease()
     expect keep_until(edit lease, start + 32s) == :canceled
     _ = tasks.sleep(1s * again - 32s)
@@ -72,7 +69,7 @@ test "a confirmation that came between keepings counts until its transaction exp
 }
 
 test "a decline that came between keepings ends the lease when it's kept again"
-    with Transport = alpha([:delay(1500ms), :answer]) {
+    with Transport = only_alpha([:delay(1500ms), :answer]) {
   sim.set_max_delay(0ms)
   start = Clock.monotonic()
   var lease = boot_lease()
@@ -86,7 +83,7 @@ test "a decline that came between keepings ends the lease when it's kept again"
 }
 
 test "a confirmation doesn't bring back a lease that was given back during its renewal"
-    with Transport = alpha([:delay(1500ms)]) {
+    with Transport = only_alpha([:delay(1500ms)]) {
   sim.set_max_delay(0ms)
   start = Clock.monotonic()
   var lease = boot_lease()
@@ -97,7 +94,7 @@ test "a confirmation doesn't bring back a lease that was given back during its r
 }
 
 test "a send that a cancel interrupts is a try, since it may have gone out"
-    with Transport = alpha([:drop]) {
+    with Transport = only_alpha([:drop]) {
   sim.set_max_delay(0ms)
   start = Clock.monotonic()
   var lease = boot_lease()
@@ -109,7 +106,7 @@ test "a send that a cancel interrupts is a try, since it may have gone out"
 }
 
 test "a keeping that's canceled from the start doesn't use up a try"
-    with Transport = alpha([:drop]) {
+    with Transport = only_alpha([:drop]) {
   sim.set_max_delay(0ms)
   var lease = boot_lease()
   _ = tasks.sleep(30s)

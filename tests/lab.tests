@@ -1,38 +1,41 @@
 // The lab that these tests boot in. They see only what a user of the package would.
 
 import netboot {
-  Action, Address, Config, FakeNetwork, Image, KeepError, Lease, LeaseLengths, Offer, Preferences,
+  Action, Address, Config, FakeNetwork, KeepError, Lease, LeaseLengths, Offer, Preferences,
   ScriptedServer, Setback, Timing, Transport,
 }
 import sim
 import tasks
+import ../samples { offer_from }
 
 pub fn address(name: Str) -> Address { Address { host: "{name}.lab.example", port: 6700 } }
 
-pub fn offer_from(server: Str, version: Str = "1.0") -> Offer {
-  Offer { server, address: :v4(0x0a00_0032), image: Image { path: "os.img", version } }
-}
-
+// A server with one offer, under its own name.
 pub fn server(
   name: Str,
+  leases: LeaseLengths = [none],
   on_discover: [Action] = [:answer],
-  on_request: [Action] = [:answer],
-) -> ScriptedServer {
-  ScriptedServer { at: address(name), offers: [offer_from(name)], on_discover, on_request }
-}
-
-// A server that grants leases of these lengths.
-pub fn granting(
-  name: Str,
-  lease_seconds: LeaseLengths,
   on_request: [Action] = [:answer],
   on_renew: [Action] = [:answer],
 ) -> ScriptedServer {
-  ScriptedServer { ..server(name, on_request: on_request), on_renew, lease_seconds }
+  ScriptedServer {
+    at: address(name),
+    offers: [offer_from(name)],
+    on_discover,
+    on_request,
+    on_renew,
+    lease_seconds: leases,
+  }
 }
 
 pub fn network(take servers: List<ScriptedServer>) -> FakeNetwork {
   FakeNetwork(address("all"), servers)
+}
+
+// A network with just alpha, which answers a boot at once and grants 60s. At the default timing,
+// the lease is from 1s to 61s after the start, and the first renewal is at 31s, in transaction 2.
+pub fn only_alpha(on_renew: [Action]) -> FakeNetwork {
+  network([server("alpha", leases: [60], on_renew: on_renew)])
 }
 
 pub fn config(timing: Timing = Timing {}, fallbacks: [Str] = []) -> Config {

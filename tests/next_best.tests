@@ -1,5 +1,6 @@
 import netboot { Timing, Transport }
-import ./lab { boot, config, discovers, network, offer_from, requested, server, setbacks }
+import ../samples { offer_from }
+import ./lab { boot, config, discovers, network, requested, server, setbacks }
 
 test "a decline moves on to the next best offer in the same transaction" {
   with Transport =

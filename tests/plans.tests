@@ -1,7 +1,8 @@
 // Small descriptions of servers and timings, for tests to generate.
 
 import netboot { Action, Config, Offer, ScriptedServer, Timing }
-import ./lab { address, config, offer_from }
+import ../samples { offer_from }
+import ./lab { address, config }
 
 // Times are whole multiples of half a second, so that arrivals often tie with deadlines.
 pub type Ticks = Int where 1 <= it <= 12

@@ -1,21 +1,18 @@
 // Renewals that meet late and stray replies, a faulty transport or a cancel. Unless a test says
 // otherwise, the lease is from 1s to 61s after `start`, and the first renewal is at 31s.
 
-import netboot { Action, FakeNetwork, KeepError, Offer, Reply, Timing, TransactionId, Transport }
+import netboot { KeepError, Offer, Reply, Timing, TransactionId, Transport }
 import sim
 import tasks
+import ../samples { offer_from }
 import ./lab {
-  HoldingBack, SlowSender, boot_lease, config, granting, keep_until, network, offer_from, renewals,
-  to_at,
+  HoldingBack, SlowSender, address, boot_lease, config, keep_until, network, only_alpha, renewals,
+  server, to_at,
 }
 import ./transports { FaultySender }
 
-fn alpha(on_renew: [Action]) -> FakeNetwork {
-  network([granting("alpha", [60], on_renew: on_renew)])
-}
-
 test "a reply about another offer or transaction neither renews a lease nor ends it"
-    with Transport = alpha([:drop]) {
+    with Transport = only_alpha([:drop]) {
   sim.set_max_delay(0ms)
   start = Clock.monotonic()
   var lease = boot_lease()
@@ -41,7 +38,7 @@ test "a reply about another offer or transaction neither renews a lease nor ends
 }
 
 test "a copy of one renewal's confirmation doesn't confirm the next"
-    with Transport = alpha([:repeat(31s), :drop]) {
+    with Transport = only_alpha([:repeat(31s), :drop]) {
   sim.set_max_delay(0ms)
   start = Clock.monotonic()
   var lease = boot_lease()
@@ -50,7 +47,7 @@ test "a copy of one renewal's confirmation doesn't confirm the next"
 }
 
 test "a renewal whose new lease has ended when it's read is a decline"
-    with Transport = network([granting("alpha", [60, 1], on_renew: [:delay(1s)])]) {
+    with Transport = network([server("alpha", leases: [60, 1], on_renew: [:delay(1s)])]) {
   sim.set_max_delay(0ms)
   start = Clock.monotonic()
   var lease = boot_lease()
@@ -59,7 +56,7 @@ test "a renewal whose new lease has ended when it's read is a decline"
 }
 
 test "a decline that a slow transport hands over after the wait stays a decline"
-    with Transport = alpha([:decline, :answer]) {
+    with Transport = only_alpha([:decline, :answer]) {
   sim.set_max_delay(0ms)
   start = Clock.monotonic()
   var lease = boot_lease()
@@ -75,7 +72,7 @@ test "a confirmation that's held back counts until its transaction expires or th
   start = Clock.monotonic()
   (lifetime, time, is_renewed) =
     each((10s, 9999ms, true), (10s, 10s, false), (1h, 29_999ms, true), (1h, 30s, false))
-  with Transport = network([granting("alpha", [60, 600], on_renew: [:answer, :drop])]) {
+  with Transport = network([server("alpha", leases: [60, 600], on_renew: [:answer, :drop])]) {
     var lease = boot_lease(config(Timing { lifetime }))
     with Transport = HoldingBack { kind: :confirm, time } {
       expect keep_until(edit lease, start + 100s) == if is_renewed { :canceled } else { :ran_out }
@@ -87,7 +84,7 @@ test "a confirmation that's held back counts until its transaction expires or th
 }
 
 test "a stuck send is interrupted at each expiry, and at the lease's end"
-    with Transport = alpha([:drop]) {
+    with Transport = only_alpha([:drop]) {
   sim.set_max_delay(0ms)
   start = Clock.monotonic()
   var lease = boot_lease()
@@ -99,7 +96,7 @@ test "a stuck send is interrupted at each expiry, and at the lease's end"
   expect Clock.monotonic() == start + 61s
 }
 
-test "a renewed lease runs from before a slow send" with Transport = alpha([:answer]) {
+test "a renewed lease runs from before a slow send" with Transport = only_alpha([:answer]) {
   sim.set_max_delay(0ms)
   start = Clock.monotonic()
   var lease = boot_lease()
@@ -116,7 +113,7 @@ test "a call that fails is retried after the first delay" {
   is_send = each(true, false)
 
   // The server only hears the first try if its send works.
-  with Transport = alpha(if is_send { [:answer] } else { [:drop, :answer] }) {
+  with Transport = only_alpha(if is_send { [:answer] } else { [:drop, :answer] }) {
     var lease = boot_lease()
     if is_send {
       Transport.send.answer_next(each(:failed, :malformed))
@@ -129,7 +126,7 @@ test "a call that fails is retried after the first delay" {
   }
 }
 
-test "a try whose receive failed can still be confirmed" with Transport = alpha([:answer]) {
+test "a try whose receive failed can still be confirmed" with Transport = only_alpha([:answer]) {
   sim.set_max_delay(0ms)
   start = Clock.monotonic()
   var lease = boot_lease()
@@ -139,7 +136,7 @@ test "a try whose receive failed can still be confirmed" with Transport = alpha(
 }
 
 test "a closed transport stops the keeping, and the lease can be kept again"
-    with Transport = alpha([:answer]) {
+    with Transport = only_alpha([:answer]) {
   sim.set_max_delay(0ms)
   start = Clock.monotonic()
   var lease = boot_lease()
@@ -161,7 +158,7 @@ test "a closed transport stops the keeping, and the lease can be kept again"
 }
 
 test "a cancel stops the keeping at once, whatever it's waiting for"
-    with Transport = alpha([:drop]) {
+    with Transport = only_alpha([:drop]) {
   sim.set_max_delay(0ms)
   start = Clock.monotonic()
   var lease = boot_lease()
@@ -173,7 +170,13 @@ test "a cancel stops the keeping at once, whatever it's waiting for"
 
 test "delays start from the first in each renewal, whatever the boot's came to"
     with Transport = network([
-      granting("alpha", [60], [:drop, :answer], [:drop, :drop, :answer, :drop, :answer]),
+      server("alpha", leases: [60], on_request: [:drop, :answer], on_renew: [
+        :drop,
+        :drop,
+        :answer,
+        :drop,
+        :answer,
+      ]),
     ]) {
   sim.set_max_delay(0ms)
   start = Clock.monotonic()
@@ -183,15 +186,17 @@ test "delays start from the first in each renewal, whatever the boot's came to"
   expect renewals(Transport.sent) == to_at("all", [35, 38, 42, 72, 75])
 }
 
-test "an address that's listed twice gets one turn in each round" with Transport = alpha([:drop]) {
+test "an address that's listed twice gets one turn in each round"
+    with Transport = only_alpha([:drop]) {
   sim.set_max_delay(0ms)
   var lease = boot_lease(config(Timing { tries: 1 }, ["beta", "all", "beta"]))
   expect lease.keep() fails :ran_out
   expect renewals(Transport.sent).map(each => each.0)
-    == ["all", "beta", "all", "beta", "all"].map(lab.address)
+    == ["all", "beta", "all", "beta", "all"].map(address)
 }
 
-test "a lease that ran out before it was kept sends nothing" with Transport = alpha([:answer]) {
+test "a lease that ran out before it was kept sends nothing"
+    with Transport = only_alpha([:answer]) {
   sim.set_max_delay(0ms)
   var lease = boot_lease()
   _ = tasks.sleep(60s)
@@ -199,7 +204,7 @@ test "a lease that ran out before it was kept sends nothing" with Transport = al
   expect Transport.sent.size == 2
 }
 
-test "the longest timings don't run past the lease's end" with Transport = alpha([:drop]) {
+test "the longest timings don't run past the lease's end" with Transport = only_alpha([:drop]) {
   sim.set_max_delay(0ms)
   start = Clock.monotonic()
   var lease = boot_lease(config(Timing {
@@ -223,7 +228,7 @@ test "each reason has a message" {
 }
 
 test "a cancel that's noticed after the lease's end is reported as the lease running out"
-    with Transport = alpha([:drop]) {
+    with Transport = only_alpha([:drop]) {
   sim.set_max_delay(0ms)
   var lease = boot_lease()
   expect tasks.cancel_when(
@@ -236,7 +241,7 @@ test "a cancel that's noticed after the lease's end is reported as the lease run
 }
 
 test "the delay doesn't start until a send that outlasts its transaction has ended"
-    with Transport = alpha([:drop]) {
+    with Transport = only_alpha([:drop]) {
   sim.set_max_delay(0ms)
   start = Clock.monotonic()
   var lease = boot_lease()

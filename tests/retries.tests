@@ -1,7 +1,8 @@
 import netboot { Reply, SentQuery, Timing, Transport }
 import sim
 import tasks
-import ./lab { address, boot, config, discovers, network, offer_from, requested, server, setbacks }
+import ../samples { offer_from }
+import ./lab { address, boot, config, discovers, network, requested, server, setbacks }
 import ./transports { FaultySender }
 
 // The delays between discovers that got no offer within the default window.
@@ -55,8 +56,11 @@ test "the delays that a server sees never shrink or pass the cap, at any scale"
 }
 
 test "a lost offer or confirmation costs one retry, and not the preferred server" {
-  alpha = each(server("alpha", [:drop, :answer]), server("alpha", on_request: [:drop, :answer]))
-  with Transport = network([alpha, server("beta", [:drop, :answer])]) {
+  alpha = each(
+    server("alpha", on_discover: [:drop, :answer]),
+    server("alpha", on_request: [:drop, :answer]),
+  )
+  with Transport = network([alpha, server("beta", on_discover: [:drop, :answer])]) {
     expect boot() == offer_from("alpha")
     expect discovers(Transport.sent).size == 2
   }
@@ -101,8 +105,10 @@ test "a confirmation for the last transaction doesn't confirm the same offer in 
 
 test "an offer for the last transaction isn't ranked in this one" {
   // The second window is from 2s to 3s.
-  with Transport =
-      network([server("alpha", [:delay(2500ms), :drop]), server("beta", [:drop, :answer])]) {
+  with Transport = network([
+    server("alpha", on_discover: [:delay(2500ms), :drop]),
+    server("beta", on_discover: [:drop, :answer]),
+  ]) {
     expect boot() == offer_from("beta")
     expect requested(Transport.sent) == ["beta"]
   }

@@ -1,7 +1,8 @@
 import netboot { QueryKind, ReplyKind, ScriptedServer, Transport }
 import sim
 import tasks
-import ./lab { address, network, offer_from, server }
+import ../samples { offer_from }
+import ./lab { address, network, server }
 
 // Sends one query, and returns the kind and the delay of each reply.
 fn ask(kind: QueryKind, to: Str = "all") -> List<(ReplyKind, Duration)> {
@@ -19,7 +20,8 @@ fn ask(kind: QueryKind, to: Str = "all") -> List<(ReplyKind, Duration)> {
 }
 
 test "a server follows its script, and keeps to the last action" {
-  with Transport = network([server("alpha", [:drop, :answer, :decline, :repeat(2s), :delay(3s)])]) {
+  with Transport =
+      network([server("alpha", on_discover: [:drop, :answer, :decline, :repeat(2s), :delay(3s)])]) {
     expect ask(:discover) == []
     expect ask(:discover) == [(:offer, 0s)]
     expect ask(:discover) == []
@@ -47,7 +49,10 @@ test "a server that vanishes never comes back" {
 }
 
 test "a broadcast reaches every server, and replies come in order of arrival" {
-  with Transport = network([server("alpha", [:delay(5s)]), server("beta", [:delay(1s)])]) {
+  with Transport = network([
+    server("alpha", on_discover: [:delay(5s)]),
+    server("beta", on_discover: [:delay(1s)]),
+  ]) {
     expect ask(:discover) == [(:offer, 1s), (:offer, 5s)]
     expect ask(:discover, to: "alpha") == [(:offer, 5s)]
     expect ask(:discover, to: "nobody") == []
@@ -77,7 +82,7 @@ test "each confirmation grants the next length, and the last goes on for good" {
 
 test "renewals have their own script, and share the lengths with requests" {
   with Transport =
-      network([lab.granting("alpha", [60, 10], on_renew: [:decline, :drop, :delay(2s)])]) {
+      network([server("alpha", leases: [60, 10], on_renew: [:decline, :drop, :delay(2s)])]) {
     expect ask(:renew(offer_from("beta"))) == []
     expect ask(:request(offer_from("alpha"))) == [(:confirm, 0s)]
     expect ask(:renew(offer_from("alpha"))) == [(:decline, 0s)]

@@ -2,7 +2,8 @@
 
 import netboot { Action, Offer, Preferences, ScriptedServer, SentQuery, Timing, Transport }
 import sim
-import ./lab { HoldingBack, config, network, offer_from, server, setbacks }
+import ../samples { offer_from }
+import ./lab { HoldingBack, config, network, server, setbacks }
 
 const one_try = Timing { tries: 1 }
 const preferences = Preferences { servers: ["alpha", "beta"], versions: ["1", "2", "3", "4", "5"] }

@@ -2,9 +2,9 @@
 
 import netboot { Config, Spread, Timing, Transport }
 import sim
+import ../samples { offer_from }
 import ./lab {
-  address, boot, boot_lease, config, discovers, granting, keep_until, network, offer_from, renewals,
-  server,
+  address, boot, boot_lease, config, discovers, keep_until, network, only_alpha, renewals, server,
 }
 
 // When each discover went out in a boot that nobody answers, and then when it gave up.
@@ -120,7 +120,7 @@ test "a renewal's retries are spread, and it still starts at halfway" {
   var gaps = List<(Duration, Duration)>()
   for _ in 0..100 {
     start = Clock.monotonic()
-    with Transport = network([granting("alpha", [3600], on_renew: [:drop, :drop, :answer])]) {
+    with Transport = network([server("alpha", leases: [3600], on_renew: [:drop, :drop, :answer])]) {
       var lease = boot_lease(config(timing))
       expect Transport.sent[1].time == start + 1s
       expect keep_until(edit lease, start + 5000s) == :canceled
@@ -138,7 +138,7 @@ test "a renewal's retries are spread, and it still starts at halfway" {
 }
 
 test "a renewal's spread delays never shrink, pass the cap or outlast the lease"
-    with Transport = network([granting("alpha", [2000], on_renew: [:drop])]) {
+    with Transport = network([server("alpha", leases: [2000], on_renew: [:drop])]) {
   sim.set_max_delay(0ms)
   start = Clock.monotonic()
   timing = Timing { spread: each(1, 25, 34, 50), first_delay: each(1ms, 1s, 1m) }
@@ -155,7 +155,8 @@ test "each renewal draws afresh from around the first delay" {
   sim.set_max_delay(0ms)
   start = Clock.monotonic()
   on_renew = List.filled(50, 0).flat_map(_ => [netboot.Action.drop, :answer])
-  with Transport = network([granting("alpha", [60], [:drop, :answer], on_renew)]) {
+  with Transport =
+      network([server("alpha", leases: [60], on_request: [:drop, :answer], on_renew: on_renew)]) {
     var lease = boot_lease(config(Timing { spread: 50 }))
     expect keep_until(edit lease, start + 2000s) == :canceled
 
@@ -165,8 +166,7 @@ test "each renewal draws afresh from around the first delay" {
   }
 }
 
-test "the longest delays can be spread"
-    with Transport = network([granting("alpha", [60], on_renew: [:drop])]) {
+test "the longest delays can be spread" with Transport = only_alpha([:drop]) {
   sim.set_max_delay(0ms)
   start = Clock.monotonic()
   longest = each(forever, 1us * Int.max_value())

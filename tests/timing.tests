@@ -1,21 +1,22 @@
 import netboot { Address, Query, QueryKind, Timing, Transport }
 import sim
 import tasks
+import ../samples { offer_from }
 import ./lab {
-  HoldingBack, Overrunning, SlowSender, boot, config, discovers, network, offer_from, requested,
-  server, setbacks,
+  HoldingBack, Overrunning, SlowSender, boot, config, discovers, network, requested, server,
+  setbacks,
 }
 
 test "an offer counts only if it comes within the window" {
   sim.set_max_delay(0ms)
   (delay, winner) = each((999ms, "alpha"), (1001ms, "beta"))
-  with Transport = network([server("alpha", [:delay(delay)]), server("beta")]) {
+  with Transport = network([server("alpha", on_discover: [:delay(delay)]), server("beta")]) {
     expect boot() == offer_from(winner)
   }
 }
 
 test "a late offer is ignored even if the transport waits for it past the window"
-    with Transport = network([server("alpha", [:delay(5s)]), server("beta")]) {
+    with Transport = network([server("alpha", on_discover: [:delay(5s)]), server("beta")]) {
   with Transport = Overrunning { time: 1m } { expect boot() == offer_from("beta") }
 }
 
@@ -56,7 +57,9 @@ test "a confirmation that the transport hands over after the wait counts until t
 }
 
 test "a repeated offer is requested once" {
-  with Transport = network([server("alpha", [:repeat(each(0s, 500ms, 1500ms))], [:drop])]) {
+  with Transport = network([
+    server("alpha", on_discover: [:repeat(each(0s, 500ms, 1500ms))], on_request: [:drop]),
+  ]) {
     expect setbacks(config(Timing { tries: 1 }), _ => 0) == [:unconfirmed]
     expect requested(Transport.sent) == ["alpha"]
   }
@@ -131,7 +134,7 @@ test "a confirmation is ignored if the transport holds on to it until the expiry
 }
 
 test "it boots with the shortest and the longest timings"
-    with Transport = network([server("alpha", [:drop, :answer])]) {
+    with Transport = network([server("alpha", on_discover: [:drop, :answer])]) {
   sim.set_max_delay(0ms)
   timing = each(
     Timing { offer_window: 1us, confirmation_wait: 1us, first_delay: 1us, max_delay: 1us },
