@@ -1,10 +1,9 @@
 // Keeps a lease against a server that answers each renewal in any way, at any time. The client is
 // judged from the server's side, by when its queries went out and when the answers arrived.
 
-import netboot { Action, KeepError, Lease, Timing, Transport }
+import netboot { Action, KeepError, Timing, Transport }
 import sim
-import tasks
-import ./lab { Refusing, boot_lease, config, keep_until, network, renewals, server }
+import ./lab { Refusing, Turn, boot_lease, config, keep_in_turns, network, renewals, server }
 import ./plans { ShortLease, Ticks, TimingPlan }
 
 // What the server says to one renewal, and how late. It says nothing once its answers run out.
@@ -18,25 +17,6 @@ fn Answer.lateness(self) -> Duration? {
   match self {
     :silence => none
     :confirm(ticks, _) | :decline(ticks) => 500ms * ticks + 1ms
-  }
-}
-
-// The caller keeps the lease for a while, cancels that, and leaves a gap before its next turn.
-data Turn { length: Duration, gap: Duration = 0s }
-
-// Goes round the turns until the lease is lost. With none, it never cancels.
-fn keep(edit lease: Lease, turns: [Turn]) -> KeepError {
-  if turns.is_empty() {
-    return lease.keep() catch reason { reason }
-  }
-
-  loop {
-    for turn in turns {
-      reason = keep_until(edit lease, Clock.monotonic() + turn.length)
-      expect (reason == :canceled) == lease.is_held()
-      if reason != :canceled { return reason }
-      _ = tasks.sleep(turn.gap)
-    }
   }
 }
 
@@ -63,7 +43,7 @@ fn live(answers: [Answer], timing: Timing, turns: [Turn] = []) -> Life {
   start = Clock.monotonic()
   with Transport = network([server("alpha", leases: lengths, on_renew: on_renew + [Action.drop])]) {
     var lease = boot_lease(config(timing))
-    told = with Transport = Refusing { numbers: refused } { keep(edit lease, turns) }
+    told = with Transport = Refusing { numbers: refused } { keep_in_turns(edit lease, turns) }
 
     tries = renewals(Transport.sent).map(each => each.1)
     Life { granted: timing.offer_window, tries, ends: lease.ends().map(end => end - start), told }

@@ -3,20 +3,13 @@
 import netboot { Config, Offer, Query, Reply, SentQuery, Timing, Transport }
 import sim
 import ../samples { offer_from }
-import ./lab { Overrunning, config, discovers, network, server, setbacks }
+import ./lab { Overrunning, config, discovers, network, requests, server, setbacks }
 import ./plans {
   ImageRanks, Rank, ServerPlan, ServerPlans, Ticks, TimingPlan, config_for, rank_of, servers,
 }
 
 fn try_to_boot(given: Config, policy: readonly fn(Offer) -> Int?) -> Offer? {
   netboot.boot(given, policy).offer catch :gave_up(_) { return none }
-}
-
-fn requests(sent: [SentQuery], discover: SentQuery) -> List<Offer> {
-  sent.filter_map(each => {
-    :request(offer) = each.query.kind else return none
-    if each.query.transaction == discover.query.transaction { offer } else { none }
-  })
 }
 
 // The servers that kept the client waiting for the whole of `wait`, before it sent this request.
@@ -50,7 +43,7 @@ test "the rules hold whatever the servers do" (plans: ServerPlans, timing_plan: 
     for discover in opened {
       // Only this transaction's offers are requested, once each, and none rejected.
       transaction = discover.query.transaction
-      asked = requests(sent, discover)
+      asked = requests(sent).filter(each => each.transaction == transaction).map(each => each.offer)
       expect asked.all(offer => received.has(Reply { transaction, kind: :offer, offer }))
       expect Set.of(asked).size == asked.size
       ranks = asked.filter_map(offer => rank_of(plans, offer))
@@ -73,7 +66,8 @@ test "the rules hold whatever the servers do" (plans: ServerPlans, timing_plan: 
       lease_seconds = received[received.size - 1].lease_seconds
       expect received.last()
         == Reply { transaction: latest.query.transaction, kind: :confirm, offer, lease_seconds }
-      expect requests(sent, latest).last() == offer
+      expect requests(sent).last_where(each => each.transaction == latest.query.transaction)?.offer
+        == offer
     } else {
       addresses = [given.broadcast] + given.fallback_servers
       expect opened.map(each => each.to)
@@ -175,7 +169,9 @@ test "if every request is declined, each allowed image is requested, best first"
   sim.set_max_delay(0ms)
   with Transport = network(servers(plans)) {
     expect try_to_boot(config(Timing { tries: 1 }), offer => rank_of(plans, offer)) is none
-    expect requests(Transport.sent, Transport.sent[0]) == in_order
+    transaction = Transport.sent[0].query.transaction
+    expect requests(Transport.sent).map(each => (each.transaction, each.offer))
+      == in_order.map(offer => (transaction, offer))
   }
 }
 

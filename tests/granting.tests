@@ -4,7 +4,9 @@ import netboot { ScriptedServer, Timing, Transport }
 import sim
 import tasks
 import ../samples { offer_from }
-import ./lab { SlowSender, boot_lease, config, network, only_alpha, requested, server, setbacks }
+import ./lab {
+  SlowSender, boot_lease, config, network, only_alpha, server, servers_asked, setbacks,
+}
 
 test "a lease runs from the request, and is over at the very instant that it ends"
     with Transport = network([server("alpha", leases: [60], on_request: [:delay(1500ms)])]) {
@@ -56,7 +58,7 @@ test "a lease that has ended when its confirmation is read gives way to the next
   lease = boot_lease()
   expect lease.offer == offer_from("beta")
   expect lease.ends() == start + 62_500ms
-  expect requested(Transport.sent) == ["alpha", "beta"]
+  expect servers_asked(Transport.sent) == ["alpha", "beta"]
   expect Transport.sent.map(each => each.time - start) == [0s, 1s, 2500ms]
 }
 

@@ -2,7 +2,7 @@ import netboot { ScriptedServer, Timing, Transport }
 import sim
 import tasks
 import ../samples { offer_from }
-import ./lab { address, boot, config, discovers, network, requested, server, setbacks }
+import ./lab { address, boot, config, discovers, network, server, servers_asked, setbacks }
 
 test "the best offer is requested once the window closes"
     with Transport = network([server("beta"), server("alpha")]) {
@@ -26,7 +26,7 @@ test "a server may offer several images" {
 test "an offer that the policy rejects is never requested"
     with Transport = network([server("alpha")]) {
   expect setbacks(config(), _ => none) == [:offers_rejected, :offers_rejected, :offers_rejected]
-  expect requested(Transport.sent).is_empty()
+  expect servers_asked(Transport.sent).is_empty()
 }
 
 test "a policy that outlasts the transaction gets nothing requested"
@@ -37,7 +37,7 @@ test "a policy that outlasts the transaction gets nothing requested"
   })
 
   expect found == [:expired, :expired, :expired]
-  expect requested(Transport.sent).is_empty()
+  expect servers_asked(Transport.sent).is_empty()
 }
 
 test "each attempt has its own ids" with Transport = network([server("alpha")]) {
@@ -85,7 +85,7 @@ test "the caller's deadline ends the attempt" with Transport = network([server("
   start = Clock.monotonic()
   expect tasks.limit_waits(500ms, () => boot()) fails :canceled
   expect Clock.monotonic() - start == 500ms
-  expect requested(Transport.sent).is_empty()
+  expect servers_asked(Transport.sent).is_empty()
 }
 
 test "a cancel ends the attempt at once, whatever it's waiting for"

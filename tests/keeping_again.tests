@@ -5,7 +5,7 @@ import netboot { Transport }
 import sim
 import tasks
 import ./lab {
-  Refusing, SlowSender, boot_lease, config, keep_in_turns, keep_until, network, only_alpha,
+  Refusing, SlowSender, Turn, boot_lease, config, keep_in_turns, keep_until, network, only_alpha,
   renewals, server, to_at,
 }
 
@@ -14,7 +14,7 @@ test "a lease that's kept for each short job is renewed by one query each time"
   sim.set_max_delay(0ms)
   start = Clock.monotonic()
   var lease = boot_lease()
-  expect keep_in_turns(edit lease, 20ms, start + 100s) == :canceled
+  expect keep_in_turns(edit lease, [Turn { length: 20ms }], start + 100s) == :canceled
   expect lease.is_held() and lease.ends() == start + 151s
   expect renewals(Transport.sent) == to_at("all", [31, 61, 91])
 }
@@ -24,7 +24,7 @@ test "a lease that's kept for each short job has its usual retries"
   sim.set_max_delay(0ms)
   start = Clock.monotonic()
   var lease = boot_lease()
-  expect keep_in_turns(edit lease, 20ms, start + 100s) == :ran_out
+  expect keep_in_turns(edit lease, [Turn { length: 20ms }], start + 100s) == :ran_out
   expect Clock.monotonic() == start + 61s
   expect renewals(Transport.sent) == to_at("all", [31, 34, 38, 44, 54])
 }
@@ -49,7 +49,7 @@ test "the addresses go on in their order from one keeping to the next"
   sim.set_max_delay(0ms)
   start = Clock.monotonic()
   var lease = boot_lease(config(fallbacks: ["alpha"]))
-  expect keep_in_turns(edit lease, 700ms, start + 400s) == :canceled
+  expect keep_in_turns(edit lease, [Turn { length: 700ms }], start + 400s) == :canceled
   expect renewals(Transport.sent) == to_at("all", [301, 304, 308]) + to_at("alpha", [314])
   expect lease.ends() == start + 914s
 }
@@ -99,7 +99,7 @@ test "a send that a cancel interrupts is a try, since it may have gone out"
   start = Clock.monotonic()
   var lease = boot_lease()
   with Transport = SlowSender { kind: :renew(lease.offer), time: 5s } {
-    expect keep_in_turns(edit lease, 2s, start + 100s) == :ran_out
+    expect keep_in_turns(edit lease, [Turn { length: 2s }], start + 100s) == :ran_out
   }
 
   expect renewals(Transport.sent) == to_at("all", [31, 36, 41, 49])

@@ -2,7 +2,7 @@
 
 import netboot {
   Action, Address, Config, FakeNetwork, KeepError, Lease, LeaseLengths, Offer, Preferences,
-  ScriptedServer, Setback, Timing, Transport,
+  ScriptedServer, SentQuery, Setback, Timing, TransactionId, Transport,
 }
 import sim
 import tasks
@@ -63,20 +63,35 @@ pub fn keep_until(edit lease: Lease, time: MonotonicTime) -> KeepError {
   )
 }
 
-// Does the same, but cancels the keeping and keeps the lease again after every `turn`.
-pub fn keep_in_turns(edit lease: Lease, turn: Duration, time: MonotonicTime) -> KeepError {
+// The caller keeps the lease for a while, cancels that, and leaves a gap before its next turn.
+pub data Turn { length: Duration, gap: Duration = 0s }
+
+// Goes round the turns until the lease is lost or it's this time. With none, it never cancels.
+pub fn keep_in_turns(
+  edit lease: Lease,
+  turns: [Turn],
+  until: MonotonicTime = MonotonicTime.distant_future(),
+) -> KeepError {
+  if turns.is_empty() {
+    return lease.keep() catch reason { reason }
+  }
+
   loop {
-    reason = keep_until(edit lease, min(Clock.monotonic() + turn, time))
-    if reason != :canceled or Clock.monotonic() >= time { return reason }
+    for turn in turns {
+      reason = keep_until(edit lease, min(Clock.monotonic() + turn.length, until))
+      expect (reason == :canceled) == lease.is_held()
+      if reason != :canceled or Clock.monotonic() >= until { return reason }
+      _ = tasks.sleep(turn.gap)
+    }
   }
 }
 
 // Where each renewal went, and how long after the first query.
-pub fn renewals(sent: [netboot.SentQuery]) -> List<(Address, Duration)> {
+pub fn renewals(sent: [SentQuery]) -> List<(Address, Duration)> {
   sent.filter(each => each.query.kind is :renew(_)).map(each => (each.to, each.time - sent[0].time))
 }
 
-pub fn releases(sent: [netboot.SentQuery]) -> List<netboot.SentQuery> {
+pub fn releases(sent: [SentQuery]) -> List<SentQuery> {
   sent.filter(each => each.query.kind is :release(_))
 }
 
@@ -85,13 +100,23 @@ pub fn to_at(name: Str, seconds: [Int]) -> List<(Address, Duration)> {
   seconds.map(second => (address(name), 1s * second))
 }
 
-// The servers whose offers were requested, in order.
-pub fn requested(sent: [netboot.SentQuery]) -> List<Text> {
-  sent.filter_map(each => if each.query.kind is :request(offer) {
-    some(offer.server)
-  } else {
-    none
+pub fn discovers(sent: [SentQuery]) -> List<SentQuery> {
+  sent.filter(each => each.query.kind == :discover)
+}
+
+// `time` counts from the first query.
+pub data Request { offer: Offer, transaction: TransactionId, time: Duration }
+
+pub fn requests(sent: [SentQuery]) -> List<Request> {
+  sent.filter_map(each => {
+    :request(offer) = each.query.kind else return none
+    Request { offer, transaction: each.query.transaction, time: each.time - sent[0].time }
   })
+}
+
+// The servers whose offers were requested, in order.
+pub fn servers_asked(sent: [SentQuery]) -> List<Text> {
+  requests(sent).map(each => each.offer.server)
 }
 
 // Why each transaction failed, in an attempt that has to give up.
@@ -101,10 +126,6 @@ pub fn setbacks(given: Config, policy: readonly fn(Offer) -> Int?) -> List<Setba
   }
 
   panic("it booted from {lease.offer.server}")
-}
-
-pub fn discovers(sent: [netboot.SentQuery]) -> List<netboot.SentQuery> {
-  sent.filter(each => each.query.kind == :discover)
 }
 
 // Passes calls on to the enclosing transport. A receive waits up to this long for a reply, whatever

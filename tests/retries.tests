@@ -2,7 +2,7 @@ import netboot { Reply, SentQuery, Timing, Transport }
 import sim
 import tasks
 import ../samples { offer_from }
-import ./lab { address, boot, config, discovers, network, requested, server, setbacks }
+import ./lab { address, boot, config, discovers, network, server, servers_asked, setbacks }
 import ./transports { FaultySender }
 
 // The delays between discovers that got no offer within the default window.
@@ -69,7 +69,7 @@ test "a lost offer or confirmation costs one retry, and not the preferred server
 test "a server that vanishes after its offer gives way to another" {
   with Transport = network([server("alpha", on_request: [:vanish]), server("beta")]) {
     expect boot() == offer_from("beta")
-    expect requested(Transport.sent) == ["alpha", "beta"]
+    expect servers_asked(Transport.sent) == ["alpha", "beta"]
   }
 }
 
@@ -110,7 +110,7 @@ test "an offer for the last transaction isn't ranked in this one" {
     server("beta", on_discover: [:drop, :answer]),
   ]) {
     expect boot() == offer_from("beta")
-    expect requested(Transport.sent) == ["beta"]
+    expect servers_asked(Transport.sent) == ["beta"]
   }
 }
 

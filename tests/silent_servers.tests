@@ -3,7 +3,7 @@
 import netboot { Action, Offer, Preferences, ScriptedServer, SentQuery, Timing, Transport }
 import sim
 import ../samples { offer_from }
-import ./lab { HoldingBack, config, network, server, setbacks }
+import ./lab { HoldingBack, config, network, requests, server, setbacks }
 
 const one_try = Timing { tries: 1 }
 const preferences = Preferences { servers: ["alpha", "beta"], versions: ["1", "2", "3", "4", "5"] }
@@ -17,18 +17,15 @@ fn offering(name: Str, images: Size, on_request: [Action]) -> ScriptedServer {
 }
 
 // Each request, with its time since the first discover.
-fn requests(sent: [SentQuery]) -> List<Text> {
-  sent.filter_map(each => {
-    :request(offer) = each.query.kind else return none
-    "{offer.server}/{offer.image.version} at {each.time - sent[0].time}"
-  })
+fn timeline(sent: [SentQuery]) -> List<Text> {
+  requests(sent).map(each => "{each.offer.server}/{each.offer.image.version} at {each.time}")
 }
 
 test "a silent server's many images don't shut out a healthy server"
     with Transport = network([offering("alpha", 5, [:drop]), offering("beta", 1, [:answer])]) {
   sim.set_max_delay(0ms)
   expect netboot.boot(config(), rank).offer == offer_from("beta", "1")
-  expect requests(Transport.sent)
+  expect timeline(Transport.sent)
     == ["alpha/1 at 1s", "alpha/1 at 5s", "alpha/1 at 10s", "beta/1 at 12s"]
 }
 
@@ -36,7 +33,7 @@ test "a server that vanishes on the only try costs one wait"
     with Transport = network([offering("alpha", 5, [:vanish]), offering("beta", 1, [:answer])]) {
   sim.set_max_delay(0ms)
   expect netboot.boot(config(one_try), rank).offer == offer_from("beta", "1")
-  expect requests(Transport.sent) == ["alpha/1 at 1s", "beta/1 at 3s"]
+  expect timeline(Transport.sent) == ["alpha/1 at 1s", "beta/1 at 3s"]
 }
 
 test "a decline isn't silence"
@@ -44,7 +41,7 @@ test "a decline isn't silence"
       network([offering("alpha", 2, [:decline, :answer]), offering("beta", 1, [:answer])]) {
   sim.set_max_delay(0ms)
   expect netboot.boot(config(one_try), rank).offer == offer_from("alpha", "2")
-  expect requests(Transport.sent) == ["alpha/1 at 1s", "alpha/2 at 1s"]
+  expect timeline(Transport.sent) == ["alpha/1 at 1s", "alpha/2 at 1s"]
 }
 
 test "a silent server's offers wait behind the others, and aren't dropped"
@@ -52,7 +49,7 @@ test "a silent server's offers wait behind the others, and aren't dropped"
       network([offering("alpha", 2, [:drop, :answer]), offering("beta", 2, [:decline])]) {
   sim.set_max_delay(0ms)
   expect netboot.boot(config(one_try), rank).offer == offer_from("alpha", "2")
-  expect requests(Transport.sent)
+  expect timeline(Transport.sent)
     == ["alpha/1 at 1s", "beta/1 at 3s", "beta/2 at 3s", "alpha/2 at 3s"]
 }
 
@@ -61,7 +58,7 @@ test "once every server is silent, the best offers go first until the expiry"
   sim.set_max_delay(0ms)
   start = Clock.monotonic()
   expect setbacks(config(one_try), rank) == [:expired]
-  expect requests(Transport.sent)
+  expect timeline(Transport.sent)
     == ["alpha/1 at 1s", "beta/1 at 3s", "alpha/2 at 5s", "alpha/3 at 7s", "beta/2 at 9s"]
   expect Clock.monotonic() - start == 10s
 }
@@ -71,7 +68,7 @@ test "one lost request on an earlier try doesn't cost the best offer"
       network([offering("alpha", 5, [:drop, :answer]), offering("beta", 1, [:answer])]) {
   sim.set_max_delay(0ms)
   expect netboot.boot(config(), rank).offer == offer_from("alpha", "1")
-  expect requests(Transport.sent) == ["alpha/1 at 1s", "alpha/1 at 5s"]
+  expect timeline(Transport.sent) == ["alpha/1 at 1s", "alpha/1 at 5s"]
 }
 
 test "servers are told apart by name, and silence is forgotten at the next address" {
@@ -80,7 +77,7 @@ test "servers are told apart by name, and silence is forgotten at the next addre
   sim.set_max_delay(0ms)
   with Transport = network([relay]) {
     expect setbacks(config(one_try, ["relay"]), rank) == [:declined, :declined]
-    seen = requests(Transport.sent)
+    seen = timeline(Transport.sent)
     expect seen[..3] == ["alpha/1 at 1s", "beta/1 at 3s", "alpha/2 at 3s"]
     expect seen[3..] == ["alpha/1 at 5s", "alpha/2 at 5s", "beta/1 at 5s"]
   }
@@ -94,7 +91,7 @@ test "a server stays silent although its answer comes during the next request"
     ]) {
   sim.set_max_delay(0ms)
   expect netboot.boot(config(one_try), rank).offer == offer_from("gamma", "1")
-  expect requests(Transport.sent) == ["alpha/1 at 1s", "beta/1 at 3s", "gamma/1 at 5s"]
+  expect timeline(Transport.sent) == ["alpha/1 at 1s", "beta/1 at 3s", "gamma/1 at 5s"]
 }
 
 test "a decline that a slow transport hands over after the wait isn't silence"
@@ -105,5 +102,5 @@ test "a decline that a slow transport hands over after the wait isn't silence"
     expect netboot.boot(config(one_try), rank).offer == offer_from("alpha", "2")
   }
 
-  expect requests(Transport.sent) == ["alpha/1 at 1s", "alpha/2 at 4s"]
+  expect timeline(Transport.sent) == ["alpha/1 at 1s", "alpha/2 at 4s"]
 }

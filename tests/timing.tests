@@ -3,7 +3,7 @@ import sim
 import tasks
 import ../samples { offer_from }
 import ./lab {
-  HoldingBack, Overrunning, SlowSender, boot, config, discovers, network, requested, server,
+  HoldingBack, Overrunning, SlowSender, boot, config, discovers, network, server, servers_asked,
   setbacks,
 }
 
@@ -61,7 +61,7 @@ test "a repeated offer is requested once" {
     server("alpha", on_discover: [:repeat(each(0s, 500ms, 1500ms))], on_request: [:drop]),
   ]) {
     expect setbacks(config(Timing { tries: 1 }), _ => 0) == [:unconfirmed]
-    expect requested(Transport.sent) == ["alpha"]
+    expect servers_asked(Transport.sent) == ["alpha"]
   }
 }
 
