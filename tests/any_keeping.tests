@@ -3,8 +3,9 @@
 
 import netboot { Action, KeepError, Timing, Transport }
 import sim
-import ./lab { Refusing, Turn, boot_lease, config, keep_in_turns, network, renewals, server }
+import ./lab { Turn, boot_lease, config, keep_in_turns, network, renewals, server }
 import ./plans { ShortLease, Ticks, TimingPlan }
+import ./transports { Refusing }
 
 // What the server says to one renewal, and how late. It says nothing once its answers run out.
 type Answer = silence | confirm(Ticks, ShortLease) | decline(Ticks)

@@ -1,39 +1,14 @@
 // Keeps a lease under simulated faults, and judges the client only by what crossed the transport.
 
-import netboot { Address, Query, Reply, Timing, Transport }
+import netboot { Timing, Transport }
 import sim
 import ../samples { offer_from }
 import ./lab { boot_lease, config, keep_until, network, server }
-
-data Asked { time: MonotonicTime, to: Address, query: Query }
-
-// Passes calls on to the enclosing transport, unless the simulation fails them, and logs them.
-type Witness { asked: List<Asked> = [], heard: List<(MonotonicTime, Reply)> = [], closes: Int = 0 }
-
-Witness is Transport {
-  fn send(edit self, to: Address, query: Query) -> Transport.send {
-    @asked.push(Asked { time: Clock.monotonic(), to, query })
-    if @should_close() { return :closed }
-    if sim.should_fail("send") { :failed } else { Transport.send(to, query) }
-  }
-
-  fn receive(edit self) -> Transport.receive {
-    if @should_close() { return :closed }
-    outcome = Transport.receive()
-    if outcome is :received(reply) { @heard.push((Clock.monotonic(), reply)) }
-    outcome
-  }
-}
-
-fn Witness.should_close(edit self) -> Bool {
-  if not sim.should_fail("close") { return false }
-  @closes += 1
-  true
-}
+import ./transports { Breakable }
 
 // The end of the latest lease that the client had heard confirmed by this time, counting only
 // confirmations that came in time and for its latest query.
-fn Witness.reserved_until(self, time: MonotonicTime, at_boot: MonotonicTime) -> MonotonicTime {
+fn Breakable.reserved_until(self, time: MonotonicTime, at_boot: MonotonicTime) -> MonotonicTime {
   var until = at_boot
   for (heard, reply) in @heard {
     latest = @asked.last_where(
@@ -55,7 +30,7 @@ test "whatever fails, the machine is on its address only while the server has se
   given = config(Timing { tries: 1, spread: each(0, 50) }, ["alpha"])
   var lease = boot_lease(given)
   at_boot = lease.ends() else panic("alpha always gives a length")
-  with Transport = Witness {} {
+  with Transport = Breakable {} {
     simulate(() => {
       for _ in 0..2 {
         closes = Transport.closes

@@ -3,10 +3,11 @@
 import netboot { Config, Offer, Query, Reply, SentQuery, Timing, Transport }
 import sim
 import ../samples { offer_from }
-import ./lab { Overrunning, config, discovers, network, requests, server, setbacks }
+import ./lab { config, discovers, network, requests, server, setbacks }
 import ./plans {
   ImageRanks, Rank, ServerPlan, ServerPlans, Ticks, TimingPlan, config_for, rank_of, servers,
 }
+import ./transports { Blocking, Breakable, Overrunning }
 
 fn try_to_boot(given: Config, policy: readonly fn(Offer) -> Int?) -> Offer? {
   netboot.boot(given, policy).offer catch :gave_up(_) { return none }
@@ -201,30 +202,6 @@ test "the rules hold when the transport itself loses and holds up calls"
   })
 }
 
-// Passes calls on to the enclosing transport, unless the simulation fails them. It keeps its own
-// counts, since `calls` only lists those that it passes on.
-type Breakable { tries: Int = 0, failed_sends: Int = 0, closes: Int = 0 }
-
-Breakable is Transport {
-  fn send(edit self, to: netboot.Address, query: netboot.Query) -> Transport.send {
-    if query.kind == :discover { @tries += 1 }
-    if sim.should_fail("send is closed") {
-      @closes += 1
-      return :closed
-    }
-
-    if not sim.should_fail("send") { return Transport.send(to, query) }
-    @failed_sends += 1
-    :failed
-  }
-
-  fn receive(edit self) -> Transport.receive {
-    if not sim.should_fail("receive") { return Transport.receive() }
-    @closes += 1
-    :closed
-  }
-}
-
 test "any call that fails costs one try, and a closed transport ends the attempt"
     with Transport = network([server("alpha", on_request: [:decline]), server("beta")]) {
   with Transport = Breakable {} {
@@ -235,7 +212,7 @@ test "any call that fails costs one try, and a closed transport ends the attempt
     failures = Transport.failed_sends
       + Transport.send.calls.count(call => call.result == :malformed)
       + Transport.receive.calls.count(call => call.result == :malformed)
-    expect Transport.tries == min(failures + 1, 6)
+    expect discovers(Transport.asked).size == min(failures + 1, 6)
     if Transport.closes > 0 {
       expect Transport.closes == 1 and outcome == "the transport was closed"
     } else {
@@ -244,19 +221,7 @@ test "any call that fails costs one try, and a closed transport ends the attempt
   }
 }
 
-// Has something to deliver every millisecond, for ever.
-type Flood { noise: Transport.receive }
-
-Flood is Transport {
-  fn send(self, _to: netboot.Address, _query: netboot.Query) -> Transport.send { :sent }
-
-  fn receive(self) -> Transport.receive {
-    Sim.delay(1)
-    @noise
-  }
-}
-
-test "a flood of other traffic doesn't hold the window open" {
+test "a flood of other traffic doesn't hold the window open" with Transport = network([]) {
   stray = Reply {
     transaction: netboot.TransactionId { attempt: "other", number: 1 },
     kind: :offer,
@@ -264,7 +229,7 @@ test "a flood of other traffic doesn't hold the window open" {
   }
 
   start = Clock.monotonic()
-  with Transport = Flood { noise: each(:received(stray), :unreadable) } {
+  with Transport = Blocking { time: 1ms, outcome: each(:received(stray), :unreadable) } {
     expect setbacks(config(Timing { tries: 1 }), _ => 0) == [:no_offers]
   }
 

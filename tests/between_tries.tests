@@ -4,9 +4,8 @@
 import netboot { Reply, Timing, TransactionId, Transport }
 import sim
 import tasks
-import ./lab {
-  Refusing, boot_lease, config, keep_until, network, only_alpha, renewals, server, to_at,
-}
+import ./lab { boot_lease, config, keep_until, network, only_alpha, renewals, server, to_at }
+import ./transports { Blocking, Hiccup, Refusing }
 
 test "a decline between two tries ends the lease when it comes"
     with Transport = only_alpha([:delay(2500ms)]) {
@@ -78,21 +77,6 @@ test "a confirmation between two tries can shorten the lease"
   expect renewals(Transport.sent) == to_at("all", [1801, 1806, 1809])
 }
 
-// The first receive that's waiting at this time, or that starts after it, has this outcome.
-type Hiccup { time: MonotonicTime?, outcome: Transport.receive }
-
-Hiccup is Transport {
-  fn receive(edit self) -> Transport.receive {
-    time = @time else return Transport.receive()
-    outcome = tasks.limit_waits(time - Clock.monotonic(), () => Transport.receive())
-    if outcome is :received(_) or Clock.monotonic() < time { return outcome }
-    @time = none
-    @outcome
-  }
-
-  forward send
-}
-
 test "other messages and failed calls in a delay don't move the next try"
     with Transport = only_alpha([:drop]) {
   sim.set_max_delay(0ms)
@@ -153,20 +137,12 @@ test "a verdict counts even if other work held up the client until the next try 
   expect lease.ends() == start + 36_250ms and renewals(Transport.sent) == to_at("all", [31])
 }
 
-type Deaf {}
-
-Deaf is Transport {
-  fn receive(self) -> Transport.receive { :malformed }
-
-  forward send
-}
-
 test "if every receive fails at once, the tries are just their delays apart"
     with Transport = only_alpha([:answer]) {
   sim.set_max_delay(0ms)
   start = Clock.monotonic()
   var lease = boot_lease()
-  with Transport = Deaf {} { expect lease.keep() fails :ran_out }
+  with Transport = Blocking { time: 0s, outcome: :malformed } { expect lease.keep() fails :ran_out }
   expect Clock.monotonic() == start + 61s
   expect renewals(Transport.sent) == to_at("all", [31, 32, 34, 38, 46])
 }
@@ -181,18 +157,6 @@ test "the client doesn't listen past a try's expiry, even for a closed transport
   }
 
   expect Clock.monotonic() == start + 53s
-}
-
-// Each receive takes this long, whatever its time limit, and then has this outcome.
-data Blocking { time: Duration, outcome: Transport.receive }
-
-Blocking is Transport {
-  fn receive(self) -> Transport.receive {
-    _ = tasks.uncanceled(forever, () => tasks.sleep(@time))
-    @outcome
-  }
-
-  forward send
 }
 
 test "a flood that never lets up holds a retry back by a millisecond at most"

@@ -1,13 +1,12 @@
 // The program in README.md, with other work. Unless a test says otherwise, its lease is from 1s to
 // 61s after `start`. test/example.sh checks that README.md and the demo do what this one does.
 
-import netboot { KeepError, Offer, Timing, Transport }
+import netboot { KeepError, Offer, QueryKind, Timing, Transport }
 import sim
 import tasks
 import ../samples { offer_from }
-import ./lab {
-  SlowSender, boot_lease, config, network, only_alpha, releases, renewals, server, to_at,
-}
+import ./lab { boot_lease, config, network, only_alpha, releases, renewals, server, to_at }
+import ./transports { FaultySender }
 
 fn run_machine(work: concurrent fn(Offer), timing: Timing = Timing {}) {
   var lease = boot_lease(config(timing))
@@ -90,7 +89,7 @@ test "a program's stuck release is cut short after ten seconds, whatever its lif
     with Transport = network([server("alpha", leases: [none])]) {
   sim.set_max_delay(0ms)
   start = Clock.monotonic()
-  with Transport = SlowSender { kind: :release(offer_from("alpha")), time: forever } {
+  with Transport = FaultySender { kinds: [:release(offer_from("alpha"))], fault: :slow(forever) } {
     expect tasks.limit_waits(3s, () => run_machine(_ => stop_slowly(6s), Timing {
       lifetime: each(10s, forever),
     })) fails netboot.GiveBackError.send_failed
@@ -111,18 +110,6 @@ fn Work.run(self) {
   _ = tasks.uncanceled(forever, () => tasks.sleep(1s * @stopping))
 }
 
-// Passes calls on to the enclosing transport, but may say that it's closed after a renewal.
-data Closing { is_closing: Bool }
-
-Closing is Transport {
-  fn send(self, to: netboot.Address, query: netboot.Query) -> Transport.send {
-    outcome = Transport.send(to, query)
-    if @is_closing and query.kind is :renew(_) { :closed } else { outcome }
-  }
-
-  forward receive
-}
-
 test "whatever its work and deadline, a program gives its lease back or says why it couldn't" (
   work: Work,
   deadline: Seconds?,
@@ -138,7 +125,8 @@ test "whatever its work and deadline, a program gives its lease back or says why
 
   with Transport = only_alpha([action]) {
     limit = deadline.map(seconds => 1500ms + 1s * seconds) else forever
-    told: Text = with Transport = Closing { is_closing: fate == :closed } {
+    kinds: List<QueryKind> = if fate == :closed { [:renew(offer_from("alpha"))] } else { [] }
+    told: Text = with Transport = FaultySender { kinds, fault: :closed } {
       {
         tasks.limit_waits(limit, () => run_machine(_ => work.run()))
         "done"

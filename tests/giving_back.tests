@@ -6,9 +6,9 @@ import sim
 import tasks
 import ../samples { offer_from }
 import ./lab {
-  SlowSender, address, boot_lease, config, keep_until, network, only_alpha, releases, renewals,
-  server, to_at,
+  address, boot_lease, config, keep_until, network, only_alpha, releases, renewals, server, to_at,
 }
+import ./transports { FaultySender }
 
 test "a lease is given back by one release, and is then over"
     with Transport = network([server("alpha", leases: [60], on_request: [:delay(1500ms)])]) {
@@ -114,7 +114,7 @@ test "a release that's stuck is interrupted at the expiry or the lease's end, wh
   with Transport = network([server("alpha", leases: [seconds])]) {
     var lease = boot_lease()
     booted = Clock.monotonic()
-    with Transport = SlowSender { kind: :release(lease.offer), time: forever } {
+    with Transport = FaultySender { kinds: [:release(lease.offer)], fault: :slow(forever) } {
       expect lease.give_back() fails :send_failed
     }
 
@@ -138,7 +138,7 @@ test "a stuck release holds up a canceled task for five seconds"
   sim.set_max_delay(0ms)
   var lease = boot_lease()
   booted = Clock.monotonic()
-  with Transport = SlowSender { kind: :release(lease.offer), time: forever } {
+  with Transport = FaultySender { kinds: [:release(lease.offer)], fault: :slow(forever) } {
     expect tasks.limit_waits(1s, () => lease.give_back()) fails :send_failed
   }
 

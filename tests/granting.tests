@@ -4,9 +4,8 @@ import netboot { ScriptedServer, Timing, Transport }
 import sim
 import tasks
 import ../samples { offer_from }
-import ./lab {
-  SlowSender, boot_lease, config, network, only_alpha, server, servers_asked, setbacks,
-}
+import ./lab { boot_lease, config, network, only_alpha, server, servers_asked, setbacks }
+import ./transports { FaultySender }
 
 test "a lease runs from the request, and is over at the very instant that it ends"
     with Transport = network([server("alpha", leases: [60], on_request: [:delay(1500ms)])]) {
@@ -26,7 +25,7 @@ test "a lease runs from the request, and is over at the very instant that it end
 test "the time that a slow send takes is part of the lease" with Transport = only_alpha([:answer]) {
   sim.set_max_delay(0ms)
   start = Clock.monotonic()
-  with Transport = SlowSender { kind: :request(offer_from("alpha")), time: 5s } {
+  with Transport = FaultySender { kinds: [:request(offer_from("alpha"))], fault: :slow(5s) } {
     expect boot_lease().ends() == start + 61s
   }
 }

@@ -3,6 +3,7 @@ import sim
 import tasks
 import ../samples { offer_from }
 import ./lab { address, boot, config, discovers, network, server, servers_asked, setbacks }
+import ./transports { Closing }
 
 test "the best offer is requested once the window closes"
     with Transport = network([server("beta"), server("alpha")]) {
@@ -55,19 +56,6 @@ test "an unreadable message is skipped" with Transport = network([server("alpha"
 test "a closed transport ends the attempt" with Transport = network([server("alpha")]) {
   Transport.receive.answer_next(:closed)
   expect boot() fails :transport_closed
-}
-
-// Passes calls on to the enclosing transport until this time, and is closed from then on.
-type Closing { at: MonotonicTime }
-
-Closing is Transport {
-  fn send(self, to: netboot.Address, query: netboot.Query) -> Transport.send {
-    if Clock.monotonic() < @at { Transport.send(to, query) } else { :closed }
-  }
-
-  fn receive(self) -> Transport.receive {
-    if Clock.monotonic() < @at { Transport.receive() } else { :closed }
-  }
 }
 
 test "a transport that closes during a retry's delay ends the attempt at the next try"

@@ -5,9 +5,9 @@ import netboot { Transport }
 import sim
 import tasks
 import ./lab {
-  Refusing, SlowSender, Turn, boot_lease, config, keep_in_turns, keep_until, network, only_alpha,
-  renewals, server, to_at,
+  Turn, boot_lease, config, keep_in_turns, keep_until, network, only_alpha, renewals, server, to_at,
 }
+import ./transports { FaultySender, Refusing }
 
 test "a lease that's kept for each short job is renewed by one query each time"
     with Transport = only_alpha([:delay(50ms)]) {
@@ -98,7 +98,7 @@ test "a send that a cancel interrupts is a try, since it may have gone out"
   sim.set_max_delay(0ms)
   start = Clock.monotonic()
   var lease = boot_lease()
-  with Transport = SlowSender { kind: :renew(lease.offer), time: 5s } {
+  with Transport = FaultySender { kinds: [:renew(lease.offer)], fault: :slow(5s) } {
     expect keep_in_turns(edit lease, [Turn { length: 2s }], start + 100s) == :ran_out
   }
 

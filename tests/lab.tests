@@ -2,9 +2,8 @@
 
 import netboot {
   Action, Address, Config, FakeNetwork, KeepError, Lease, LeaseLengths, Offer, Preferences,
-  ScriptedServer, SentQuery, Setback, Timing, TransactionId, Transport,
+  ScriptedServer, SentQuery, Setback, Timing, TransactionId,
 }
-import sim
 import tasks
 import ../samples { offer_from }
 
@@ -126,54 +125,4 @@ pub fn setbacks(given: Config, policy: readonly fn(Offer) -> Int?) -> List<Setba
   }
 
   panic("it booted from {lease.offer.server}")
-}
-
-// Passes calls on to the enclosing transport. A receive waits up to this long for a reply, whatever
-// its time limit.
-pub data Overrunning { time: Duration }
-
-pub Overrunning is Transport {
-  fn receive(self) -> Transport.receive { tasks.uncanceled(@time, () => Transport.receive()) }
-
-  forward send
-}
-
-// Passes each query on to the enclosing transport. Sending one of this kind then takes this long.
-pub data SlowSender { kind: netboot.QueryKind, time: Duration }
-
-pub SlowSender is Transport {
-  fn send(self, to: Address, query: netboot.Query) -> Transport.send {
-    outcome = Transport.send(to, query)
-    if query.kind == @kind and tasks.sleep(@time) != :woke { :canceled } else { outcome }
-  }
-
-  forward receive
-}
-
-// Blocks for this long before it hands over a reply of this kind, and can't be interrupted
-// meanwhile.
-pub data HoldingBack { kind: netboot.ReplyKind, time: Duration }
-
-pub HoldingBack is Transport {
-  fn receive(self) -> Transport.receive {
-    outcome = Transport.receive()
-    if outcome is :received(reply) and reply.kind == @kind { sim.block_core(@time) }
-    outcome
-  }
-
-  forward send
-}
-
-// Turns each confirmation for one of these transactions into a decline, so that one can come late.
-pub data Refusing { numbers: List<Int> }
-
-pub Refusing is Transport {
-  fn receive(self) -> Transport.receive {
-    outcome = Transport.receive()
-    :received(reply) = outcome else return outcome
-    if reply.kind != :confirm or not @numbers.has(reply.transaction.number) { return outcome }
-    :received(netboot.Reply { ..reply, kind: :decline })
-  }
-
-  forward send
 }

@@ -6,10 +6,9 @@ import sim
 import tasks
 import ../samples { offer_from }
 import ./lab {
-  HoldingBack, SlowSender, address, boot_lease, config, keep_until, network, only_alpha, renewals,
-  server, to_at,
+  address, boot_lease, config, keep_until, network, only_alpha, renewals, server, to_at,
 }
-import ./transports { FaultySender }
+import ./transports { FaultySender, HoldingBack }
 
 test "a reply about another offer or transaction neither renews a lease nor ends it"
     with Transport = only_alpha([:drop]) {
@@ -88,7 +87,7 @@ test "a stuck send is interrupted at each expiry, and at the lease's end"
   sim.set_max_delay(0ms)
   start = Clock.monotonic()
   var lease = boot_lease()
-  with Transport = SlowSender { kind: :renew(lease.offer), time: forever } {
+  with Transport = FaultySender { kinds: [:renew(lease.offer)], fault: :slow(forever) } {
     expect lease.keep() fails :ran_out
   }
 
@@ -100,7 +99,7 @@ test "a renewed lease runs from before a slow send" with Transport = only_alpha(
   sim.set_max_delay(0ms)
   start = Clock.monotonic()
   var lease = boot_lease()
-  with Transport = SlowSender { kind: :renew(lease.offer), time: 5s } {
+  with Transport = FaultySender { kinds: [:renew(lease.offer)], fault: :slow(5s) } {
     expect keep_until(edit lease, start + 40s) == :canceled
   }
 

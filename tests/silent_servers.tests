@@ -3,7 +3,8 @@
 import netboot { Action, Offer, Preferences, ScriptedServer, SentQuery, Timing, Transport }
 import sim
 import ../samples { offer_from }
-import ./lab { HoldingBack, config, network, requests, server, setbacks }
+import ./lab { config, network, requests, server, setbacks }
+import ./transports { HoldingBack }
 
 const one_try = Timing { tries: 1 }
 const preferences = Preferences { servers: ["alpha", "beta"], versions: ["1", "2", "3", "4", "5"] }

@@ -1,11 +1,8 @@
-import netboot { Address, Query, QueryKind, Timing, Transport }
+import netboot { QueryKind, Timing, Transport }
 import sim
-import tasks
 import ../samples { offer_from }
-import ./lab {
-  HoldingBack, Overrunning, SlowSender, boot, config, discovers, network, server, servers_asked,
-  setbacks,
-}
+import ./lab { boot, config, discovers, network, server, servers_asked, setbacks }
+import ./transports { FaultySender, HoldingBack, Overrunning }
 
 test "an offer counts only if it comes within the window" {
   sim.set_max_delay(0ms)
@@ -79,7 +76,7 @@ test "a send that never returns is interrupted at the expiry"
   sim.set_max_delay(0ms)
   start = Clock.monotonic()
   kind = each(QueryKind.discover, :request(offer_from("alpha")))
-  with Transport = SlowSender { kind, time: forever } {
+  with Transport = FaultySender { kinds: [kind], fault: :slow(forever) } {
     expect setbacks(config(Timing { tries: 2 }), _ => 0) == [:expired, :expired]
   }
 
@@ -90,26 +87,20 @@ test "a send that never returns is interrupted at the expiry"
 test "a send may take any time short of the expiry" with Transport = network([server("alpha")]) {
   sim.set_max_delay(0ms)
   kind = each(QueryKind.discover, :request(offer_from("alpha")))
-  with Transport = SlowSender { kind, time: 8999ms } { expect boot() == offer_from("alpha") }
-  expect Transport.sent.size == 2
-}
-
-// Passes each query on to the enclosing transport, but says that it timed out.
-type UnsureSender {}
-
-UnsureSender is Transport {
-  fn send(self, to: Address, query: Query) -> Transport.send {
-    _ = Transport.send(to, query)
-    _ = tasks.sleep(100ms)
-    :timed_out
+  with Transport = FaultySender { kinds: [kind], fault: :slow(8999ms) } {
+    expect boot() == offer_from("alpha")
   }
 
-  forward receive
+  expect Transport.sent.size == 2
 }
 
 test "a send that times out by itself may have gone out, so its reply is awaited"
     with Transport = network([server("alpha")]) {
-  with Transport = UnsureSender {} { expect boot() == offer_from("alpha") }
+  kinds: List<QueryKind> = [:discover, :request(offer_from("alpha"))]
+  with Transport = FaultySender { kinds, fault: :timed_out(100ms) } {
+    expect boot() == offer_from("alpha")
+  }
+
   expect Transport.sent.size == 2
 }
 
@@ -117,7 +108,7 @@ test "a slow discover doesn't keep the window open past the expiry"
     with Transport = network([server("alpha")]) {
   sim.set_max_delay(0ms)
   start = Clock.monotonic()
-  with Transport = SlowSender { kind: :discover, time: 9500ms } {
+  with Transport = FaultySender { kinds: [:discover], fault: :slow(9500ms) } {
     expect setbacks(config(Timing { tries: 1 }), _ => 0) == [:expired]
   }
 
