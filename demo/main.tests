@@ -1,8 +1,9 @@
 import fake_net
 import sim
+import ../tests/lab { use_exact_times }
 
 test "a socket whose sends say that it's closed ends the attempt at the first one" with fake_net {
-  sim.set_max_delay(0ms)
+  use_exact_times()
   socket = net.listen_udp(loopback, 0)
   start = Clock.monotonic()
 
@@ -14,7 +15,7 @@ test "a socket whose sends say that it's closed ends the attempt at the first on
 }
 
 test "the demo fails if its lease runs out while its work is held up" with fake_net {
-  sim.set_max_delay(0ms)
+  use_exact_times()
   server_socket = net.listen_udp(loopback, 6700)
   socket = net.listen_udp(loopback, 0)
   tasks.cancel_when(

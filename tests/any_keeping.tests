@@ -2,8 +2,7 @@
 // judged from the server's side, by when its queries went out and when the answers arrived.
 
 import netboot { Action, KeepError, Timing, Transport }
-import sim
-import ./lab { Turn, boot_lease, config, keep_in_turns, network, renewals, server }
+import ./lab { Turn, boot_lease, config, exact_start, keep_in_turns, network, renewals, server }
 import ./plans { ShortLease, Ticks, TimingPlan }
 import ./transports { Refusing }
 
@@ -40,8 +39,7 @@ fn live(answers: [Answer], timing: Timing, turns: [Turn] = []) -> Life {
     }
   }
 
-  sim.set_max_delay(0ms)
-  start = Clock.monotonic()
+  start = exact_start()
   with Transport = network([server("alpha", leases: lengths, on_renew: on_renew + [Action.drop])]) {
     var lease = boot_lease(config(timing))
     told = with Transport = Refusing { numbers: refused } { keep_in_turns(edit lease, turns) }

@@ -3,7 +3,7 @@
 import netboot { Config, Offer, Query, Reply, SentQuery, Timing, Transport }
 import sim
 import ../samples { offer_from }
-import ./lab { config, discovers, network, requests, server, setbacks }
+import ./lab { config, discovers, network, requests, server, setbacks, use_exact_times }
 import ./plans {
   ImageRanks, Rank, ServerPlan, ServerPlans, Ticks, TimingPlan, config_for, rank_of, servers,
 }
@@ -28,7 +28,7 @@ fn silent_before(sent: [SentQuery], request: Query, wait: Duration) -> List<Text
 }
 
 test "the rules hold whatever the servers do" (plans: ServerPlans, timing_plan: TimingPlan) {
-  sim.set_max_delay(0ms)
+  use_exact_times()
   given = config_for(plans, timing_plan.timing())
   with Transport = network(servers(plans)) {
     booted = try_to_boot(given, offer => rank_of(plans, offer))
@@ -107,7 +107,7 @@ test "each silent server costs a healthy one a single wait, however many images 
     + [ServerPlan { on_discover: [:answer], on_request: [:answer], ranks: [2], is_fallback: false }]
   timing = timing_plan.timing()
   has_time = timing.offer_window + timing.confirmation_wait * silent.size < timing.lifetime
-  sim.set_max_delay(0ms)
+  use_exact_times()
   with Transport = network(servers(plans)) {
     expect try_to_boot(config(timing), offer => rank_of(plans, offer))
       == if has_time { offer_from("{silent.size}", "0") } else { none }
@@ -125,7 +125,7 @@ test "among healthy servers, the first of the images ranked best wins" (images: 
   offers = servers(plans).flat_map(each => each.offers)
   ranks = images.flat_map(each => each)
   winner = ranks.find(0) else ranks.find(1) else ranks.find(2)
-  sim.set_max_delay(0ms)
+  use_exact_times()
   with Transport = network(servers(plans)) {
     expect try_to_boot(config(), offer => rank_of(plans, offer)) == winner.map(at => offers[at])
   }
@@ -146,7 +146,7 @@ test "the best offer from within the window wins, however late the transport ret
   in_time = List.filled_by(plans.size, at => at).filter(at => arrivals[at].0 < window)
   winner = in_time.sorted_by(at => (arrivals[at].1, arrivals[at].0)).first()
   timing = Timing { offer_window: 500ms * window, lifetime: 1m, tries: 1 }
-  sim.set_max_delay(0ms)
+  use_exact_times()
   with Transport = network(servers(plans)) {
     with Transport = Overrunning { time: 500ms * overrun } {
       expect try_to_boot(config(timing), offer => rank_of(plans, offer))
@@ -167,7 +167,7 @@ test "if every request is declined, each allowed image is requested, best first"
 
   offers = servers(plans).flat_map(each => each.offers)
   in_order = [0, 1, 2].flat_map(rank => offers.filter(offer => rank_of(plans, offer) == rank))
-  sim.set_max_delay(0ms)
+  use_exact_times()
   with Transport = network(servers(plans)) {
     expect try_to_boot(config(Timing { tries: 1 }), offer => rank_of(plans, offer)) is none
     transaction = Transport.sent[0].query.transaction

@@ -4,13 +4,15 @@
 import netboot { Reply, Timing, TransactionId, Transport }
 import sim
 import tasks
-import ./lab { boot_lease, config, keep_until, network, only_alpha, renewals, server, to_at }
+import ./lab {
+  boot_lease, config, exact_start, keep_until, network, only_alpha, renewals, server, to_at,
+  use_exact_times,
+}
 import ./transports { Blocking, Hiccup, Refusing }
 
 test "a decline between two tries ends the lease when it comes"
     with Transport = only_alpha([:delay(2500ms)]) {
-  sim.set_max_delay(0ms)
-  start = Clock.monotonic()
+  start = exact_start()
   var lease = boot_lease()
   with Transport = Refusing { numbers: [2, 3, 4, 5, 6] } { expect lease.keep() fails :declined }
   expect Clock.monotonic() == start + 33_500ms and lease.ends() == start + 33_500ms
@@ -21,8 +23,7 @@ test "a decline between two tries ends the lease when it comes"
 
 test "a verdict is ignored once the next try has begun"
     with Transport = only_alpha([:delay(3500ms), :drop]) {
-  sim.set_max_delay(0ms)
-  start = Clock.monotonic()
+  start = exact_start()
   var lease = boot_lease()
   with Transport = Refusing { numbers: each([2], []) } { expect lease.keep() fails :ran_out }
   expect Clock.monotonic() == start + 61s
@@ -30,8 +31,7 @@ test "a verdict is ignored once the next try has begun"
 }
 
 test "in a long delay, a verdict counts until its transaction expires" {
-  sim.set_max_delay(0ms)
-  start = Clock.monotonic()
+  start = exact_start()
   (late, refused, reason, end, times): (
     Duration,
     List<Int>,
@@ -58,8 +58,7 @@ test "in a long delay, a verdict counts until its transaction expires" {
 
 test "a server that always confirms between two tries keeps the lease going"
     with Transport = only_alpha([:delay(2500ms)]) {
-  sim.set_max_delay(0ms)
-  start = Clock.monotonic()
+  start = exact_start()
   var lease = boot_lease()
   expect keep_until(edit lease, start + 100s) == :canceled
   expect lease.is_held() and lease.ends() == start + 151s
@@ -69,8 +68,7 @@ test "a server that always confirms between two tries keeps the lease going"
 test "a confirmation between two tries can shorten the lease"
     with Transport =
       network([server("alpha", leases: [3600, 10], on_renew: [:delay(2500ms), :drop])]) {
-  sim.set_max_delay(0ms)
-  start = Clock.monotonic()
+  start = exact_start()
   var lease = boot_lease()
   expect lease.keep() fails :ran_out
   expect Clock.monotonic() == start + 1811s
@@ -79,8 +77,7 @@ test "a confirmation between two tries can shorten the lease"
 
 test "other messages and failed calls in a delay don't move the next try"
     with Transport = only_alpha([:drop]) {
-  sim.set_max_delay(0ms)
-  start = Clock.monotonic()
+  start = exact_start()
   var lease = boot_lease()
   transaction = TransactionId { attempt: "other", number: 2 }
   Transport.inject(Reply { transaction, kind: :decline, offer: lease.offer }, 32_500ms)
@@ -93,8 +90,7 @@ test "other messages and failed calls in a delay don't move the next try"
 }
 
 test "a decline counts after a failed call, in the wait or in the delay" {
-  sim.set_max_delay(0ms)
-  start = Clock.monotonic()
+  start = exact_start()
   with Transport = only_alpha([:delay(2500ms)]) {
     var lease = boot_lease()
     with Transport = Refusing { numbers: [2] } {
@@ -108,8 +104,7 @@ test "a decline counts after a failed call, in the wait or in the delay" {
 }
 
 test "a transport that closes in a delay is reported at once" with Transport = only_alpha([:drop]) {
-  sim.set_max_delay(0ms)
-  start = Clock.monotonic()
+  start = exact_start()
   var lease = boot_lease()
   with Transport = Hiccup { time: start + 33_500ms, outcome: :closed } {
     expect lease.keep() fails :transport_closed
@@ -120,8 +115,7 @@ test "a transport that closes in a delay is reported at once" with Transport = o
 
 test "a verdict counts even if other work held up the client until the next try was due"
     with Transport = only_alpha([:delay(2500ms), :drop]) {
-  sim.set_max_delay(0ms)
-  start = Clock.monotonic()
+  start = exact_start()
   var lease = boot_lease()
   with Transport = Refusing { numbers: [2] } {
     expect tasks.cancel_when(
@@ -139,8 +133,7 @@ test "a verdict counts even if other work held up the client until the next try 
 
 test "if every receive fails at once, the tries are just their delays apart"
     with Transport = only_alpha([:answer]) {
-  sim.set_max_delay(0ms)
-  start = Clock.monotonic()
+  start = exact_start()
   var lease = boot_lease()
   with Transport = Blocking { time: 0s, outcome: :malformed } { expect lease.keep() fails :ran_out }
   expect Clock.monotonic() == start + 61s
@@ -149,8 +142,7 @@ test "if every receive fails at once, the tries are just their delays apart"
 
 test "the client doesn't listen past a try's expiry, even for a closed transport"
     with Transport = only_alpha([:drop]) {
-  sim.set_max_delay(0ms)
-  start = Clock.monotonic()
+  start = exact_start()
   var lease = boot_lease(config(Timing { first_delay: 20s }))
   with Transport = Hiccup { time: start + 45s, outcome: :closed } {
     expect lease.keep() fails :transport_closed
@@ -161,7 +153,7 @@ test "the client doesn't listen past a try's expiry, even for a closed transport
 
 test "a flood that never lets up holds a retry back by a millisecond at most"
     with Transport = only_alpha([:drop]) {
-  sim.set_max_delay(0ms)
+  use_exact_times()
   var lease = boot_lease()
   with Transport = Blocking { time: 1ms, outcome: :unreadable } {
     expect lease.keep() fails :ran_out
@@ -183,8 +175,7 @@ test "a closed transport is reported even if the lease has run out by then"
 
 test "a failed receive in a delay doesn't hold up a decline that comes just after it"
     with Transport = only_alpha([:delay(2500ms)]) {
-  sim.set_max_delay(0ms)
-  start = Clock.monotonic()
+  start = exact_start()
   var lease = boot_lease()
   with Transport = Refusing { numbers: [2] } {
     with Transport = Hiccup { time: start + 33_498ms, outcome: :malformed } {
@@ -197,8 +188,7 @@ test "a failed receive in a delay doesn't hold up a decline that comes just afte
 
 test "after a closed transport, a renewal starts from its first address and its first delay"
     with Transport = only_alpha([:drop]) {
-  sim.set_max_delay(0ms)
-  start = Clock.monotonic()
+  start = exact_start()
   var lease = boot_lease(config(Timing { tries: 1 }, ["beta", "gamma"]))
   with Transport = Hiccup { time: start + 35s, outcome: :closed } {
     expect lease.keep() fails :transport_closed

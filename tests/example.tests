@@ -5,7 +5,9 @@ import netboot { KeepError, Offer, QueryKind, Timing, Transport }
 import sim
 import tasks
 import ../samples { offer_from }
-import ./lab { boot_lease, config, network, only_alpha, releases, renewals, server, to_at }
+import ./lab {
+  boot_lease, config, exact_start, network, only_alpha, releases, renewals, server, to_at,
+}
 import ./transports { FaultySender }
 
 fn run_machine(work: concurrent fn(Offer), timing: Timing = Timing {}) {
@@ -37,8 +39,7 @@ fn stop_slowly(time: Duration) {
 
 test "a program works while it keeps its lease, and then gives it back"
     with Transport = only_alpha([:answer]) {
-  sim.set_max_delay(0ms)
-  start = Clock.monotonic()
+  start = exact_start()
   run_machine(_ => { _ = tasks.sleep(100s) })
   expect renewals(Transport.sent) == to_at("all", [31, 61, 91])
   expect Transport.sent.last()?.query.kind == :release(offer_from("alpha"))
@@ -46,24 +47,21 @@ test "a program works while it keeps its lease, and then gives it back"
 }
 
 test "a program's work stops when its lease is lost" with Transport = only_alpha([:answer, :drop]) {
-  sim.set_max_delay(0ms)
-  start = Clock.monotonic()
+  start = exact_start()
   expect run_machine(_ => { _ = tasks.sleep(100s) }) fails netboot.KeepError.ran_out
   expect Clock.monotonic() == start + 91s
 }
 
 test "a program fails if its work's last step outlasts the lease"
     with Transport = only_alpha([:answer]) {
-  sim.set_max_delay(0ms)
-  start = Clock.monotonic()
+  start = exact_start()
   expect run_machine(_ => end_without_waiting(100s)) fails KeepError.ran_out
   expect Clock.monotonic() == start + 102s and Transport.sent.size == 2
 }
 
 test "a program succeeds if its work's last step only holds up a renewal"
     with Transport = only_alpha([:answer]) {
-  sim.set_max_delay(0ms)
-  start = Clock.monotonic()
+  start = exact_start()
   run_machine(_ => end_without_waiting(50s))
   expect releases(Transport.sent).map(each => each.time) == [start + 52s]
   expect Transport.sent.size == 3
@@ -71,24 +69,21 @@ test "a program succeeds if its work's last step only holds up a renewal"
 
 test "a program fails if its canceled work takes until after the lease's end to stop"
     with Transport = only_alpha([:answer]) {
-  sim.set_max_delay(0ms)
-  start = Clock.monotonic()
+  start = exact_start()
   expect tasks.limit_waits(3s, () => run_machine(_ => stop_slowly(72s))) fails KeepError.ran_out
   expect Clock.monotonic() == start + 75s and Transport.sent.size == 2
 }
 
 test "a program gives its lease back when its canceled work has taken long to stop"
     with Transport = only_alpha([:answer]) {
-  sim.set_max_delay(0ms)
-  start = Clock.monotonic()
+  start = exact_start()
   expect tasks.limit_waits(3s, () => run_machine(_ => stop_slowly(6s))) succeeds
   expect releases(Transport.sent).map(each => each.time) == [start + 9s]
 }
 
 test "a program's stuck release is cut short after ten seconds, whatever its lifetime"
     with Transport = network([server("alpha", leases: [none])]) {
-  sim.set_max_delay(0ms)
-  start = Clock.monotonic()
+  start = exact_start()
   with Transport = FaultySender { kinds: [:release(offer_from("alpha"))], fault: :slow(forever) } {
     expect tasks.limit_waits(3s, () => run_machine(_ => stop_slowly(6s), Timing {
       lifetime: each(10s, forever),
@@ -115,8 +110,7 @@ test "whatever its work and deadline, a program gives its lease back or says why
   deadline: Seconds?,
   fate: Renewals,
 ) {
-  sim.set_max_delay(0ms)
-  start = Clock.monotonic()
+  start = exact_start()
   action: netboot.Action = match fate {
     :confirmed => :answer
     :dropped | :closed => :drop

@@ -2,18 +2,17 @@
 
 import json
 import netboot { Query, Reply, SentQuery, Timing, TransactionId, Transport }
-import sim
 import tasks
 import ../samples { offer_from }
 import ./lab {
-  address, boot_lease, config, keep_until, network, only_alpha, releases, renewals, server, to_at,
+  address, boot_lease, config, exact_start, keep_until, network, only_alpha, releases, renewals,
+  server, to_at, use_exact_times,
 }
 import ./transports { FaultySender }
 
 test "a lease is given back by one release, and is then over"
     with Transport = network([server("alpha", leases: [60], on_request: [:delay(1500ms)])]) {
-  sim.set_max_delay(0ms)
-  start = Clock.monotonic()
+  start = exact_start()
   var lease = boot_lease()
   expect keep_until(edit lease, start + 70s) == :canceled
 
@@ -30,8 +29,7 @@ test "a lease is given back by one release, and is then over"
 
 test "the release goes to the address where the lease was last confirmed"
     with Transport = only_alpha([:drop, :answer, :drop]) {
-  sim.set_max_delay(0ms)
-  start = Clock.monotonic()
+  start = exact_start()
   var lease = boot_lease(config(Timing { tries: 1 }, ["alpha", "beta"]))
   expect keep_until(edit lease, start + 68s) == :canceled
   expect renewals(Transport.sent)
@@ -59,7 +57,7 @@ test "a lease that was lost isn't given back, and keeps its reason" {
 
 test "a lease that nobody kept is given back only before the instant that it ends"
     with Transport = only_alpha([:answer]) {
-  sim.set_max_delay(0ms)
+  use_exact_times()
   (idle, count) = each((59_999ms, 1), (60s, 0))
   var lease = boot_lease()
   _ = tasks.sleep(idle)
@@ -86,8 +84,7 @@ OldJson is Transport {
 
 test "an old server's endless lease is over even if the transport is closed on its release"
     with Transport = only_alpha([:answer]) {
-  sim.set_max_delay(0ms)
-  start = Clock.monotonic()
+  start = exact_start()
   var lease = with Transport = OldJson {} { boot_lease() }
   expect Clock.monotonic() == start + 1s and lease.ends() is none
   expect keep_until(edit lease, start + 500s) == :canceled
@@ -109,7 +106,7 @@ test "a release that fails is reported and isn't retried" with Transport = only_
 }
 
 test "a release that's stuck is interrupted at the expiry or the lease's end, whichever is first" {
-  sim.set_max_delay(0ms)
+  use_exact_times()
   (seconds, wait): (netboot.LeaseSeconds?, Duration) = each((none, 10s), (60, 10s), (4, 4s))
   with Transport = network([server("alpha", leases: [seconds])]) {
     var lease = boot_lease()
@@ -135,7 +132,7 @@ test "a task that has been canceled can still give its lease back"
 
 test "a stuck release holds up a canceled task for five seconds"
     with Transport = only_alpha([:answer]) {
-  sim.set_max_delay(0ms)
+  use_exact_times()
   var lease = boot_lease()
   booted = Clock.monotonic()
   with Transport = FaultySender { kinds: [:release(lease.offer)], fault: :slow(forever) } {
@@ -147,8 +144,7 @@ test "a stuck release holds up a canceled task for five seconds"
 
 test "transactions are numbered on through many renewals and the release"
     with Transport = only_alpha([:answer]) {
-  sim.set_max_delay(0ms)
-  start = Clock.monotonic()
+  start = exact_start()
   var lease = boot_lease()
   expect keep_until(edit lease, start + 1510s) == :canceled
   lease.give_back()
@@ -164,8 +160,7 @@ test "an offer that was confirmed too late isn't released"
       server("alpha", leases: [60], on_request: [:delay(2500ms)]),
       server("beta", leases: [60]),
     ]) {
-  sim.set_max_delay(0ms)
-  start = Clock.monotonic()
+  start = exact_start()
   var lease = boot_lease()
   expect lease.offer == offer_from("beta") and Clock.monotonic() == start + 12s
   expect keep_until(edit lease, start + 20s) == :canceled

@@ -1,16 +1,16 @@
 // The lease that a boot gives.
 
 import netboot { ScriptedServer, Timing, Transport }
-import sim
 import tasks
 import ../samples { offer_from }
-import ./lab { boot_lease, config, network, only_alpha, server, servers_asked, setbacks }
+import ./lab {
+  boot_lease, config, exact_start, network, only_alpha, server, servers_asked, setbacks,
+}
 import ./transports { FaultySender }
 
 test "a lease runs from the request, and is over at the very instant that it ends"
     with Transport = network([server("alpha", leases: [60], on_request: [:delay(1500ms)])]) {
-  sim.set_max_delay(0ms)
-  start = Clock.monotonic()
+  start = exact_start()
   lease = boot_lease()
   expect lease.offer == offer_from("alpha")
   expect Clock.monotonic() == start + 2500ms
@@ -23,16 +23,14 @@ test "a lease runs from the request, and is over at the very instant that it end
 }
 
 test "the time that a slow send takes is part of the lease" with Transport = only_alpha([:answer]) {
-  sim.set_max_delay(0ms)
-  start = Clock.monotonic()
+  start = exact_start()
   with Transport = FaultySender { kinds: [:request(offer_from("alpha"))], fault: :slow(5s) } {
     expect boot_lease().ends() == start + 61s
   }
 }
 
 test "the shortest and the longest leases are granted in full" {
-  sim.set_max_delay(0ms)
-  start = Clock.monotonic()
+  start = exact_start()
   seconds: netboot.LeaseSeconds = each(1, 4_294_967_295)
   with Transport = network([server("alpha", leases: [seconds])]) {
     expect boot_lease().ends() == start + 1s + 1s * seconds
@@ -52,8 +50,7 @@ test "a lease that has ended when its confirmation is read gives way to the next
       server("alpha", leases: [1], on_request: [:delay(1500ms)]),
       server("beta", leases: [60]),
     ]) {
-  sim.set_max_delay(0ms)
-  start = Clock.monotonic()
+  start = exact_start()
   lease = boot_lease()
   expect lease.offer == offer_from("beta")
   expect lease.ends() == start + 62_500ms
@@ -79,8 +76,7 @@ test "such a confirmation doesn't make its server silent" {
 }
 
 test "a postponed offer's lease runs from its own request" {
-  sim.set_max_delay(0ms)
-  start = Clock.monotonic()
+  start = exact_start()
   offers = [offer_from("alpha", "2.0"), offer_from("alpha", "1.0")]
   with Transport = network([
     ScriptedServer { ..server("alpha", leases: [60], on_request: [:drop, :answer]), offers },

@@ -1,13 +1,15 @@
 import netboot { ScriptedServer, Timing, Transport }
-import sim
 import tasks
 import ../samples { offer_from }
-import ./lab { address, boot, config, discovers, network, server, servers_asked, setbacks }
+import ./lab {
+  address, boot, config, discovers, exact_start, network, server, servers_asked, setbacks,
+  use_exact_times,
+}
 import ./transports { Closing }
 
 test "the best offer is requested once the window closes"
     with Transport = network([server("beta"), server("alpha")]) {
-  sim.set_max_delay(0ms)
+  use_exact_times()
   expect boot() == offer_from("alpha")
 
   [discover, request] = Transport.sent[..] else panic("expected two queries")
@@ -60,8 +62,7 @@ test "a closed transport ends the attempt" with Transport = network([server("alp
 
 test "a transport that closes during a retry's delay ends the attempt at the next try"
     with Transport = network([]) {
-  sim.set_max_delay(0ms)
-  start = Clock.monotonic()
+  start = exact_start()
   with Transport = Closing { at: start + 1500ms } {
     expect boot(config(fallbacks: ["alpha", "beta"])) fails :transport_closed
   }
@@ -78,8 +79,7 @@ test "the caller's deadline ends the attempt" with Transport = network([server("
 
 test "a cancel ends the attempt at once, whatever it's waiting for"
     with Transport = network([server("alpha", on_request: [:drop])]) {
-  sim.set_max_delay(0ms)
-  start = Clock.monotonic()
+  start = exact_start()
 
   // Each try is a window of 1s and a wait of 2s, and there's a delay of 1s between the two.
   cancel_time = 250ms + 500ms * each(0..14)
@@ -100,8 +100,7 @@ test "a cancel that interrupts the policy on the last try isn't reported as givi
 
 test "a boot that's canceled while its confirmation is on the way sends nothing more"
     with Transport = network([server("alpha", leases: [60], on_request: [:delay(1s)])]) {
-  sim.set_max_delay(0ms)
-  start = Clock.monotonic()
+  start = exact_start()
   expect tasks.cancel_when(() => boot(), () => { _ = tasks.sleep(1500ms) }) fails :canceled
   expect Clock.monotonic() == start + 1500ms
 

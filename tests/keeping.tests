@@ -1,17 +1,16 @@
 // Keeping a lease. Each boot sends its first query at `start`.
 
 import netboot { Config, Query, Transport }
-import sim
 import tasks
 import ../samples { offer_from }
 import ./lab {
-  address, boot_lease, config, keep_until, network, only_alpha, renewals, server, to_at,
+  address, boot_lease, config, exact_start, keep_until, network, only_alpha, renewals, server,
+  to_at, use_exact_times,
 }
 
 test "a lease is renewed halfway through, again and again"
     with Transport = network([server("alpha", leases: [60], on_request: [:delay(1500ms)])]) {
-  sim.set_max_delay(0ms)
-  start = Clock.monotonic()
+  start = exact_start()
   var lease = boot_lease()
   expect lease.ends() == start + 61s
 
@@ -29,8 +28,7 @@ test "a lease is renewed halfway through, again and again"
 }
 
 test "a lease runs out if every confirmation of a renewal is lost, or comes at its expiry" {
-  sim.set_max_delay(0ms)
-  start = Clock.monotonic()
+  start = exact_start()
   with Transport = only_alpha([each(:drop, :delay(10s))]) {
     var lease = boot_lease()
     expect lease.keep() fails :ran_out
@@ -43,8 +41,7 @@ test "a lease runs out if every confirmation of a renewal is lost, or comes at i
 test "a renewal starts where the lease was confirmed, and goes round the other addresses"
     with Transport =
       network([server("alpha", leases: [600], on_renew: [:drop, :drop, :drop, :answer])]) {
-  sim.set_max_delay(0ms)
-  start = Clock.monotonic()
+  start = exact_start()
   var lease =
     boot_lease(Config { ..config(fallbacks: ["alpha", "beta"]), broadcast: address("unheard") })
   expect Clock.monotonic() == start + 11s
@@ -60,8 +57,7 @@ test "a renewal starts where the lease was confirmed, and goes round the other a
 }
 
 test "a decline ends the lease at once" with Transport = only_alpha([:decline, :answer]) {
-  sim.set_max_delay(0ms)
-  start = Clock.monotonic()
+  start = exact_start()
   var lease = boot_lease()
   expect lease.keep() fails :declined
   expect Clock.monotonic() == start + 31s
@@ -74,8 +70,7 @@ test "a decline ends the lease at once" with Transport = only_alpha([:decline, :
 
 test "a confirmation replaces the lease, even with a shorter or an endless one"
     with Transport = network([server("alpha", leases: [60, 10, none])]) {
-  sim.set_max_delay(0ms)
-  start = Clock.monotonic()
+  start = exact_start()
   var lease = boot_lease()
   expect keep_until(edit lease, start + 500s) == :canceled
   expect lease.is_held() and lease.ends() is none
@@ -84,8 +79,7 @@ test "a confirmation replaces the lease, even with a shorter or an endless one"
 
 test "a confirmation that comes after the lease's end doesn't bring it back"
     with Transport = network([server("alpha", leases: [2], on_renew: [:delay(1500ms)])]) {
-  sim.set_max_delay(0ms)
-  start = Clock.monotonic()
+  start = exact_start()
   var lease = boot_lease()
   expect lease.keep() fails :ran_out
   expect Clock.monotonic() == start + 3s
@@ -99,8 +93,7 @@ test "a confirmation that comes after the lease's end doesn't bring it back"
 
 test "keeping an endless lease just waits"
     with Transport = network([server("alpha", leases: [none])]) {
-  sim.set_max_delay(0ms)
-  start = Clock.monotonic()
+  start = exact_start()
   var lease = boot_lease()
   expect Clock.monotonic() == start + 1s
   calls = Transport.receive.calls.size
@@ -111,7 +104,7 @@ test "keeping an endless lease just waits"
 
 test "the longest lease is renewed halfway through too"
     with Transport = network([server("alpha", leases: [4_294_967_295], on_renew: [:decline])]) {
-  sim.set_max_delay(0ms)
+  use_exact_times()
   var lease = boot_lease()
   expect lease.keep() fails :declined
   expect renewals(Transport.sent) == [(address("all"), 1s + 2_147_483_647_500ms)]

@@ -2,17 +2,16 @@
 // after `start`, and the first renewal is at 31s, in transaction 2.
 
 import netboot { Transport }
-import sim
 import tasks
 import ./lab {
-  Turn, boot_lease, config, keep_in_turns, keep_until, network, only_alpha, renewals, server, to_at,
+  Turn, boot_lease, config, exact_start, keep_in_turns, keep_until, network, only_alpha, renewals,
+  server, to_at, use_exact_times,
 }
 import ./transports { FaultySender, Refusing }
 
 test "a lease that's kept for each short job is renewed by one query each time"
     with Transport = only_alpha([:delay(50ms)]) {
-  sim.set_max_delay(0ms)
-  start = Clock.monotonic()
+  start = exact_start()
   var lease = boot_lease()
   expect keep_in_turns(edit lease, [Turn { length: 20ms }], start + 100s) == :canceled
   expect lease.is_held() and lease.ends() == start + 151s
@@ -21,8 +20,7 @@ test "a lease that's kept for each short job is renewed by one query each time"
 
 test "a lease that's kept for each short job has its usual retries"
     with Transport = only_alpha([:drop]) {
-  sim.set_max_delay(0ms)
-  start = Clock.monotonic()
+  start = exact_start()
   var lease = boot_lease()
   expect keep_in_turns(edit lease, [Turn { length: 20ms }], start + 100s) == :ran_out
   expect Clock.monotonic() == start + 61s
@@ -30,8 +28,7 @@ test "a lease that's kept for each short job has its usual retries"
 }
 
 test "time between keepings counts, and an overdue try goes out at once" {
-  sim.set_max_delay(0ms)
-  start = Clock.monotonic()
+  start = exact_start()
   (gap, times): (Duration, List<Int>) =
     each((13s, [31, 45, 49, 55]), (4s, [31, 36, 40, 46, 56]), (1500ms, [31, 34, 38, 44, 54]))
   with Transport = only_alpha([:drop]) {
@@ -46,8 +43,7 @@ test "time between keepings counts, and an overdue try goes out at once" {
 test "the addresses go on in their order from one keeping to the next"
     with Transport =
       network([server("alpha", leases: [600], on_renew: [:drop, :drop, :drop, :answer])]) {
-  sim.set_max_delay(0ms)
-  start = Clock.monotonic()
+  start = exact_start()
   var lease = boot_lease(config(fallbacks: ["alpha"]))
   expect keep_in_turns(edit lease, [Turn { length: 700ms }], start + 400s) == :canceled
   expect renewals(Transport.sent) == to_at("all", [301, 304, 308]) + to_at("alpha", [314])
@@ -55,8 +51,7 @@ test "the addresses go on in their order from one keeping to the next"
 }
 
 test "a confirmation that came between keepings counts until its transaction expires" {
-  sim.set_max_delay(0ms)
-  start = Clock.monotonic()
+  start = exact_start()
   (again, times): (Int, List<Int>) = each((33, [31]), (34, [31]), (40, [31]), (41, [31, 41]))
   with Transport = only_alpha([:delay(1500ms), :answer]) {
     var lease = boot_lease()
@@ -70,8 +65,7 @@ test "a confirmation that came between keepings counts until its transaction exp
 
 test "a decline that came between keepings ends the lease when it's kept again"
     with Transport = only_alpha([:delay(1500ms), :answer]) {
-  sim.set_max_delay(0ms)
-  start = Clock.monotonic()
+  start = exact_start()
   var lease = boot_lease()
   expect keep_until(edit lease, start + 32s) == :canceled
   _ = tasks.sleep(4s)
@@ -84,8 +78,7 @@ test "a decline that came between keepings ends the lease when it's kept again"
 
 test "a confirmation doesn't bring back a lease that was given back during its renewal"
     with Transport = only_alpha([:delay(1500ms)]) {
-  sim.set_max_delay(0ms)
-  start = Clock.monotonic()
+  start = exact_start()
   var lease = boot_lease()
   expect keep_until(edit lease, start + 32s) == :canceled
   lease.give_back()
@@ -95,8 +88,7 @@ test "a confirmation doesn't bring back a lease that was given back during its r
 
 test "a send that a cancel interrupts is a try, since it may have gone out"
     with Transport = only_alpha([:drop]) {
-  sim.set_max_delay(0ms)
-  start = Clock.monotonic()
+  start = exact_start()
   var lease = boot_lease()
   with Transport = FaultySender { kinds: [:renew(lease.offer)], fault: :slow(5s) } {
     expect keep_in_turns(edit lease, [Turn { length: 2s }], start + 100s) == :ran_out
@@ -107,7 +99,7 @@ test "a send that a cancel interrupts is a try, since it may have gone out"
 
 test "a keeping that's canceled from the start doesn't use up a try"
     with Transport = only_alpha([:drop]) {
-  sim.set_max_delay(0ms)
+  use_exact_times()
   var lease = boot_lease()
   _ = tasks.sleep(30s)
   for _ in 0..3 {

@@ -4,8 +4,20 @@ import netboot {
   Action, Address, Config, FakeNetwork, KeepError, Lease, LeaseLengths, Offer, Preferences,
   ScriptedServer, SentQuery, Setback, Timing, TransactionId,
 }
+import sim
 import tasks
 import ../samples { offer_from }
+
+// The simulator makes each call of a fake take a few milliseconds, to bring out races. That would
+// shift the times that a test expects and break its ties, so a test with exact times turns it off.
+// The others leave it on.
+pub fn use_exact_times() { sim.set_max_delay(0ms) }
+
+// Does the same, and returns the time now, which such a test counts from.
+pub fn exact_start() -> MonotonicTime {
+  use_exact_times()
+  Clock.monotonic()
+}
 
 pub fn address(name: Str) -> Address { Address { host: "{name}.lab.example", port: 6700 } }
 

@@ -5,9 +5,8 @@ import netboot {
   Address, Config, FailedTry, KeepError, Offer, Query, QueryKind, Reply, Setback, Spread, Timing,
   TransactionId, Transport,
 }
-import sim
 import tasks
-import ./lab { keep_until, network }
+import ./lab { keep_until, network, use_exact_times }
 import ./plans as generated {
   ServerPlan, ServerPlans, ShortLease, ShortLeases, Step, Steps, Ticks, TimingPlan, config_for,
   rank_of, servers,
@@ -297,7 +296,7 @@ fn run(plans: [ServerPlan], timing: Timing, steps: [Use], client: Run?) -> Run {
 }
 
 fn expect_same_as_model(plans: [ServerPlan], timing: Timing, steps: [Use] = [:look]) {
-  sim.set_max_delay(0ms)
+  use_exact_times()
   client = run(plans, timing, steps, none)
   expect client == run(plans, timing, steps, client)
 }

@@ -6,14 +6,14 @@ import sim
 import tasks
 import ../samples { offer_from }
 import ./lab {
-  address, boot_lease, config, keep_until, network, only_alpha, renewals, server, to_at,
+  address, boot_lease, config, exact_start, keep_until, network, only_alpha, renewals, server,
+  to_at, use_exact_times,
 }
 import ./transports { FaultySender, HoldingBack }
 
 test "a reply about another offer or transaction neither renews a lease nor ends it"
     with Transport = only_alpha([:drop]) {
-  sim.set_max_delay(0ms)
-  start = Clock.monotonic()
+  start = exact_start()
   var lease = boot_lease()
   boot_id = Transport.sent[0].query.transaction
   mine = Reply {
@@ -38,8 +38,7 @@ test "a reply about another offer or transaction neither renews a lease nor ends
 
 test "a copy of one renewal's confirmation doesn't confirm the next"
     with Transport = only_alpha([:repeat(31s), :drop]) {
-  sim.set_max_delay(0ms)
-  start = Clock.monotonic()
+  start = exact_start()
   var lease = boot_lease()
   expect lease.keep() fails :ran_out
   expect Clock.monotonic() == start + 91s
@@ -47,8 +46,7 @@ test "a copy of one renewal's confirmation doesn't confirm the next"
 
 test "a renewal whose new lease has ended when it's read is a decline"
     with Transport = network([server("alpha", leases: [60, 1], on_renew: [:delay(1s)])]) {
-  sim.set_max_delay(0ms)
-  start = Clock.monotonic()
+  start = exact_start()
   var lease = boot_lease()
   expect lease.keep() fails :declined
   expect Clock.monotonic() == start + 32s and not lease.is_held()
@@ -56,8 +54,7 @@ test "a renewal whose new lease has ended when it's read is a decline"
 
 test "a decline that a slow transport hands over after the wait stays a decline"
     with Transport = only_alpha([:decline, :answer]) {
-  sim.set_max_delay(0ms)
-  start = Clock.monotonic()
+  start = exact_start()
   var lease = boot_lease()
   with Transport = HoldingBack { kind: :decline, time: 3s } {
     expect keep_until(edit lease, start + 100s) == :declined
@@ -67,8 +64,7 @@ test "a decline that a slow transport hands over after the wait stays a decline"
 }
 
 test "a confirmation that's held back counts until its transaction expires or the lease ends" {
-  sim.set_max_delay(0ms)
-  start = Clock.monotonic()
+  start = exact_start()
   (lifetime, time, is_renewed) =
     each((10s, 9999ms, true), (10s, 10s, false), (1h, 29_999ms, true), (1h, 30s, false))
   with Transport = network([server("alpha", leases: [60, 600], on_renew: [:answer, :drop])]) {
@@ -84,8 +80,7 @@ test "a confirmation that's held back counts until its transaction expires or th
 
 test "a stuck send is interrupted at each expiry, and at the lease's end"
     with Transport = only_alpha([:drop]) {
-  sim.set_max_delay(0ms)
-  start = Clock.monotonic()
+  start = exact_start()
   var lease = boot_lease()
   with Transport = FaultySender { kinds: [:renew(lease.offer)], fault: :slow(forever) } {
     expect lease.keep() fails :ran_out
@@ -96,8 +91,7 @@ test "a stuck send is interrupted at each expiry, and at the lease's end"
 }
 
 test "a renewed lease runs from before a slow send" with Transport = only_alpha([:answer]) {
-  sim.set_max_delay(0ms)
-  start = Clock.monotonic()
+  start = exact_start()
   var lease = boot_lease()
   with Transport = FaultySender { kinds: [:renew(lease.offer)], fault: :slow(5s) } {
     expect keep_until(edit lease, start + 40s) == :canceled
@@ -107,8 +101,7 @@ test "a renewed lease runs from before a slow send" with Transport = only_alpha(
 }
 
 test "a call that fails is retried after the first delay" {
-  sim.set_max_delay(0ms)
-  start = Clock.monotonic()
+  start = exact_start()
   is_send = each(true, false)
 
   // The server only hears the first try if its send works.
@@ -126,8 +119,7 @@ test "a call that fails is retried after the first delay" {
 }
 
 test "a try whose receive failed can still be confirmed" with Transport = only_alpha([:answer]) {
-  sim.set_max_delay(0ms)
-  start = Clock.monotonic()
+  start = exact_start()
   var lease = boot_lease()
   Transport.receive.answer_next(:malformed)
   expect keep_until(edit lease, start + 40s) == :canceled
@@ -136,8 +128,7 @@ test "a try whose receive failed can still be confirmed" with Transport = only_a
 
 test "a closed transport stops the keeping, and the lease can be kept again"
     with Transport = only_alpha([:answer]) {
-  sim.set_max_delay(0ms)
-  start = Clock.monotonic()
+  start = exact_start()
   var lease = boot_lease()
   if each(true, false) {
     Transport.send.answer_next(:closed)
@@ -158,8 +149,7 @@ test "a closed transport stops the keeping, and the lease can be kept again"
 
 test "a cancel stops the keeping at once, whatever it's waiting for"
     with Transport = only_alpha([:drop]) {
-  sim.set_max_delay(0ms)
-  start = Clock.monotonic()
+  start = exact_start()
   var lease = boot_lease()
   cancel_time = start + each(20s, 32s, 33_500ms, 60_999ms)
   expect keep_until(edit lease, cancel_time) == :canceled
@@ -177,8 +167,7 @@ test "delays start from the first in each renewal, whatever the boot's came to"
         :answer,
       ]),
     ]) {
-  sim.set_max_delay(0ms)
-  start = Clock.monotonic()
+  start = exact_start()
   var lease = boot_lease()
   expect lease.ends() == start + 65s
   expect keep_until(edit lease, start + 80s) == :canceled
@@ -187,7 +176,7 @@ test "delays start from the first in each renewal, whatever the boot's came to"
 
 test "an address that's listed twice gets one turn in each round"
     with Transport = only_alpha([:drop]) {
-  sim.set_max_delay(0ms)
+  use_exact_times()
   var lease = boot_lease(config(Timing { tries: 1 }, ["beta", "all", "beta"]))
   expect lease.keep() fails :ran_out
   expect renewals(Transport.sent).map(each => each.0)
@@ -196,7 +185,7 @@ test "an address that's listed twice gets one turn in each round"
 
 test "a lease that ran out before it was kept sends nothing"
     with Transport = only_alpha([:answer]) {
-  sim.set_max_delay(0ms)
+  use_exact_times()
   var lease = boot_lease()
   _ = tasks.sleep(60s)
   expect lease.keep() fails :ran_out
@@ -204,8 +193,7 @@ test "a lease that ran out before it was kept sends nothing"
 }
 
 test "the longest timings don't run past the lease's end" with Transport = only_alpha([:drop]) {
-  sim.set_max_delay(0ms)
-  start = Clock.monotonic()
+  start = exact_start()
   var lease = boot_lease(config(Timing {
     confirmation_wait: each(2s, forever),
     lifetime: forever,
@@ -228,7 +216,7 @@ test "each reason has a message" {
 
 test "a cancel that's noticed after the lease's end is reported as the lease running out"
     with Transport = only_alpha([:drop]) {
-  sim.set_max_delay(0ms)
+  use_exact_times()
   var lease = boot_lease()
   expect tasks.cancel_when(
     () => lease.keep(),
@@ -241,8 +229,7 @@ test "a cancel that's noticed after the lease's end is reported as the lease run
 
 test "the delay doesn't start until a send that outlasts its transaction has ended"
     with Transport = only_alpha([:drop]) {
-  sim.set_max_delay(0ms)
-  start = Clock.monotonic()
+  start = exact_start()
   var lease = boot_lease()
   with Transport = FaultySender { kinds: [:renew(lease.offer)], fault: :blocking(12s), count: 1 } {
     expect lease.keep() fails :ran_out

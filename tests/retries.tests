@@ -1,8 +1,9 @@
 import netboot { Reply, SentQuery, Timing, Transport }
-import sim
 import tasks
 import ../samples { offer_from }
-import ./lab { address, boot, config, discovers, network, server, servers_asked, setbacks }
+import ./lab {
+  address, boot, config, discovers, network, server, servers_asked, setbacks, use_exact_times,
+}
 import ./transports { FaultySender }
 
 // The delays between discovers that got no offer within the default window.
@@ -12,7 +13,7 @@ fn delays(sent: [SentQuery]) -> List<Duration> {
 
 test "delays double up to the cap, and don't start again at a fallback server"
     with Transport = network([]) {
-  sim.set_max_delay(0ms)
+  use_exact_times()
   expect boot(config(Timing { tries: 2, max_delay: 5s }, ["alpha", "beta"])) fails :gave_up(_)
   expect Transport.sent.map(each => each.to)
     == ["all", "all", "alpha", "alpha", "beta", "beta"].map(address)
@@ -24,26 +25,26 @@ test "delays double up to the cap, and don't start again at a fallback server"
 }
 
 test "the cap applies to the first delay too" with Transport = network([]) {
-  sim.set_max_delay(0ms)
+  use_exact_times()
   expect boot(config(Timing { first_delay: 1h, max_delay: 200ms })) fails :gave_up(_)
   expect delays(Transport.sent) == [200ms, 200ms]
 }
 
 test "a long attempt stays at the cap" with Transport = network([]) {
-  sim.set_max_delay(0ms)
+  use_exact_times()
   expect boot(config(Timing { tries: 200 })) fails :gave_up(_)
   expect delays(Transport.sent) == [1s, 2s, 4s, 8s, 16s] + List.filled(194, 30s)
 }
 
 test "delays keep growing under a cap of a minute" with Transport = network([]) {
-  sim.set_max_delay(0ms)
+  use_exact_times()
   expect boot(config(Timing { tries: 9, max_delay: 1m })) fails :gave_up(_)
   expect delays(Transport.sent) == [1s, 2s, 4s, 8s, 16s, 32s, 1m, 1m]
 }
 
 test "the delays that a server sees never shrink or pass the cap, at any scale"
     with Transport = network([]) {
-  sim.set_max_delay(0ms)
+  use_exact_times()
   cap = each(1ms, 45s, 1h, 1000h)
   expect boot(config(Timing {
     tries: 40,
@@ -142,7 +143,7 @@ test "the caller's deadline cuts a delay short" with Transport = network([]) {
 
 test "a best offer whose request can't be sent ends every broadcast try, until a fallback's"
     with Transport = network([server("alpha"), server("beta")]) {
-  sim.set_max_delay(0ms)
+  use_exact_times()
   with Transport = FaultySender { kinds: [:request(offer_from("alpha"))], fault: :failed } {
     start = Clock.monotonic()
     expect setbacks(config(), offer => if offer.server == "alpha" { 0 } else { 1 })

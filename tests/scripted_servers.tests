@@ -1,13 +1,11 @@
 import netboot { QueryKind, ReplyKind, ScriptedServer, Transport }
-import sim
 import tasks
 import ../samples { offer_from }
-import ./lab { address, network, server }
+import ./lab { address, exact_start, network, server }
 
 // Sends one query, and returns the kind and the delay of each reply.
 fn ask(kind: QueryKind, to: Str = "all") -> List<(ReplyKind, Duration)> {
-  sim.set_max_delay(0ms)
-  start = Clock.monotonic()
+  start = exact_start()
   transaction = netboot.TransactionId { attempt: "test", number: 1 }
   expect Transport.send(address(to), netboot.Query { transaction, client: "node-7", kind }) == :sent
 

@@ -1,9 +1,8 @@
 // On an address's last try, the offers of a server that has left a request unanswered go last.
 
 import netboot { Action, Offer, Preferences, ScriptedServer, SentQuery, Timing, Transport }
-import sim
 import ../samples { offer_from }
-import ./lab { config, network, requests, server, setbacks }
+import ./lab { config, exact_start, network, requests, server, setbacks, use_exact_times }
 import ./transports { HoldingBack }
 
 const one_try = Timing { tries: 1 }
@@ -24,7 +23,7 @@ fn timeline(sent: [SentQuery]) -> List<Text> {
 
 test "a silent server's many images don't shut out a healthy server"
     with Transport = network([offering("alpha", 5, [:drop]), offering("beta", 1, [:answer])]) {
-  sim.set_max_delay(0ms)
+  use_exact_times()
   expect netboot.boot(config(), rank).offer == offer_from("beta", "1")
   expect timeline(Transport.sent)
     == ["alpha/1 at 1s", "alpha/1 at 5s", "alpha/1 at 10s", "beta/1 at 12s"]
@@ -32,7 +31,7 @@ test "a silent server's many images don't shut out a healthy server"
 
 test "a server that vanishes on the only try costs one wait"
     with Transport = network([offering("alpha", 5, [:vanish]), offering("beta", 1, [:answer])]) {
-  sim.set_max_delay(0ms)
+  use_exact_times()
   expect netboot.boot(config(one_try), rank).offer == offer_from("beta", "1")
   expect timeline(Transport.sent) == ["alpha/1 at 1s", "beta/1 at 3s"]
 }
@@ -40,7 +39,7 @@ test "a server that vanishes on the only try costs one wait"
 test "a decline isn't silence"
     with Transport =
       network([offering("alpha", 2, [:decline, :answer]), offering("beta", 1, [:answer])]) {
-  sim.set_max_delay(0ms)
+  use_exact_times()
   expect netboot.boot(config(one_try), rank).offer == offer_from("alpha", "2")
   expect timeline(Transport.sent) == ["alpha/1 at 1s", "alpha/2 at 1s"]
 }
@@ -48,7 +47,7 @@ test "a decline isn't silence"
 test "a silent server's offers wait behind the others, and aren't dropped"
     with Transport =
       network([offering("alpha", 2, [:drop, :answer]), offering("beta", 2, [:decline])]) {
-  sim.set_max_delay(0ms)
+  use_exact_times()
   expect netboot.boot(config(one_try), rank).offer == offer_from("alpha", "2")
   expect timeline(Transport.sent)
     == ["alpha/1 at 1s", "beta/1 at 3s", "beta/2 at 3s", "alpha/2 at 3s"]
@@ -56,8 +55,7 @@ test "a silent server's offers wait behind the others, and aren't dropped"
 
 test "once every server is silent, the best offers go first until the expiry"
     with Transport = network([offering("alpha", 3, [:drop]), offering("beta", 2, [:drop])]) {
-  sim.set_max_delay(0ms)
-  start = Clock.monotonic()
+  start = exact_start()
   expect setbacks(config(one_try), rank) == [:expired]
   expect timeline(Transport.sent)
     == ["alpha/1 at 1s", "beta/1 at 3s", "alpha/2 at 5s", "alpha/3 at 7s", "beta/2 at 9s"]
@@ -67,7 +65,7 @@ test "once every server is silent, the best offers go first until the expiry"
 test "one lost request on an earlier try doesn't cost the best offer"
     with Transport =
       network([offering("alpha", 5, [:drop, :answer]), offering("beta", 1, [:answer])]) {
-  sim.set_max_delay(0ms)
+  use_exact_times()
   expect netboot.boot(config(), rank).offer == offer_from("alpha", "1")
   expect timeline(Transport.sent) == ["alpha/1 at 1s", "alpha/1 at 5s"]
 }
@@ -75,7 +73,7 @@ test "one lost request on an earlier try doesn't cost the best offer"
 test "servers are told apart by name, and silence is forgotten at the next address" {
   offers = [offer_from("alpha", "1"), offer_from("alpha", "2"), offer_from("beta", "1")]
   relay = ScriptedServer { ..server("relay", on_request: [:drop, :decline]), offers }
-  sim.set_max_delay(0ms)
+  use_exact_times()
   with Transport = network([relay]) {
     expect setbacks(config(one_try, ["relay"]), rank) == [:declined, :declined]
     seen = timeline(Transport.sent)
@@ -90,7 +88,7 @@ test "a server stays silent although its answer comes during the next request"
       offering("beta", 1, [:drop]),
       offering("gamma", 1, [:answer]),
     ]) {
-  sim.set_max_delay(0ms)
+  use_exact_times()
   expect netboot.boot(config(one_try), rank).offer == offer_from("gamma", "1")
   expect timeline(Transport.sent) == ["alpha/1 at 1s", "beta/1 at 3s", "gamma/1 at 5s"]
 }
@@ -98,7 +96,7 @@ test "a server stays silent although its answer comes during the next request"
 test "a decline that a slow transport hands over after the wait isn't silence"
     with Transport =
       network([offering("alpha", 2, [:decline, :answer]), offering("beta", 1, [:answer])]) {
-  sim.set_max_delay(0ms)
+  use_exact_times()
   with Transport = HoldingBack { kind: :decline, time: 3s } {
     expect netboot.boot(config(one_try), rank).offer == offer_from("alpha", "2")
   }

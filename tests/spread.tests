@@ -1,16 +1,15 @@
 // Retry delays with a spread.
 
 import netboot { Config, Spread, Timing, Transport }
-import sim
 import ../samples { offer_from }
 import ./lab {
-  address, boot, boot_lease, config, discovers, keep_until, network, only_alpha, renewals, server,
+  address, boot, boot_lease, config, discovers, exact_start, keep_until, network, only_alpha,
+  renewals, server, use_exact_times,
 }
 
 // When each discover went out in a boot that nobody answers, and then when it gave up.
 fn unanswered(timing: Timing) -> List<Duration> {
-  sim.set_max_delay(0ms)
-  start = Clock.monotonic()
+  start = exact_start()
   with Transport = network([]) {
     expect boot(config(timing)) fails :gave_up(_)
     Transport.sent.map(each => each.time - start) + [Clock.monotonic() - start]
@@ -46,7 +45,7 @@ test "boots with one config drift apart, and each delay has its own draw" {
 }
 
 test "the delay before a fallback server is spread, and luck doesn't add up" {
-  sim.set_max_delay(0ms)
+  use_exact_times()
   given = Config { ..config(Timing { spread: 25 }, ["alpha"]), broadcast: address("unheard") }
   for _ in 0..50 {
     start = Clock.monotonic()
@@ -115,7 +114,7 @@ test "spread delays never shrink or pass the cap, and stay in range, at any scal
 }
 
 test "a renewal's retries are spread, and it still starts at halfway" {
-  sim.set_max_delay(0ms)
+  use_exact_times()
   timing = Timing { spread: 10, first_delay: 100s, max_delay: 1000s }
   var gaps = List<(Duration, Duration)>()
   for _ in 0..100 {
@@ -139,8 +138,7 @@ test "a renewal's retries are spread, and it still starts at halfway" {
 
 test "a renewal's spread delays never shrink, pass the cap or outlast the lease"
     with Transport = network([server("alpha", leases: [2000], on_renew: [:drop])]) {
-  sim.set_max_delay(0ms)
-  start = Clock.monotonic()
+  start = exact_start()
   timing = Timing { spread: each(1, 25, 34, 50), first_delay: each(1ms, 1s, 1m) }
   var lease = boot_lease(config(timing))
   expect lease.keep() fails :ran_out
@@ -152,8 +150,7 @@ test "a renewal's spread delays never shrink, pass the cap or outlast the lease"
 }
 
 test "each renewal draws afresh from around the first delay" {
-  sim.set_max_delay(0ms)
-  start = Clock.monotonic()
+  start = exact_start()
   on_renew = List.filled(50, 0).flat_map(_ => [netboot.Action.drop, :answer])
   with Transport =
       network([server("alpha", leases: [60], on_request: [:drop, :answer], on_renew: on_renew)]) {
@@ -167,8 +164,7 @@ test "each renewal draws afresh from around the first delay" {
 }
 
 test "the longest delays can be spread" with Transport = only_alpha([:drop]) {
-  sim.set_max_delay(0ms)
-  start = Clock.monotonic()
+  start = exact_start()
   longest = each(forever, 1us * Int.max_value())
   var lease = boot_lease(config(Timing { spread: 50, first_delay: longest, max_delay: longest }))
   expect lease.keep() fails :ran_out

@@ -1,11 +1,12 @@
 import netboot { QueryKind, Timing, Transport }
-import sim
 import ../samples { offer_from }
-import ./lab { boot, config, discovers, network, server, servers_asked, setbacks }
+import ./lab {
+  boot, config, discovers, exact_start, network, server, servers_asked, setbacks, use_exact_times,
+}
 import ./transports { FaultySender, HoldingBack, Overrunning }
 
 test "an offer counts only if it comes within the window" {
-  sim.set_max_delay(0ms)
+  use_exact_times()
   (delay, winner) = each((999ms, "alpha"), (1001ms, "beta"))
   with Transport = network([server("alpha", on_discover: [:delay(delay)]), server("beta")]) {
     expect boot() == offer_from(winner)
@@ -19,7 +20,7 @@ test "a late offer is ignored even if the transport waits for it past the window
 
 test "the window and the confirmation wait last as long as they're set to, at any scale"
     with Transport = network([server("alpha", on_request: [:drop])]) {
-  sim.set_max_delay(0ms)
+  use_exact_times()
   offer_window = each(1ms, 45s, 100h)
   confirmation_wait = each(2ms, 50s, 200h)
   timing = Timing { offer_window, confirmation_wait, lifetime: 1000h, tries: 1 }
@@ -32,14 +33,14 @@ test "the window and the confirmation wait last as long as they're set to, at an
 const short_lived = Timing { confirmation_wait: 1m, lifetime: 3s }
 
 test "a confirmation just before the expiry is accepted" {
-  sim.set_max_delay(0ms)
+  use_exact_times()
   with Transport = network([server("alpha", on_request: [:delay(1999ms)])]) {
     expect boot(config(short_lived)) == offer_from("alpha")
   }
 }
 
 test "a confirmation at or after the expiry isn't" {
-  sim.set_max_delay(0ms)
+  use_exact_times()
   with Transport = network([server("alpha", on_request: [:delay(each(2s, 2001ms))])]) {
     expect setbacks(config(short_lived), _ => 0) == [:expired, :expired, :expired]
   }
@@ -64,7 +65,7 @@ test "a repeated offer is requested once" {
 
 test "a transaction that has expired doesn't hold up the retry"
     with Transport = network([server("alpha", on_request: [:drop, :answer])]) {
-  sim.set_max_delay(0ms)
+  use_exact_times()
   expect boot(config(short_lived)) == offer_from("alpha")
 
   [first, second] = discovers(Transport.sent)[..] else panic("expected two discovers")
@@ -73,8 +74,7 @@ test "a transaction that has expired doesn't hold up the retry"
 
 test "a send that never returns is interrupted at the expiry"
     with Transport = network([server("alpha")]) {
-  sim.set_max_delay(0ms)
-  start = Clock.monotonic()
+  start = exact_start()
   kind = each(QueryKind.discover, :request(offer_from("alpha")))
   with Transport = FaultySender { kinds: [kind], fault: :slow(forever) } {
     expect setbacks(config(Timing { tries: 2 }), _ => 0) == [:expired, :expired]
@@ -85,7 +85,7 @@ test "a send that never returns is interrupted at the expiry"
 }
 
 test "a send may take any time short of the expiry" with Transport = network([server("alpha")]) {
-  sim.set_max_delay(0ms)
+  use_exact_times()
   kind = each(QueryKind.discover, :request(offer_from("alpha")))
   with Transport = FaultySender { kinds: [kind], fault: :slow(8999ms) } {
     expect boot() == offer_from("alpha")
@@ -106,8 +106,7 @@ test "a send that times out by itself may have gone out, so its reply is awaited
 
 test "a slow discover doesn't keep the window open past the expiry"
     with Transport = network([server("alpha")]) {
-  sim.set_max_delay(0ms)
-  start = Clock.monotonic()
+  start = exact_start()
   with Transport = FaultySender { kinds: [:discover], fault: :slow(9500ms) } {
     expect setbacks(config(Timing { tries: 1 }), _ => 0) == [:expired]
   }
@@ -126,7 +125,7 @@ test "a confirmation is ignored if the transport holds on to it until the expiry
 
 test "it boots with the shortest and the longest timings"
     with Transport = network([server("alpha", on_discover: [:drop, :answer])]) {
-  sim.set_max_delay(0ms)
+  use_exact_times()
   timing = each(
     Timing { offer_window: 1us, confirmation_wait: 1us, first_delay: 1us, max_delay: 1us },
     Timing {
