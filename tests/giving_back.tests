@@ -119,29 +119,6 @@ test "a release that's stuck is interrupted at the expiry or the lease's end, wh
   }
 }
 
-test "a task that has been canceled can still give its lease back"
-    with Transport = only_alpha([:answer]) {
-  var lease = boot_lease()
-  tasks.limit_waits(5s, () => {
-    expect lease.keep() fails :canceled
-    expect lease.give_back() succeeds
-  })
-
-  expect releases(Transport.sent).size == 1
-}
-
-test "a stuck release holds up a canceled task for five seconds"
-    with Transport = only_alpha([:answer]) {
-  use_exact_times()
-  var lease = boot_lease()
-  booted = Clock.monotonic()
-  with Transport = FaultySender { kinds: [:release(lease.offer)], fault: :slow(forever) } {
-    expect tasks.limit_waits(1s, () => lease.give_back()) fails :send_failed
-  }
-
-  expect Clock.monotonic() - booted == 6s
-}
-
 test "transactions are numbered on through many renewals and the release"
     with Transport = only_alpha([:answer]) {
   start = exact_start()

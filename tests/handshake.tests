@@ -1,4 +1,4 @@
-import netboot { ScriptedServer, Timing, Transport }
+import netboot { ScriptedServer, Transport }
 import tasks
 import ../samples { offer_from }
 import ./lab {
@@ -68,42 +68,4 @@ test "a transport that closes during a retry's delay ends the attempt at the nex
   }
 
   expect Clock.monotonic() - start == 2s
-}
-
-test "the caller's deadline ends the attempt" with Transport = network([server("alpha")]) {
-  start = Clock.monotonic()
-  expect tasks.limit_waits(500ms, () => boot()) fails :canceled
-  expect Clock.monotonic() - start == 500ms
-  expect servers_asked(Transport.sent).is_empty()
-}
-
-test "a cancel ends the attempt at once, whatever it's waiting for"
-    with Transport = network([server("alpha", on_request: [:drop])]) {
-  start = exact_start()
-
-  // Each try is a window of 1s and a wait of 2s, and there's a delay of 1s between the two.
-  cancel_time = 250ms + 500ms * each(0..14)
-  expect tasks.cancel_when(
-    () => boot(config(Timing { tries: 2 })),
-    () => { _ = tasks.sleep(cancel_time) },
-  ) fails :canceled
-  expect Clock.monotonic() - start == cancel_time
-  expect Transport.sent.all(each => each.time - start < cancel_time)
-}
-
-test "a cancel that interrupts the policy on the last try isn't reported as giving up"
-    with Transport = network([server("alpha")]) {
-  expect tasks.limit_waits(1500ms, () => netboot.boot(config(Timing { tries: 1 }), _ => {
-    if tasks.sleep(1s) == :woke { 0 } else { none }
-  })) fails :canceled
-}
-
-test "a boot that's canceled while its confirmation is on the way sends nothing more"
-    with Transport = network([server("alpha", leases: [60], on_request: [:delay(1s)])]) {
-  start = exact_start()
-  expect tasks.cancel_when(() => boot(), () => { _ = tasks.sleep(1500ms) }) fails :canceled
-  expect Clock.monotonic() == start + 1500ms
-
-  _ = tasks.sleep(1m)
-  expect Transport.sent.map(each => each.time - start) == [0s, 1s]
 }

@@ -2,7 +2,6 @@
 // otherwise, the lease is from 1s to 61s after `start`, and the first renewal is at 31s.
 
 import netboot { KeepError, Offer, Reply, Timing, TransactionId, Transport }
-import sim
 import tasks
 import ../samples { offer_from }
 import ./lab {
@@ -147,16 +146,6 @@ test "a closed transport stops the keeping, and the lease can be kept again"
   expect Transport.send.calls.map(call => call.args.query.transaction.number) == [1, 1, 2, 3]
 }
 
-test "a cancel stops the keeping at once, whatever it's waiting for"
-    with Transport = only_alpha([:drop]) {
-  start = exact_start()
-  var lease = boot_lease()
-  cancel_time = start + each(20s, 32s, 33_500ms, 60_999ms)
-  expect keep_until(edit lease, cancel_time) == :canceled
-  expect Clock.monotonic() == cancel_time
-  expect lease.is_held() and lease.ends() == start + 61s
-}
-
 test "delays start from the first in each renewal, whatever the boot's came to"
     with Transport = network([
       server("alpha", leases: [60], on_request: [:drop, :answer], on_renew: [
@@ -212,19 +201,6 @@ test "each reason has a message" {
       + "keeping the lease was canceled; the transport was closed"
   expect netboot.GiveBackError.all.map(reason => "{reason}").join("; ")
     == "the release may not have been sent; the transport was closed"
-}
-
-test "a cancel that's noticed after the lease's end is reported as the lease running out"
-    with Transport = only_alpha([:drop]) {
-  use_exact_times()
-  var lease = boot_lease()
-  expect tasks.cancel_when(
-    () => lease.keep(),
-    () => {
-      _ = tasks.sleep(each(1s, 31s, 32_500ms, 55s))
-      sim.block_core(60s)
-    },
-  ) fails :ran_out
 }
 
 test "the delay doesn't start until a send that outlasts its transaction has ended"

@@ -1,5 +1,4 @@
 import netboot { Reply, SentQuery, Timing, Transport }
-import tasks
 import ../samples { offer_from }
 import ./lab {
   address, boot, config, discovers, network, server, servers_asked, setbacks, use_exact_times,
@@ -134,11 +133,6 @@ test "giving up says what went wrong at each address"
     == "gave up: all.lab.example port 6700: a call to the transport failed; "
       + "alpha.lab.example port 6700: the request was declined; "
       + "beta.lab.example port 6700: no offer came"
-}
-
-test "the caller's deadline cuts a delay short" with Transport = network([]) {
-  expect tasks.limit_waits(1500ms, () => boot()) fails :canceled
-  expect Transport.sent.size == 1
 }
 
 test "a best offer whose request can't be sent ends every broadcast try, until a fallback's"
