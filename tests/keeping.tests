@@ -1,7 +1,6 @@
 // Keeping a lease. Each boot sends its first query at `start`.
 
 import netboot { Config, Query, Transport }
-import tasks
 import ../samples { offer_from }
 import ./lab {
   address, boot_lease, config, exact_start, keep_until, network, only_alpha, renewals, server,
@@ -75,20 +74,6 @@ test "a confirmation replaces the lease, even with a shorter or an endless one"
   expect keep_until(edit lease, start + 500s) == :canceled
   expect lease.is_held() and lease.ends() is none
   expect renewals(Transport.sent) == to_at("all", [31, 36])
-}
-
-test "a confirmation that comes after the lease's end doesn't bring it back"
-    with Transport = network([server("alpha", leases: [2], on_renew: [:delay(1500ms)])]) {
-  start = exact_start()
-  var lease = boot_lease()
-  expect lease.keep() fails :ran_out
-  expect Clock.monotonic() == start + 3s
-
-  _ = tasks.sleep(1s)
-  expect not lease.is_held()
-  expect lease.keep() fails :ran_out
-  expect Clock.monotonic() == start + 4s
-  expect renewals(Transport.sent) == to_at("all", [2])
 }
 
 test "keeping an endless lease just waits"

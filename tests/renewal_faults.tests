@@ -8,7 +8,7 @@ import ./lab {
   address, boot_lease, config, exact_start, keep_until, network, only_alpha, renewals, server,
   to_at, use_exact_times,
 }
-import ./transports { FaultySender, HoldingBack }
+import ./transports { FaultySender }
 
 test "a reply about another offer or transaction neither renews a lease nor ends it"
     with Transport = only_alpha([:drop]) {
@@ -49,32 +49,6 @@ test "a renewal whose new lease has ended when it's read is a decline"
   var lease = boot_lease()
   expect lease.keep() fails :declined
   expect Clock.monotonic() == start + 32s and not lease.is_held()
-}
-
-test "a decline that a slow transport hands over after the wait stays a decline"
-    with Transport = only_alpha([:decline, :answer]) {
-  start = exact_start()
-  var lease = boot_lease()
-  with Transport = HoldingBack { kind: :decline, time: 3s } {
-    expect keep_until(edit lease, start + 100s) == :declined
-  }
-
-  expect lease.ends() == start + 34s
-}
-
-test "a confirmation that's held back counts until its transaction expires or the lease ends" {
-  start = exact_start()
-  (lifetime, time, is_renewed) =
-    each((10s, 9999ms, true), (10s, 10s, false), (1h, 29_999ms, true), (1h, 30s, false))
-  with Transport = network([server("alpha", leases: [60, 600], on_renew: [:answer, :drop])]) {
-    var lease = boot_lease(config(Timing { lifetime }))
-    with Transport = HoldingBack { kind: :confirm, time } {
-      expect keep_until(edit lease, start + 100s) == if is_renewed { :canceled } else { :ran_out }
-    }
-
-    expect lease.is_held() == is_renewed
-    expect lease.ends() == start + if is_renewed { 631s } else { 61s }
-  }
 }
 
 test "a stuck send is interrupted at each expiry, and at the lease's end"

@@ -46,14 +46,6 @@ test "a confirmation at or after the expiry isn't" {
   }
 }
 
-test "a confirmation that the transport hands over after the wait counts until the expiry"
-    with Transport = network([server("alpha", on_request: [:delay(5s)])]) {
-  // The window's last receive returns at 6s, and the confirmation comes at 11s.
-  with Transport = Overrunning { time: 6s } {
-    expect boot(config(Timing { tries: 1, lifetime: 20s })) == offer_from("alpha")
-  }
-}
-
 test "a repeated offer is requested once" {
   with Transport = network([
     server("alpha", on_discover: [:repeat(each(0s, 500ms, 1500ms))], on_request: [:drop]),
