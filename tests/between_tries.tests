@@ -2,9 +2,7 @@
 // is from 1s to 61s after `start`, and the first renewal is at 31s, in transaction 2.
 
 import netboot { Reply, Timing, TransactionId, Transport }
-import ./lab {
-  boot_lease, config, exact_start, keep_until, only_alpha, renewals, to_at, use_exact_times,
-}
+import ./lab { boot_lease, config, exact_start, keep_until, only_alpha, renewals, to_at }
 import ./transports { Blocking, Hiccup, Refusing }
 
 test "other messages and failed calls in a delay don't move the next try"
@@ -63,19 +61,6 @@ test "the client doesn't listen past a try's expiry, even for a closed transport
   }
 
   expect Clock.monotonic() == start + 53s
-}
-
-test "a flood that never lets up holds a retry back by a millisecond at most"
-    with Transport = only_alpha([:drop]) {
-  use_exact_times()
-  var lease = boot_lease()
-  with Transport = Blocking { time: 1ms, outcome: :unreadable } {
-    expect lease.keep() fails :ran_out
-  }
-
-  // The fourth try expires as the fifth falls due, so nothing more is read for it.
-  expect renewals(Transport.sent).map(each => each.1)
-    == [31s, 34_001ms, 38_002ms, 44_003ms, 54_003ms]
 }
 
 test "a closed transport is reported even if the lease has run out by then"

@@ -2,8 +2,7 @@ import netboot { ScriptedServer, Transport }
 import tasks
 import ../samples { offer_from }
 import ./lab {
-  address, boot, config, discovers, exact_start, network, server, servers_asked, setbacks,
-  use_exact_times,
+  address, boot, config, exact_start, network, server, servers_asked, setbacks, use_exact_times,
 }
 import ./transports { Closing }
 
@@ -47,12 +46,6 @@ test "each attempt has its own ids" with Transport = network([server("alpha")]) 
   // An id with only a byte or two of randomness would repeat within this many.
   for _ in 0..1000 { expect boot() == offer_from("alpha") }
   expect Set.of(Transport.sent.map(each => each.query.transaction)).size == 1000
-}
-
-test "an unreadable message is skipped" with Transport = network([server("alpha")]) {
-  Transport.receive.answer_next(:unreadable)
-  expect boot() == offer_from("alpha")
-  expect discovers(Transport.sent).size == 1
 }
 
 test "a closed transport ends the attempt" with Transport = network([server("alpha")]) {

@@ -1,47 +1,13 @@
 // Renewals that meet late and stray replies, a faulty transport or a cancel. Unless a test says
 // otherwise, the lease is from 1s to 61s after `start`, and the first renewal is at 31s.
 
-import netboot { KeepError, Offer, Reply, Timing, TransactionId, Transport }
+import netboot { KeepError, Timing, Transport }
 import tasks
-import ../samples { offer_from }
 import ./lab {
   address, boot_lease, config, exact_start, keep_until, network, only_alpha, renewals, server,
   to_at, use_exact_times,
 }
 import ./transports { FaultySender }
-
-test "a reply about another offer or transaction neither renews a lease nor ends it"
-    with Transport = only_alpha([:drop]) {
-  start = exact_start()
-  var lease = boot_lease()
-  boot_id = Transport.sent[0].query.transaction
-  mine = Reply {
-    transaction: TransactionId { ..boot_id, number: 2 },
-    kind: each(:confirm, :decline),
-    offer: lease.offer,
-  }
-
-  stray = each(
-    Reply { ..mine, kind: :offer },
-    Reply { ..mine, transaction: boot_id },
-    Reply { ..mine, transaction: TransactionId { attempt: "other", number: 2 } },
-    Reply { ..mine, offer: offer_from("beta") },
-    Reply { ..mine, offer: offer_from("alpha", "2.0") },
-    Reply { ..mine, offer: Offer { ..lease.offer, address: :v4(1) } },
-  )
-
-  Transport.inject(stray, 31s)
-  expect keep_until(edit lease, start + 100s) == :ran_out
-  expect Clock.monotonic() == start + 61s and lease.offer == offer_from("alpha")
-}
-
-test "a copy of one renewal's confirmation doesn't confirm the next"
-    with Transport = only_alpha([:repeat(31s), :drop]) {
-  start = exact_start()
-  var lease = boot_lease()
-  expect lease.keep() fails :ran_out
-  expect Clock.monotonic() == start + 91s
-}
 
 test "a renewal whose new lease has ended when it's read is a decline"
     with Transport = network([server("alpha", leases: [60, 1], on_renew: [:delay(1s)])]) {

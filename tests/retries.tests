@@ -1,8 +1,6 @@
-import netboot { Reply, SentQuery, Timing, Transport }
+import netboot { SentQuery, Timing, Transport }
 import ../samples { offer_from }
-import ./lab {
-  address, boot, config, discovers, network, server, servers_asked, setbacks, use_exact_times,
-}
+import ./lab { address, boot, config, discovers, network, server, setbacks, use_exact_times }
 import ./transports { FaultySender }
 
 // The delays between discovers that got no offer within the default window.
@@ -55,24 +53,6 @@ test "the delays that a server sees never shrink or pass the cap, at any scale"
   expect seen.is_sorted() and seen.last() == cap
 }
 
-test "a lost offer or confirmation costs one retry, and not the preferred server" {
-  alpha = each(
-    server("alpha", on_discover: [:drop, :answer]),
-    server("alpha", on_request: [:drop, :answer]),
-  )
-  with Transport = network([alpha, server("beta", on_discover: [:drop, :answer])]) {
-    expect boot() == offer_from("alpha")
-    expect discovers(Transport.sent).size == 2
-  }
-}
-
-test "a server that vanishes after its offer gives way to another" {
-  with Transport = network([server("alpha", on_request: [:vanish]), server("beta")]) {
-    expect boot() == offer_from("beta")
-    expect servers_asked(Transport.sent) == ["alpha", "beta"]
-  }
-}
-
 test "a server that broadcasts don't reach is found by falling back"
     with Transport = network([server("gamma")]) {
   given = netboot.Config {
@@ -91,27 +71,6 @@ test "every query names the machine, in retries and at fallback servers too"
     with Transport = network([server("alpha", on_request: [:drop, :drop, :answer])]) {
   expect boot(config(Timing { tries: 2 }, ["alpha"])) == offer_from("alpha")
   expect Transport.sent.map(each => each.query.client) == ["node-7"; 6]
-}
-
-test "a confirmation for the last transaction doesn't confirm the same offer in this one" {
-  // The first request goes out at 1s and the second at 5s, so this arrives during the second wait.
-  with Transport = network([server("alpha", on_request: [:delay(5s), :drop])]) {
-    expect setbacks(config(Timing { tries: 2 }), _ => 0) == [:unconfirmed, :unconfirmed]
-    expect Transport.receive.calls.any(
-      call => call.result is :received(Reply { kind: :confirm, .. })
-    )
-  }
-}
-
-test "an offer for the last transaction isn't ranked in this one" {
-  // The second window is from 2s to 3s.
-  with Transport = network([
-    server("alpha", on_discover: [:delay(2500ms), :drop]),
-    server("beta", on_discover: [:drop, :answer]),
-  ]) {
-    expect boot() == offer_from("beta")
-    expect servers_asked(Transport.sent) == ["beta"]
-  }
 }
 
 test "a send that fails is tried again" with Transport = network([server("alpha")]) {

@@ -1,8 +1,12 @@
-// On an address's last try, the offers of a server that has left a request unanswered go last.
+// A server that leaves a request unanswered gets its retries. On an address's last try, its offers
+// go last.
 
 import netboot { Action, Offer, Preferences, ScriptedServer, SentQuery, Timing, Transport }
 import ../samples { offer_from }
-import ./lab { config, exact_start, network, requests, server, setbacks, use_exact_times }
+import ./lab {
+  boot, config, discovers, exact_start, network, requests, server, servers_asked, setbacks,
+  use_exact_times,
+}
 import ./transports { HoldingBack }
 
 const one_try = Timing { tries: 1 }
@@ -102,4 +106,47 @@ test "a decline that a slow transport hands over after the wait isn't silence"
   }
 
   expect timeline(Transport.sent) == ["alpha/1 at 1s", "alpha/2 at 4s"]
+}
+
+test "a lost offer or confirmation costs one retry, and not the preferred server" {
+  alpha = each(
+    server("alpha", on_discover: [:drop, :answer]),
+    server("alpha", on_request: [:drop, :answer]),
+  )
+  with Transport = network([alpha, server("beta", on_discover: [:drop, :answer])]) {
+    expect boot() == offer_from("alpha")
+    expect discovers(Transport.sent).size == 2
+  }
+}
+
+test "a server that vanishes after its offer gives way to another" {
+  with Transport = network([server("alpha", on_request: [:vanish]), server("beta")]) {
+    expect boot() == offer_from("beta")
+    expect servers_asked(Transport.sent) == ["alpha", "beta"]
+  }
+}
+
+test "a server that never confirms gets its tries, and then gives way" {
+  with Transport = network([server("alpha", on_request: [:drop]), server("beta")]) {
+    expect boot() == offer_from("beta")
+    expect servers_asked(Transport.sent) == ["alpha", "alpha", "alpha", "beta"]
+  }
+}
+
+fn silent_servers(count: Size) -> List<netboot.ScriptedServer> {
+  List.filled_by(count, at => server("silent-{at}", on_request: [:drop]))
+}
+
+test "the default timing gets past four silent servers"
+    with Transport = network(silent_servers(4) + [server("healthy")]) {
+  expect boot() == offer_from("healthy")
+}
+
+test "silent servers can use up the last try, and then only falling back reaches a healthy server" {
+  (count, timing) = each((5, Timing {}), (1, Timing { confirmation_wait: 9s }))
+  with Transport = network(silent_servers(count) + [server("healthy")]) {
+    expect boot(config(timing)) fails :gave_up(_)
+    expect not servers_asked(Transport.sent).has("healthy")
+    expect boot(config(timing, ["healthy"])) == offer_from("healthy")
+  }
 }
