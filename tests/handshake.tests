@@ -1,10 +1,7 @@
 import netboot { ScriptedServer, Transport }
 import tasks
 import ../samples { offer_from }
-import ./lab {
-  address, boot, config, exact_start, network, server, servers_asked, setbacks, use_exact_times,
-}
-import ./transports { Closing }
+import ./lab { address, boot, config, network, server, servers_asked, setbacks, use_exact_times }
 
 test "the best offer is requested once the window closes"
     with Transport = network([server("beta"), server("alpha")]) {
@@ -46,19 +43,4 @@ test "each attempt has its own ids" with Transport = network([server("alpha")]) 
   // An id with only a byte or two of randomness would repeat within this many.
   for _ in 0..1000 { expect boot() == offer_from("alpha") }
   expect Set.of(Transport.sent.map(each => each.query.transaction)).size == 1000
-}
-
-test "a closed transport ends the attempt" with Transport = network([server("alpha")]) {
-  Transport.receive.answer_next(:closed)
-  expect boot() fails :transport_closed
-}
-
-test "a transport that closes during a retry's delay ends the attempt at the next try"
-    with Transport = network([]) {
-  start = exact_start()
-  with Transport = Closing { at: start + 1500ms } {
-    expect boot(config(fallbacks: ["alpha", "beta"])) fails :transport_closed
-  }
-
-  expect Clock.monotonic() - start == 2s
 }

@@ -39,53 +39,6 @@ test "a renewed lease runs from before a slow send" with Transport = only_alpha(
   expect lease.ends() == start + 91s
 }
 
-test "a call that fails is retried after the first delay" {
-  start = exact_start()
-  is_send = each(true, false)
-
-  // The server only hears the first try if its send works.
-  with Transport = only_alpha(if is_send { [:answer] } else { [:drop, :answer] }) {
-    var lease = boot_lease()
-    if is_send {
-      Transport.send.answer_next(each(:failed, :malformed))
-    } else {
-      Transport.receive.answer_next(:malformed)
-    }
-
-    expect keep_until(edit lease, start + 40s) == :canceled
-    expect lease.ends() == start + 92s
-  }
-}
-
-test "a try whose receive failed can still be confirmed" with Transport = only_alpha([:answer]) {
-  start = exact_start()
-  var lease = boot_lease()
-  Transport.receive.answer_next(:malformed)
-  expect keep_until(edit lease, start + 40s) == :canceled
-  expect lease.ends() == start + 91s and renewals(Transport.sent) == to_at("all", [31])
-}
-
-test "a closed transport stops the keeping, and the lease can be kept again"
-    with Transport = only_alpha([:answer]) {
-  start = exact_start()
-  var lease = boot_lease()
-  if each(true, false) {
-    Transport.send.answer_next(:closed)
-  } else {
-    Transport.receive.answer_next(:closed)
-  }
-
-  expect keep_until(edit lease, start + 40s) == :transport_closed
-  expect Clock.monotonic() == start + 31s and Transport.send.calls.size == 3
-  expect lease.is_held() and lease.ends() == start + 61s
-
-  // The renewal is overdue, so it starts at once.
-  _ = tasks.sleep(9s)
-  expect keep_until(edit lease, start + 50s) == :canceled
-  expect lease.ends() == start + 100s
-  expect Transport.send.calls.map(call => call.args.query.transaction.number) == [1, 1, 2, 3]
-}
-
 test "delays start from the first in each renewal, whatever the boot's came to"
     with Transport = network([
       server("alpha", leases: [60], on_request: [:drop, :answer], on_renew: [

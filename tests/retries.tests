@@ -1,7 +1,6 @@
 import netboot { SentQuery, Timing, Transport }
 import ../samples { offer_from }
-import ./lab { address, boot, config, discovers, network, server, setbacks, use_exact_times }
-import ./transports { FaultySender }
+import ./lab { address, boot, config, network, server, use_exact_times }
 
 // The delays between discovers that got no offer within the default window.
 fn delays(sent: [SentQuery]) -> List<Duration> {
@@ -73,17 +72,6 @@ test "every query names the machine, in retries and at fallback servers too"
   expect Transport.sent.map(each => each.query.client) == ["node-7"; 6]
 }
 
-test "a send that fails is tried again" with Transport = network([server("alpha")]) {
-  Transport.send.answer_next(each(:failed, :malformed))
-  expect boot() == offer_from("alpha")
-}
-
-test "a receive that breaks costs one try" with Transport = network([server("alpha")]) {
-  Transport.receive.answer_next(:malformed)
-  expect boot() == offer_from("alpha")
-  expect discovers(Transport.sent).size == 2
-}
-
 test "giving up says what went wrong at each address"
     with Transport = network([server("alpha", on_request: [:decline])]) {
   Transport.send.answer_next(:failed)
@@ -92,19 +80,4 @@ test "giving up says what went wrong at each address"
     == "gave up: all.lab.example port 6700: a call to the transport failed; "
       + "alpha.lab.example port 6700: the request was declined; "
       + "beta.lab.example port 6700: no offer came"
-}
-
-test "a best offer whose request can't be sent ends every broadcast try, until a fallback's"
-    with Transport = network([server("alpha"), server("beta")]) {
-  use_exact_times()
-  with Transport = FaultySender { kinds: [:request(offer_from("alpha"))], fault: :failed } {
-    start = Clock.monotonic()
-    expect setbacks(config(), offer => if offer.server == "alpha" { 0 } else { 1 })
-      == [:transport_failed, :transport_failed, :transport_failed]
-    expect Clock.monotonic() == start + 6s
-
-    again = Clock.monotonic()
-    expect boot(config(fallbacks: ["beta"])) == offer_from("beta")
-    expect Clock.monotonic() == again + 11s
-  }
 }

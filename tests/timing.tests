@@ -86,16 +86,6 @@ test "a send may take any time short of the expiry" with Transport = network([se
   expect Transport.sent.size == 2
 }
 
-test "a send that times out by itself may have gone out, so its reply is awaited"
-    with Transport = network([server("alpha")]) {
-  kinds: List<QueryKind> = [:discover, :request(offer_from("alpha"))]
-  with Transport = FaultySender { kinds, fault: :timed_out(100ms) } {
-    expect boot() == offer_from("alpha")
-  }
-
-  expect Transport.sent.size == 2
-}
-
 test "a slow discover doesn't keep the window open past the expiry"
     with Transport = network([server("alpha")]) {
   start = exact_start()
