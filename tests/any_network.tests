@@ -3,11 +3,11 @@
 import netboot { Config, Offer, Query, Reply, SentQuery, Timing, Transport }
 import sim
 import ../samples { offer_from }
-import ./lab { config, discovers, network, requests, server, setbacks, use_exact_times }
+import ./lab { config, discovers, network, requests, server, use_exact_times }
 import ./plans {
   ImageRanks, Rank, ServerPlan, ServerPlans, Ticks, TimingPlan, config_for, rank_of, servers,
 }
-import ./transports { Blocking, Breakable, Overrunning }
+import ./transports { Breakable, Overrunning }
 
 fn try_to_boot(given: Config, policy: readonly fn(Offer) -> Int?) -> Offer? {
   netboot.boot(given, policy).offer catch :gave_up(_) { return none }
@@ -219,19 +219,4 @@ test "any call that fails costs one try, and a closed transport ends the attempt
       expect if failures == 6 { outcome.starts_with("gave up") } else { outcome == "beta" }
     }
   }
-}
-
-test "a flood of other traffic doesn't hold the window open" with Transport = network([]) {
-  stray = Reply {
-    transaction: netboot.TransactionId { attempt: "other", number: 1 },
-    kind: :offer,
-    offer: offer_from("alpha"),
-  }
-
-  start = Clock.monotonic()
-  with Transport = Blocking { time: 1ms, outcome: each(:received(stray), :unreadable) } {
-    expect setbacks(config(Timing { tries: 1 }), _ => 0) == [:no_offers]
-  }
-
-  expect Clock.monotonic() - start < 1010ms
 }

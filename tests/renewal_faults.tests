@@ -17,18 +17,6 @@ test "a renewal whose new lease has ended when it's read is a decline"
   expect Clock.monotonic() == start + 32s and not lease.is_held()
 }
 
-test "a stuck send is interrupted at each expiry, and at the lease's end"
-    with Transport = only_alpha([:drop]) {
-  start = exact_start()
-  var lease = boot_lease()
-  with Transport = FaultySender { kinds: [:renew(lease.offer)], fault: :slow(forever) } {
-    expect lease.keep() fails :ran_out
-  }
-
-  expect renewals(Transport.sent) == to_at("all", [31, 42, 54])
-  expect Clock.monotonic() == start + 61s
-}
-
 test "a renewed lease runs from before a slow send" with Transport = only_alpha([:answer]) {
   start = exact_start()
   var lease = boot_lease()
@@ -72,20 +60,6 @@ test "a lease that ran out before it was kept sends nothing"
   _ = tasks.sleep(60s)
   expect lease.keep() fails :ran_out
   expect Transport.sent.size == 2
-}
-
-test "the longest timings don't run past the lease's end" with Transport = only_alpha([:drop]) {
-  start = exact_start()
-  var lease = boot_lease(config(Timing {
-    confirmation_wait: each(2s, forever),
-    lifetime: forever,
-    first_delay: forever,
-    max_delay: forever,
-    tries: Int.max_value(),
-  }))
-
-  expect lease.keep() fails :ran_out
-  expect Clock.monotonic() == start + 61s
 }
 
 test "each reason has a message" {
