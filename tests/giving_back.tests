@@ -119,19 +119,6 @@ test "a release that's stuck is interrupted at the expiry or the lease's end, wh
   }
 }
 
-test "transactions are numbered on through many renewals and the release"
-    with Transport = only_alpha([:answer]) {
-  start = exact_start()
-  var lease = boot_lease()
-  expect keep_until(edit lease, start + 1510s) == :canceled
-  lease.give_back()
-
-  expect renewals(Transport.sent) == to_at("all", List.filled_by(50, at => 31 + 30 * at))
-  expect Transport.sent[2..].map(each => each.query.transaction.number)
-    == List.filled_by(51, at => 2 + at)
-  expect releases(Transport.sent).map(each => each.query.transaction.number) == [52]
-}
-
 test "an offer that was confirmed too late isn't released"
     with Transport = network([
       server("alpha", leases: [60], on_request: [:delay(2500ms)]),

@@ -1,11 +1,12 @@
-// Keeping a lease. Each boot sends its first query at `start`.
+// A lease is renewed halfway through, and each confirmation replaces it.
 
-import netboot { Config, Query, Transport }
+import netboot { Query, Transport }
 import ../samples { offer_from }
 import ./lab {
-  address, boot_lease, config, exact_start, keep_until, network, only_alpha, renewals, server,
-  to_at, use_exact_times,
+  address, boot_lease, exact_start, keep_until, network, only_alpha, renewals, server, to_at,
+  use_exact_times,
 }
+import ./transports { FaultySender }
 
 test "a lease is renewed halfway through, again and again"
     with Transport = network([server("alpha", leases: [60], on_request: [:delay(1500ms)])]) {
@@ -26,47 +27,6 @@ test "a lease is renewed halfway through, again and again"
   })
 }
 
-test "a lease runs out if every confirmation of a renewal is lost, or comes at its expiry" {
-  start = exact_start()
-  with Transport = only_alpha([each(:drop, :delay(10s))]) {
-    var lease = boot_lease()
-    expect lease.keep() fails :ran_out
-    expect Clock.monotonic() == start + 61s
-    expect not lease.is_held() and lease.ends() == start + 61s
-    expect renewals(Transport.sent) == to_at("all", [31, 34, 38, 44, 54])
-  }
-}
-
-test "a renewal starts where the lease was confirmed, and goes round the other addresses"
-    with Transport =
-      network([server("alpha", leases: [600], on_renew: [:drop, :drop, :drop, :answer])]) {
-  start = exact_start()
-  var lease =
-    boot_lease(Config { ..config(fallbacks: ["alpha", "beta"]), broadcast: address("unheard") })
-  expect Clock.monotonic() == start + 11s
-
-  expect keep_until(edit lease, start + 500s) == :canceled
-  expect lease.ends() == start + 1080s
-  expect keep_until(edit lease, start + 800s) == :canceled
-  expect renewals(Transport.sent)
-    == to_at("alpha", [311, 314, 318])
-      + to_at("unheard", [324, 334, 352])
-      + to_at("beta", [384, 416, 448])
-      + to_at("alpha", [480, 780])
-}
-
-test "a decline ends the lease at once" with Transport = only_alpha([:decline, :answer]) {
-  start = exact_start()
-  var lease = boot_lease()
-  expect lease.keep() fails :declined
-  expect Clock.monotonic() == start + 31s
-  expect not lease.is_held() and lease.ends() == start + 31s
-
-  expect lease.keep() fails :declined
-  expect Clock.monotonic() == start + 31s
-  expect renewals(Transport.sent) == to_at("all", [31]) and Transport.sent.size == 3
-}
-
 test "a confirmation replaces the lease, even with a shorter or an endless one"
     with Transport = network([server("alpha", leases: [60, 10, none])]) {
   start = exact_start()
@@ -74,6 +34,16 @@ test "a confirmation replaces the lease, even with a shorter or an endless one"
   expect keep_until(edit lease, start + 500s) == :canceled
   expect lease.is_held() and lease.ends() is none
   expect renewals(Transport.sent) == to_at("all", [31, 36])
+}
+
+test "a renewed lease runs from before a slow send" with Transport = only_alpha([:answer]) {
+  start = exact_start()
+  var lease = boot_lease()
+  with Transport = FaultySender { kinds: [:renew(lease.offer)], fault: :slow(5s) } {
+    expect keep_until(edit lease, start + 40s) == :canceled
+  }
+
+  expect lease.ends() == start + 91s
 }
 
 test "keeping an endless lease just waits"

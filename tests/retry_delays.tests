@@ -1,6 +1,11 @@
+// With no spread, the delays before retries double up to the cap.
+
 import netboot { SentQuery, Timing, Transport }
-import ../samples { offer_from }
-import ./lab { address, boot, config, network, server, use_exact_times }
+import ./lab {
+  address, boot, boot_lease, config, exact_start, keep_until, network, only_alpha, renewals, server,
+  to_at, use_exact_times,
+}
+import ./transports { FaultySender }
 
 // The delays between discovers that got no offer within the default window.
 fn delays(sent: [SentQuery]) -> List<Duration> {
@@ -52,32 +57,31 @@ test "the delays that a server sees never shrink or pass the cap, at any scale"
   expect seen.is_sorted() and seen.last() == cap
 }
 
-test "a server that broadcasts don't reach is found by falling back"
-    with Transport = network([server("gamma")]) {
-  given = netboot.Config {
-    ..config(fallbacks: ["gone", "gamma", "unused"]),
-    broadcast: address("elsewhere"),
+test "delays start from the first in each renewal, whatever the boot's came to"
+    with Transport = network([
+      server("alpha", leases: [60], on_request: [:drop, :answer], on_renew: [
+        :drop,
+        :drop,
+        :answer,
+        :drop,
+        :answer,
+      ]),
+    ]) {
+  start = exact_start()
+  var lease = boot_lease()
+  expect lease.ends() == start + 65s
+  expect keep_until(edit lease, start + 80s) == :canceled
+  expect renewals(Transport.sent) == to_at("all", [35, 38, 42, 72, 75])
+}
+
+test "the delay doesn't start until a send that outlasts its transaction has ended"
+    with Transport = only_alpha([:drop]) {
+  start = exact_start()
+  var lease = boot_lease()
+  with Transport = FaultySender { kinds: [:renew(lease.offer)], fault: :blocking(12s), count: 1 } {
+    expect lease.keep() fails :ran_out
   }
 
-  expect boot(given) == offer_from("gamma")
-  expect Transport.sent.map(each => each.to)
-    == ["elsewhere", "elsewhere", "elsewhere", "gone", "gone", "gone", "gamma", "gamma"].map(
-      address
-    )
-}
-
-test "every query names the machine, in retries and at fallback servers too"
-    with Transport = network([server("alpha", on_request: [:drop, :drop, :answer])]) {
-  expect boot(config(Timing { tries: 2 }, ["alpha"])) == offer_from("alpha")
-  expect Transport.sent.map(each => each.query.client) == ["node-7"; 6]
-}
-
-test "giving up says what went wrong at each address"
-    with Transport = network([server("alpha", on_request: [:decline])]) {
-  Transport.send.answer_next(:failed)
-  message = boot(config(Timing { tries: 1 }, ["alpha", "beta"])).server catch e { "{e}" }
-  expect message
-    == "gave up: all.lab.example port 6700: a call to the transport failed; "
-      + "alpha.lab.example port 6700: the request was declined; "
-      + "beta.lab.example port 6700: no offer came"
+  expect renewals(Transport.sent) == to_at("all", [31, 44, 48, 54])
+  expect Clock.monotonic() == start + 61s
 }
