@@ -17,7 +17,7 @@
 ### Transactions
 - Every try, of a boot or a renewal, is a new transaction, and so is a release. Late replies to the earlier ones are ignored.
 - A transaction expires at the very instant that its lifetime ends, or at the lease's end if that's sooner.
-- A send may take until the expiry. If it times out sooner or is canceled, the query may have gone out, so it counts as a try and the client still waits for replies.
+- A send may take until the expiry. If it times out sooner, the query may have gone out, so the client still waits for replies. For the same reason, a renewal's send that a cancel interrupts counts as a try.
 - A confirmation or a decline that a slow transport hands over after the confirmation wait still counts, until the expiry.
 
 ### Booting
@@ -26,7 +26,7 @@
 - A request goes to the address that its discover went to, and names its server in the offer. So a server that isn't configured can be booted from, if it answers the broadcast and the policy allows it.
 - After a decline, the next best offer is requested at once, in the same transaction.
 - After silence, the client retries, so that one lost message doesn't cost it the preferred server. On an address's last try it goes on to the other servers' offers instead, and then to the rest of the silent servers', best first, until the transaction expires.
-- A server is silent once a request for one of its offers has had neither a confirmation nor a decline. It stays silent for the rest of that transaction, and no longer. Servers are told apart by the name in the offer.
+- A server is silent once the wait after a request for one of its offers has ended with neither a confirmation nor a decline. It stays silent for the rest of that transaction, and no longer. Servers are told apart by the name in the offer.
 - A try that ends in declines, in rejected offers or in a failed call to the transport is retried like one that got no reply. Only a closed transport or a cancel ends the attempt early.
 
 ### Retry delays

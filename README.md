@@ -1,13 +1,21 @@
 # netboot
-The client side of a small network boot handshake, as a Stet package. It broadcasts a discover, collects offers for a window, ranks them by your policy, requests the best and waits for the confirmation. If that gets nowhere, it retries with growing delays, and then falls back to each of your servers in turn. It returns a lease on the confirmed address and image, which you can keep and give back, and leaves fetching the image to you.
+netboot is a Stet package for a machine that has to ask the network for its address and its boot image, as a diskless computer or a lab appliance does. It's the client side of a small handshake of its own, so it doesn't speak DHCP. Fetching the image is up to you.
 
-Add it with `stet add PATH/TO/netboot lab/netboot`, and write `may use Clock, Random, tasks` under its entry in package.stet. It needs no network access of its own, since you supply the transport. If your program has limits, list the addresses on its own `may connect to` line.
+To boot, the client broadcasts a *discover*, collects the servers' *offers* for a short window, requests the best one and waits for a confirmation. Each such try is a *transaction*, which has its own id and expires after a while. If a try gets nowhere, the client retries with growing delays, and then falls back to each of your servers in turn. A confirmation grants a *lease* on the address, which you keep while you work and give back when you're done.
+
+## A first program
+Add the package with `stet add PATH/TO/netboot lab/netboot`, and write `may use Clock, Random, tasks` under its entry in package.stet. This program needs no network, since its transport pretends to be one.
 
 ```stet
-import lab/netboot { Address, Config, Lease, Offer, Preferences }
+import lab/netboot { Address, Config, Image, Offer, Preferences, Query, Reply, Transport }
 import tasks
 
-pub fn find_lease() -> Lease {
+fn main() {
+  with Transport = PretendNetwork {} { run_machine() }
+}
+
+// Boots, and works until the work is done. If the lease is lost first, it fails with the reason.
+fn run_machine() {
   config = Config {
     client: "02:00:00:00:00:07",
     broadcast: Address { host: "10.0.0.255", port: 6700 },
@@ -15,15 +23,7 @@ pub fn find_lease() -> Lease {
   }
 
   preferences = Preferences { servers: ["rack-1", "rack-2"], versions: ["2.1", "2.0"] }
-  netboot.boot(config, offer => {
-    if offer.image.version == "1.9" { return none }  // Never boot this one.
-    preferences.rank(offer)
-  })
-}
-
-// Works until the work is done or the lease is lost, and fails with the reason if it's lost.
-pub fn run_machine() {
-  var lease = find_lease()
+  var lease = netboot.boot(config, offer => preferences.rank(offer))
   offer = copy lease.offer
 
   // The end of the work cancels the keeping, and the end of the keeping cancels the work.
@@ -38,146 +38,148 @@ pub fn run_machine() {
 }
 
 fn work(offer: Offer) {
-  for job in 1..=100 {
-    if tasks.sleep(1s) != :woke { return }  // It was canceled, so it has to get off the address.
-    Log.line("did job {job} as {offer.address}")
+  for job in 1..=2 {
+    if tasks.sleep(2s) != :woke { return }  // It was canceled, so it has to get off the address.
+    Console.print("did job {job} as {offer.address}")
+  }
+}
+
+// Answers as one server would, with a lease of six seconds.
+type PretendNetwork { reply: Reply? = none }
+
+PretendNetwork is Transport {
+  fn send(edit self, _to: Address, query: Query) -> Transport.send {
+    image = Image { path: "lab.img", version: "2.1" }
+    offer = Offer { server: "rack-1", address: :v4(0x0a00_0032), image }
+    answer = Reply { transaction: query.transaction, kind: :offer, offer }
+    @reply = match query.kind {
+      :discover => answer
+      :request(_) | :renew(_) => Reply { ..answer, kind: :confirm, lease_seconds: 6 }
+      :release(_) => none
+    }
+
+    if query.kind is :renew(_) { Console.print("renewing the lease") }
+    if query.kind is :release(_) { Console.print("giving it back") }
+    :sent
+  }
+
+  fn receive(edit self) -> Transport.receive {
+    if @reply.take() is some(reply) { return :received(reply) }
+    _ = tasks.sleep(forever)  // The client interrupts this when its time is up.
+    :canceled
   }
 }
 ```
 
-Call it inside `with netboot.Transport = YourTransport { … } { … }`. A transport has two operations, `send` and `receive`. Have both return `:closed` once it can never work again, since a send that only `:failed` is retried. demo/main.stet has one for UDP to start from, and a small server. To see it boot, renew its lease and give it back, run `stet build demo/main.stet -o tmp/demo && tmp/demo`.
+It takes five seconds, and prints this:
 
-- **The policy** gives each offer a rank, or none to reject it. The lowest rank wins, and a tie goes to the offer that came first. `Preferences.rank` goes by server and then by version, and puts what isn't listed last.
-- **`boot` fails** with `:gave_up`, which says what went wrong in each try, with `:canceled` if its task is canceled or passes its deadline, or with `:transport_closed`.
-- **A silent server's offers go last.** If a request gets no answer, the client retries. On an address's last try it goes on to the other servers' offers instead, and then to the rest of the silent servers'.
-- **List each server that you rely on as a fallback,** even if it hears broadcasts. Each silent server ahead of it costs one confirmation wait, however many images it offers. So a last try gets past n of them if `offer_window` + n × `confirmation_wait`, plus the time that the healthy server takes to confirm, is less than `lifetime`. That's four at the default timing, and none with a 9s wait. Slow declines use up time too.
-- **Give each boot its own transport,** if several run at once. On a shared one, they discard each other's replies.
-- **A flood of offers takes memory.** There's no limit on the offers in a window. Each distinct one takes about 450 bytes, or more if its names are long, so a flood at a gigabit a second takes about 250 to 550 MB in the default window.
-- **The messages** are in messages.stet, and can be sent as JSON. Nothing authenticates them: anyone who hears a discover can make an offer under any server's name, anyone who hears a query can forge a decline that ends your lease, and a server can't tell your release from a forged one. On a network that you don't trust, authenticate in your transport.
+```text
+did job 1 as 10.0.0.50
+renewing the lease
+did job 2 as 10.0.0.50
+giving it back
+```
 
-Set any of these in the config, as in `timing: netboot.Timing { tries: 5 }`. The spread has to be from 0 to 50, the others have to be above zero, and the lifetime has to be longer than the window, or the Timing is refused, by the compiler or by a panic.
+For a real network, copy `UdpTransport` from demo/main.stet, which sends the messages in messages.stet as JSON. You can watch it work with `stet build demo/main.stet -o tmp/demo && tmp/demo`. A transport should return `:closed` once it can never work again, since a send that only `:failed` is retried. If your program has limits, list your addresses on its own `may connect to` line.
+
+## Booting
+`boot` takes your config and your *policy*, which gives each offer a rank, or none to reject it. The lowest rank wins, and a tie goes to the offer that came first. `Preferences.rank` goes by server and then by version, and puts what isn't listed last.
+
+It fails with `:gave_up`, which says what went wrong in each try, with `:canceled` if its task is canceled or passes its deadline, or with `:transport_closed`.
+
+You can change the timing in the config, as in `timing: netboot.Timing { tries: 5 }`. The spread has to be from 0 to 50, the rest have to be above zero, and the lifetime has to be longer than the window. The compiler or a panic refuses any other Timing.
 
 | Timing | Default | What it is |
 |-|-|-|
 | `offer_window` | 1s | How long to collect offers |
 | `confirmation_wait` | 2s | How long to wait after each request or renewal |
-| `lifetime` | 10s | From the start of a transaction to its expiry |
-| `tries` | 3 | Transactions for the broadcast address, and for each fallback server, in a boot or in one round of a renewal |
-| `first_delay` | 1s | The delay before the first retry. Each later one is doubled |
+| `lifetime` | 10s | How long a transaction lasts |
+| `tries` | 3 | How many tries each address gets |
+| `first_delay` | 1s | The delay before the first retry, which doubles for each later one |
 | `max_delay` | 30s | The cap on every delay |
-| `spread` | 0 | The whole percentage by which each retry delay may be shorter or longer, at random |
+| `spread` | 0 | The whole percentage by which each delay may be shorter or longer, at random |
 
-**Set a spread if many machines may boot at once,** as a rack does when its power comes back. Without one, those that lose a message all retry together. With `spread: 25`, the first delay is from 0.75 to 1.25s and the second from 1.5 to 2.5s, in a boot and in a renewal. Each has its own draw, in steps of a millisecond, from around its *plain* delay, which is what it would be with no spread. Nothing else moves, so the first discovers still go out together.
+Set a spread if many machines may boot at once, or those that lose a message will all retry together.
 
-A delay is still never shorter than the one before, or longer than `max_delay`, so it's drawn from the part of its range that allows. That only matters near the cap, or with a spread above 33. Delays at the cap creep up to it, and machines then drift no further apart, so keep `first_delay` well under the cap.
+## Keeping a lease
+A confirmation's `lease_seconds` is from 1 to 4,294,967,295, and a lease without it is endless.
 
-If you have a program from before the spread, add `Random` to any `uses` list above a call of `lease.keep()`, and `..` to a pattern that lists all of a Timing's fields.
+- `lease.offer` has your address and image. A lease can't be copied, so give other tasks the offer.
+- `lease.is_held()` says whether you still hold the lease, and `lease.ends()` says when it ends on the monotonic clock, or none if it's endless.
+- `lease.keep()` renews it halfway through, again and again, with the boot's config. It fails with `:declined`, `:ran_out` or `:given_back` when the lease is over. After `:canceled` or `:transport_closed` you have the lease as last renewed, and can keep it again. So you may keep it once for each job, though nothing is sent or read in between.
+- `lease.give_back()` ends it and sends one release, or does nothing if it's already over. It can fail with `:send_failed` or `:transport_closed`, and the lease is over all the same.
 
-## Leases
-A confirmation may have `lease_seconds`, from 1 to 4,294,967,295. Without it, the lease is endless. A lease runs from just before the query that was confirmed. NOTES.md has the exact rules.
-
-| Call | What it does |
-|-|-|
-| `lease.offer` | Your address and image, which never change |
-| `lease.ends()` | When it ends, on the monotonic clock, or none if it's endless |
-| `lease.is_held()` | Whether you still hold it |
-| `lease.keep()` | Renews it halfway through, again and again, with the boot's config. It fails with `:declined` or `:ran_out` when the lease is lost, and at once if it's already over, which adds `:given_back`. After `:canceled` or `:transport_closed` you have the lease as last renewed, to keep again or give back. It never fails with `:canceled` if the lease is over |
-| `lease.give_back()` | Ends it and sends one release. It fails with `:send_failed` or `:transport_closed`, and the lease is over all the same. If it was already over, this does nothing |
-
-- **Stopping is up to your work.** A cancel only interrupts a wait, so the work has to look at how each wait ended. Work that computes without waiting also holds up the renewals, so put it in `cores.compute`.
-- **Look at the lease once your work has ended,** as above. Work that's slow to stop can outlast the lease, and `give_back` then does nothing and succeeds.
-- **You can keep a lease once for each job.** Keeping it again after a cancel carries on the renewal that was under way, and the time in between counts towards its wait or delay. Nothing is sent or read in between.
-- **A decline only counts once the client has read it,** and it has to be read before its transaction expires. So one that comes during your work's last step, if that doesn't wait, or after your last `keep`, can go unnoticed. The lease is then still held, and `run_machine` gives it back and succeeds.
-- **Give the lease back inside `tasks.uncanceled`,** as above. Stet lets a package wait for only 5s after its task's cancel or deadline, so a bare `give_back` that's later than that sends nothing, and fails with `:send_failed`. A stuck send is still cut short, at its transaction's expiry or 5s after the limit that you give, whichever is first.
-- **A lease can't be copied,** and other tasks can't look at it while it's being kept. Give them the offer, and stop them when `keep` ends, as above.
-- **Give each lease its own transport,** or at least don't receive on it while a lease is being kept, or between two keepings.
-- **A machine that's suspended** may not count that time on its monotonic clock. Boot again when it resumes.
-
-### Programs from before leases
-`boot` used to return the offer. This edit makes a program build again, and is enough if your servers give no length:
-
-```diff
--offer = netboot.boot(config, policy)
-+offer = netboot.boot(config, policy).offer
-```
-
-Once a server gives a length, keep the lease as `run_machine` does, or you'll stay on the address after it has ended. A `match` on a query's kind, in a transport or a server, also needs the two new cases, and a pattern that lists all of a Reply's or a ScriptedServer's fields needs `..`:
-
-```diff
- match query.kind {
-   :discover => "discover"
-   :request(_) => "request"
-+  :renew(_) => "renew"
-+  :release(_) => "release"
- }
-```
-
-A client from before leases ignores `lease_seconds`, so upgrade the clients before a server starts to give it.
+Use these calls as `run_machine` does, and have your work stop when one of its waits is canceled. NOTES.md has the exact rules.
 
 ## Testing your program
-Your tests can use `FakeNetwork`, a transport with scripted servers, in simulated time. A server has a script for discovers, one for requests and one for renewals. Each query takes the next action, and the last action goes on for good. The actions are `:answer`, `:drop`, `:delay(time)`, `:repeat(gap)`, `:decline` and `:vanish`. Its `lease_seconds` go the same way, one for each confirmation that it sends. None is an endless lease, which is the default.
+Your tests can use `FakeNetwork`, a transport with scripted servers that runs in simulated time. Each query takes the next action in its server's script, and the last action goes on for good. netboot.fakes describes the actions, and how to inject any other reply. This test goes in main.tests, beside the program above.
 
 ```stet
-import lab/netboot { FakeNetwork, Image, ScriptedServer, Transport }
+import lab/netboot { FakeNetwork, ScriptedServer }
 
-test "it boots on a poor network, and stops when its second renewal is declined" {
+test "it boots on a poor network, and stops when its renewal is declined" {
   image = Image { path: "lab.img", version: "2.1" }
-  offer = Offer { server: "rack-1", address: :v4(0x0a00_0032), image }
   server = ScriptedServer {
     at: Address { host: "10.0.0.2", port: 6700 },
-    offers: [offer],
+    offers: [Offer { server: "rack-1", address: :v4(0x0a00_0032), image }],
     on_discover: [:drop, :answer],
     on_request: [:delay(1500ms)],
-    on_renew: [:answer, :decline],
-    lease_seconds: [60, 10],
+    on_renew: [:decline],
+    lease_seconds: [6],
   }
 
   with Transport = FakeNetwork(Address { host: "10.0.0.255", port: 6700 }, [server]) {
     expect run_machine() fails netboot.KeepError.declined
-    expect Transport.sent.size == 5  // two discovers, a request and two renewals
+    expect Transport.sent.size == 4  // two discovers, a request and a renewal
   }
 }
 ```
 
-`Transport.sent` lists the client's queries with their times, and `Transport.inject(reply, delay)` delivers any reply that you make up.
+## Limits
+**On the network**
+- Nothing authenticates the messages, so do that in your transport if you don't trust the network. A forger who hears one query can guess later ids, and then end your lease or make it endless. Forged offers can use any server's name, and can stop a boot by broadcast. A server can't tell your release from a forged one.
+- There's no limit on the offers in a window. A flood at a gigabit a second takes about 250 to 550 MB in the default one.
+- Nothing else should receive on a transport while a boot or its lease is using it, even between keepings. Two boots that share one discard each other's replies.
+
+**For a server**
+- A misspelled `lease_seconds` reads as an endless lease, and so does any length to a client from before leases.
+- A server that shortens a lease has to keep the address aside until the old end, since its confirmation may be lost.
+- An offer that's confirmed too late, or in a canceled boot, is never released.
+
+**In a boot**
+- A best offer whose request can't be sent ends every broadcast try. Listing the healthy server as a fallback gets past it.
+- Each server that makes a better offer and then goes silent costs one confirmation wait. The window and those waits have to leave time in the lifetime for a healthy server to confirm, which allows four at the default timing, and none with a 9s wait. Slow declines use up time too, so list each server that you rely on as a fallback.
+- Delays never shrink, so spread ones creep up to the cap, and machines then drift no further apart. Keep `first_delay` well under the cap.
+- A time limit only interrupts a wait, so a transport that blocks or a slow policy can hold up a boot. Such a transport can also delay the news that a lease ran out.
+
+**With a lease**
+- Work that doesn't wait, or a paused process, can act after the lease's end. Such work also holds up the renewals, so put it in `cores.compute`. A suspended machine's clock may stop, so boot again when it resumes.
+- A decline only counts once the client has read it. One that comes during a last step that doesn't wait, or after your last `keep`, can go unnoticed.
+- A reply that came between keepings can be missed behind a long backlog.
+- From 5s after its task's cancel or deadline, `give_back` sends nothing and fails, unless it's inside `tasks.uncanceled`.
 
 ## What's proved
-These hold whatever the transport delivers, provided that your policy and your transport don't call `Transport`, `boot` or a lease's methods themselves. They're proved here for the package alone, and with the demo's policy and transport. They're proved with your policy and transport only when your own program's proofs rely on them.
+These hold whatever the transport delivers, so long as your policy and transport don't call `Transport`, `boot` or a lease's methods themselves. They're proved for the package alone and for the demo, and for your policy and transport only if your own proofs rely on them. They trust Stet's clock, sleeps and time limits, which may run a millisecond or so late.
 
-Of a boot:
-- **Expiry.** An offer is accepted only on a confirmation of that very offer, which was the last one requested, and only if the confirmation was read after that request and carries the current transaction's id. The clock is read after the confirmation, and shows that the transaction hasn't expired. No request is started after the expiry either.
-- **Waits.** Every send and receive has a time limit that's no longer than what the transaction had left, rounded up to a millisecond. A limit only interrupts a wait, so a transport that blocks or ignores it can still hold up the boot, and so can a slow policy. That `boot` comes to an end is only tested.
-- **Queries.** Every query has your machine's name and the current transaction's id. No id is reused within a boot attempt. That ids differ from one attempt to the next is left to chance, and only tested.
-- **Delays.** Every retry has a delay before it. Plain delays start at `first_delay` and double up to the cap. Each delay is within your spread of its plain one, and is exactly that with no spread. Whatever is drawn, delays never shrink or exceed the cap. The client asks for one sleep of exactly that length, and sleeps nowhere else. A timer may wake a little late.
-- **Addresses.** The client sends only to the addresses in your config, in their order. It gives up only after `tries` transactions for each, and each of those handed its discover to the transport or expired. It ends early only if its task is canceled or the transport is closed. Once a send or a receive returns `:closed`, it fails with `:transport_closed`, with no further call or delay.
-- **Your policy.** The client requests only an offer that it read before the current transaction's window closed, and never one that the policy rejects. By then it has requested every offer with a better rank that it read in that window, unless that offer's server is silent and this one's isn't. What's said of ranks, here and under silent servers, is proved for a policy that just computes one from the offer and your own data. One that also logs, waits or calls a port is only tested.
-- **Silent servers.** A server counts as silent in a transaction once the wait after a request has ended, if no confirmation or decline of it was read before the expiry. Only an address's last try goes on after that. It never asks a silent server again while an allowed offer from one that isn't silent is unasked. It ends as declined or unconfirmed only once it has requested every allowed offer.
+- **Confirmations.** A boot or a renewal succeeds only on a confirmation of the offer that it asked about, which has the current transaction's id and was read before the expiry. No time limit on the transport runs past the expiry, and a boot starts no query after it.
+- **Queries.** Every query names your machine and goes to an address in your config. No id is reused within a boot attempt and its lease. A boot gives up only after it has made all its tries at each address, in order.
+- **Your policy.** A boot requests only offers that it read in the window and that the policy allows. It requests better ones first, except that a silent server's go behind the others on an address's last try. That try ends as declined or unconfirmed only once it has requested them all. This is proved for a policy that just computes a rank. `Preferences.rank` puts the server before the version.
+- **Delays.** Every retry has a delay, which is within your spread of one that starts at `first_delay` and doubles up to the cap. Within a boot or a renewal, delays never shrink or pass the cap. A boot sleeps for just that long. A renewal doesn't retry before the end of the wait and the delay that it noted for its last try, even after a cancel.
+- **The lease's length.** It runs from just before the query that was last confirmed, for exactly the time granted, unless it's declined or given back. `is_held` is true exactly until then, and your offer never changes.
+- **Renewals.** None starts before halfway, after the end or for an endless lease, and no wait outlasts the lease. A confirmation or a decline of the latest try takes effect if it's read before the expiry, even in a canceled task.
+- **A lease that's over** stays over. Keeping it fails with no query or sleep, and never with `:canceled`. Giving it back sends nothing.
+- **Giving back** always ends the lease, and sends at most one release, to where the lease was last confirmed. For a lease that's held, it succeeds exactly when the transport says `:sent`.
+- **Stopping early.** A closed transport is always reported, and that call doesn't use it again. Only that or a cancel ends a boot early. The demo's transport says that it's closed exactly when its socket does.
 
-Of a lease:
-- **Granting.** A lease runs from a look at the clock just before the confirmed query was sent, for exactly the length in the confirmation, and hadn't ended when the clock was read after that. `is_held` is true exactly when it hasn't been declined or given back and the clock is before its end.
-- **Renewing.** Only a confirmation of your own offer renews a lease, and only if it carries the current transaction's id and the clock then shows that neither that transaction nor the old lease has ended. The lease is always the one from the latest confirmation that the client accepted, until it's declined or given back. Your offer never changes. No renewal goes out before halfway, or for an endless lease.
-- **Verdicts.** The client never passes over a confirmation or a decline of the latest try that it has read before the transaction's expiry, in the wait or in the delay, even if its task is canceled. It renews the lease or ends it, and a decline always ends it. That it's listening whenever one comes is only tested.
-- **Cancels.** Keeping fails with `:canceled` only if the lease hasn't been declined or given back, and a look at the clock after its last wait shows that it hasn't ended. A cancel leaves the latest try to the next keeping, with its transaction, its address and its place among the delays.
-- **Over is over.** Keeping a lease that's over fails, and giving it back succeeds, with no query, no sleep and no change to why it's over. After `give_back` it's always over. No renewal or release is started once the clock shows the lease's end.
-- **Giving back.** At most one release is sent, to the address where the lease was last confirmed. For a lease that's held, `give_back` succeeds exactly when the transport says `:sent`. That it sends a release at all is only tested.
-- **Queries.** Every renewal and release names your machine and your offer, and goes to an address in your config. Its id has a higher number than any before it, from the boot on.
-- **Waits.** No time limit outlasts its transaction or the lease, and no sleep outlasts the lease, except that the runtime may add a millisecond or so. A transport that blocks can still delay the news that a lease ran out.
-- **Delays.** The client picks a delay before every retry, by the same rules as in a boot, and each renewal starts again from `first_delay`. No retry goes out before the clock shows the end of the wait and the delay that it noted for the last try, in this keeping or an earlier one. That those times stay right from one keeping to the next, and that the retry then goes out promptly, is only tested.
-- **A closed transport** is always reported, and that call makes no further use of it.
+The compiler also refuses a policy that changes your preference lists, and a copy of a lease.
 
-Of the rest:
-- **`Preferences.rank`** puts the server before the version.
-- **The demo's UDP transport** returns `:closed` from a send or a receive exactly when its socket does.
+## What's only tested
+The proofs mostly say what the client never does. The rest is tested with scripted and generated servers and faulty transports, and against a simple model of the client in tests/model.tests.
 
-The compiler refuses a policy that changes your preference lists, whether they're in a variable of yours or behind a port. It also refuses a copy of a lease.
-
-The proofs rely on Stet's runtime for its clock, sleeps and time limits. They mostly say what the client never does, so these are only tested:
-- **That it gets anywhere:** a good confirmation is accepted, in a boot or a renewal, and a healthy fallback server leads to a boot.
-- **Its choices:** ties, when it moves on to the next best offer, how many silent servers a timing gets past, and the order and number of a renewal's tries at each address.
-- **Its timing:** the window and the confirmation wait last as long as you set, a renewal starts on time, and a cancel is noticed at once.
-- **A spread's draws** are even, independent and different on each machine.
-- **What it tells you:** the time that `lease.ends()` returns, and the reasons in `:gave_up`.
-- **`run_machine` and the demo** fail with the reason if the lease was lost before their work ended, and otherwise give it back, unless the transport fails.
-- **The JSON format and the fakes.**
-
-The tests use scripted servers, a faulty transport, and generated servers with several images each. Against those, the client has to send the same queries at the same times as a simple model of it, in tests/model.tests, and hold the same leases. With a spread, the model uses the delays that the client drew, so long as they're in range.
+- A boot comes to an end, a good confirmation is accepted, a healthy fallback leads to a boot, and a release is sent.
+- The client is listening whenever a confirmation or a decline comes, and a renewal's times stay right from one keeping to the next.
+- The window and the waits last as long as you set, renewals and retries go out on time, and a cancel is noticed at once.
+- Ties, the moves to the next best offer and a renewal's round of addresses go as described. So does a policy that logs, waits or calls a port.
+- A spread's draws are even and independent. They differ from one boot to the next, and so do ids.
+- `lease.ends()`, the reasons in `:gave_up` and the reason why a lease is over are right.
+- The JSON format, the fakes, the demo and the examples on this page work.
