@@ -47,7 +47,10 @@ spec fn Try.has_reached(self, deadline: MonotonicTime) -> Bool {
 // Sends a try's query and starts its wait.
 fn Try.send(take exchange: Exchange, offer: Offer, count: Int, delay: Delay) -> Try {
   claim before Transport.send(to, query) {
-    to == old exchange.to and query.transaction == old exchange.transaction.id
+    to == old exchange.to
+      and query.transaction == old exchange.transaction.id
+      and query.client == old exchange.client
+      and query.kind == :renew(offer)
   }
 
   // The try is the one that was asked for, and dates from just before the send.
